@@ -1,0 +1,61 @@
+// The square is a grid of paving stones. A person stands on one, and can take one step a second.
+
+pub const columns = 49
+pub const rows = 31
+
+pub type Column = Int where 0 <= it < columns
+pub type Row = Int where 0 <= it < rows
+pub data Spot { x: Column, y: Row }
+
+// Nobody in a crowd knows where north is, so people go by what stands along each side.
+pub table Side | title: Str {
+  north        | "cathedral"
+  east         | "station"
+  south        | "river"
+  west         | "opera"
+}
+
+pub fn every_spot() -> List<Spot> {
+  claim every spot: Spot { result.has(spot) }
+
+  spots = List.filled_by(columns * rows, index => Spot { x: index % columns, y: index / columns })
+  prove every spot: Spot { spots[spot.y * columns + spot.x] == spot }
+  spots
+}
+
+// Distances are compared by their squares, which are whole numbers.
+pub fn Spot.squared_distance(self, other: Spot) -> Int {
+  (@x - other.x) * (@x - other.x) + (@y - other.y) * (@y - other.y)
+}
+
+pub fn Spot.is_within(self, steps: Int, other: Spot) -> Bool {
+  @squared_distance(other) <= steps * steps
+}
+
+// Whether the two are the same stone, or share an edge or a corner.
+pub fn Spot.touches(self, other: Spot) -> Bool {
+  (@x - other.x).abs() <= 1 and (@y - other.y).abs() <= 1
+}
+
+pub fn Spot.neighbors(self) -> List<Spot> {
+  claim every spot in result { @touches(spot) }
+
+  var found = List<Spot>()
+  for y in max(@y - 1, 0)..min(@y + 2, rows) {
+    for x in max(@x - 1, 0)..min(@x + 2, columns) {
+      if x != @x or y != @y { found.push(Spot { x, y }) }
+    }
+  }
+
+  found
+}
+
+// The side of the square that someone here faces when they look at `other`.
+pub fn Spot.side_toward(self, other: Spot) -> Side {
+  (across, down) = (other.x - @x, other.y - @y)
+  if across.abs() > down.abs() {
+    if across > 0 { :east } else { :west }
+  } else {
+    if down > 0 { :south } else { :north }
+  }
+}
