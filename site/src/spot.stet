@@ -1,4 +1,5 @@
 // The square is a grid of paving stones. A person stands on one, and can take one step a second.
+import random
 
 pub const columns = 49
 pub const rows = 31
@@ -58,4 +59,14 @@ pub fn Spot.side_toward(self, other: Spot) -> Side {
   } else {
     if down > 0 { :south } else { :north }
   }
+}
+
+// A number below `limit` that looks random, but is the same for everyone here at this second. So
+// friends who walk together are jostled together, and a game can be played again exactly.
+pub fn Spot.luck(self, second: Size, limit: Int) -> Int {
+  require limit > 0
+  claim 0 <= result < limit
+
+  var dice = random.new(i128(second) * columns * rows + @y * columns + @x)
+  dice.below(limit)
 }
