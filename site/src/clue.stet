@@ -13,7 +13,7 @@ pub type Clue =
   | by_parade
   | with_you
 
-pub fn Clue.is_true(self, square: Square, spot: Spot, second: Int) -> Bool {
+pub fn Clue.is_true(self, square: Square, spot: Spot, second: Size) -> Bool {
   match self {
     :sees(kind) => square.can_see_any(spot, kind, second)
     :cannot_see(kind) => not square.can_see_any(spot, kind, second)
@@ -28,11 +28,11 @@ pub fn Clue.is_true(self, square: Square, spot: Spot, second: Int) -> Bool {
   }
 }
 
-pub fn all_true(clues: [Clue], square: Square, spot: Spot, second: Int) -> Bool {
+pub fn all_true(clues: [Clue], square: Square, spot: Spot, second: Size) -> Bool {
   clues.all(clue => clue.is_true(square, spot, second))
 }
 
-pub fn places_that_fit(clues: [Clue], square: Square, second: Int) -> List<Spot> {
+pub fn places_that_fit(clues: [Clue], square: Square, second: Size) -> List<Spot> {
   claim every spot: Spot { result.has(spot) == all_true(clues, square, spot, second) }
 
   every_spot().filter(spot => all_true(clues, square, spot, second))
@@ -47,12 +47,20 @@ pub fn Clue.subject(self) -> Kind? {
 }
 
 // What someone says when they're asked whether they can see a kind of landmark.
-pub fn answer(kind: Kind, square: Square, spot: Spot, second: Int) -> Clue {
+pub fn answer(kind: Kind, square: Square, spot: Spot, second: Size) -> Clue {
   claim result.is_true(square, spot, second) and result.subject() == kind
 
   landmark = square.nearest_seen(spot, kind, second) else return :cannot_see(kind)
   if landmark.is_beside(spot) { return :beside(kind) }
   :nearest(kind, spot.side_toward(landmark.spot), spot.is_within(close_steps, landmark.spot))
+}
+
+// Someone who's sent somewhere doesn't stop to say which way it is.
+pub fn yes_or_no(kind: Kind, square: Square, spot: Spot, second: Size) -> Clue {
+  claim result.is_true(square, spot, second)
+
+  full = answer(kind, square, spot, second)
+  if full is :nearest(_, _, _) { :sees(kind) } else { full }
 }
 
 // Adds something else that catches a person's eye, if there's anything that isn't in `clues` or

@@ -26,12 +26,12 @@ pub fn Landmark.is_beside(self, spot: Spot) -> Bool { spot.is_within(reach, @spo
 pub fn Square.is_home(self, spot: Spot) -> Bool { spot.is_within(reach, @home) }
 
 // Only a clock is tall enough to be seen over the parade.
-pub fn Square.can_see(self, from: Spot, landmark: Landmark, second: Int) -> Bool {
+pub fn Square.can_see(self, from: Spot, landmark: Landmark, second: Size) -> Bool {
   from.is_within(landmark.kind.sight, landmark.spot)
     and (landmark.kind == :clock or not @parade.comes_between(from, landmark.spot, second))
 }
 
-pub fn Square.can_see_any(self, from: Spot, kind: Kind, second: Int) -> Bool {
+pub fn Square.can_see_any(self, from: Spot, kind: Kind, second: Size) -> Bool {
   @landmarks.any(landmark => landmark.kind == kind and @can_see(from, landmark, second))
 }
 
@@ -41,7 +41,7 @@ pub spec fn Square.is_nearest_seen(
   chosen: Landmark,
   from: Spot,
   kind: Kind,
-  second: Int,
+  second: Size,
 ) -> Bool {
   @landmarks.has(chosen)
     and chosen.kind == kind
@@ -53,7 +53,7 @@ pub spec fn Square.is_nearest_seen(
     }
 }
 
-pub fn Square.nearest_seen(self, from: Spot, kind: Kind, second: Int) -> Landmark? {
+pub fn Square.nearest_seen(self, from: Spot, kind: Kind, second: Size) -> Landmark? {
   claim (result is none) == not @can_see_any(from, kind, second)
   claim if result is some(chosen) { @is_nearest_seen(chosen, from, kind, second) }
 

@@ -1,6 +1,6 @@
 import ./samples { at, small_square }
 
-fn nearest(from: Spot, kind: Kind, second: Int = 0) -> Spot? {
+fn nearest(from: Spot, kind: Kind, second: Size = 0) -> Spot? {
   small_square().nearest_seen(from, kind, second)?.spot
 }
 

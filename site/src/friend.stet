@@ -1,0 +1,92 @@
+// One lost friend. Only this file can move a friend or send from their phone, so the claims here
+// cover everything that they ever do.
+import ./clue { Clue, all_true }
+import ./person { Person }
+import ./phone { Message, Occasion, Phone, Reply }
+import ./spot { Spot }
+import ./square { Kind, Landmark, Square }
+import ./walk { step_toward }
+
+// `trail` has where they were at each second so far.
+pub type Friend {
+  pub readonly person: Person,
+  pub readonly square: Square,
+  pub readonly trail: List<Spot>,
+  pub readonly goal: Landmark? = none,
+  pub readonly phone: Phone,
+}
+  claim @trail.size > 0
+  // Every message is true of where its sender was when it was sent.
+  claim every message in @phone.messages {
+    message.second < @trail.size
+      and all_true(message.clues, @square, @trail[message.second], message.second)
+  }
+  // The path that's shown at midnight has no jumps in it.
+  claim every second in 1..@trail.size { @trail[second - 1].touches(@trail[second]) }
+
+pub fn Friend.new(person: Person, square: Square, start: Spot, bars: Size) -> Friend {
+  Friend { person, square, trail: [start], phone: Phone(bars) }
+}
+
+pub fn Friend.now(self) -> Size { @trail.size - 1 }
+pub fn Friend.spot(self) -> Spot { @trail[@now()] }
+pub fn Friend.is_home(self) -> Bool { @square.is_home(@spot()) }
+pub fn Friend.can_be_reached(self) -> Bool { not @phone.is_dead() and not @is_home() }
+
+pub fn Friend.say(edit self, occasion: Occasion, clues: List<Clue>) {
+  proved require all_true(clues, @square, @spot(), @now())
+
+  @phone.send(Message { second: @now(), occasion, clues })
+}
+
+// Someone who can't see any carries on as they were.
+pub fn Friend.head_for(edit self, kind: Kind) {
+  if @square.nearest_seen(@spot(), kind, @now()) is some(nearest) { @goal = nearest }
+}
+
+// What has to be so of someone who was `before`, and has just been sent to a kind of landmark.
+pub spec fn Friend.has_obeyed(self, kind: Kind, before: Friend) -> Bool {
+  if before.square.can_see_any(before.spot(), kind, before.now()) {
+    @goal is some(goal) and before.square.is_nearest_seen(goal, before.spot(), kind, before.now())
+  } else {
+    @goal == before.goal
+  }
+}
+
+pub fn Friend.receive(edit self, reply: Reply) {
+  proved require @can_be_reached()
+  claim @phone.bars == old @phone.bars - 1
+  claim match reply {
+    :ask(_) => @goal == old @goal
+    :send(kind) => @has_obeyed(kind, old self)
+  }
+
+  match reply {
+    :ask(kind) => @say(:answer(reply), [clue.answer(kind, @square, @spot(), @now())])
+    :send(kind) => {
+      @say(:answer(reply), [clue.yes_or_no(kind, @square, @spot(), @now())])
+      @head_for(kind)
+    }
+  }
+}
+
+// Lets a second pass. `waiting` has the spots of the friends who are standing still, since someone
+// who finds one of them at their goal goes over to join them.
+pub fn Friend.advance(edit self, waiting: [Spot]) {
+  claim @trail.size == old @trail.size + 1 and @trail[..@now()] == old @trail
+  claim if old @is_home() or old @goal is none { @spot() == old @spot() }
+
+  // Nobody gives up on their landmark until they're at it, or have run into the player.
+  claim if old @goal is some(goal) { @goal == goal or goal.is_beside(@spot()) or @is_home() }
+
+  here = @spot()
+  if @goal is some(goal) and not @is_home() {
+    companion = waiting.first_where(other => goal.is_beside(other))
+    next = step_toward(companion else goal.spot, here, @square, @trail.size)
+    has_arrived = if companion is some(other) { next == other } else { goal.is_beside(next) }
+    if has_arrived or @square.is_home(next) { @goal = none }
+    @trail.push(next)
+  } else {
+    @trail.push(here)
+  }
+}
