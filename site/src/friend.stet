@@ -33,6 +33,18 @@ pub fn Friend.spot(self) -> Spot { @trail[@now()] }
 pub fn Friend.is_home(self) -> Bool { @square.is_home(@spot()) }
 pub fn Friend.can_be_reached(self) -> Bool { not @phone.is_dead() and not @is_home() }
 
+// The message at `index`, and those before it that were sent without a step in between.
+pub fn Friend.messages_from_same_spot(self, index: Size) -> List<Message> {
+  require index < @phone.messages.size
+
+  sent = @phone.messages[index].second
+  @phone.messages[..=index].filter(message => @stood_still(message.second, sent))
+}
+
+fn Friend.stood_still(self, from: Size, until: Size) -> Bool {
+  from <= until < @trail.size and @trail[from..=until].all(spot => spot == @trail[until])
+}
+
 pub fn Friend.say(edit self, occasion: Occasion, clues: List<Clue>) {
   proved require all_true(clues, @square, @spot(), @now())
 

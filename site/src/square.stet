@@ -23,6 +23,10 @@ const reach = 2
 
 pub fn Landmark.is_beside(self, spot: Spot) -> Bool { spot.is_within(reach, @spot) }
 
+pub fn Square.landmark_beside(self, spot: Spot) -> Landmark? {
+  @landmarks.first_where(landmark => landmark.is_beside(spot))
+}
+
 pub fn Square.is_home(self, spot: Spot) -> Bool { spot.is_within(reach, @home) }
 
 // Only a clock is tall enough to be seen over the parade.

@@ -1,0 +1,61 @@
+// The messages that friends send without being asked.
+import ./clue { Clue, with_glimpse }
+import ./friend { Friend }
+import ./person { Person }
+import ./square { Kind }
+
+// Called once a second, after everyone has taken their step. `company` is who else is with them.
+pub fn speak_up(edit sender: Friend, company: List<Person>) {
+  last = copy sender.phone.messages.last() else return
+  has_moved = sender.now() > 0 and sender.trail[sender.now() - 1] != sender.spot()
+  is_restless = sender.now() - last.second >= sender.person.patience
+
+  if sender.is_home() {
+    if has_moved { sender.say(:found_you, [:with_you]) }
+  } else if sender.goal is not none {
+    if not has_moved and last.occasion != :held_up { complain_of_parade(edit sender) }
+  } else if has_moved {
+    sender.say(:arrived(company), look_around(sender))
+  } else if is_restless and company.is_empty() {
+    if last.occasion == :nag { wander(edit sender) } else { nag(edit sender) }
+  }
+}
+
+pub fn say_hello(edit sender: Friend) { sender.say(:hello, look_around(sender)) }
+
+// Two things: the landmark that they're at and one in sight, or else two in sight.
+fn look_around(sender: Friend) -> List<Clue> {
+  claim clue.all_true(result, sender.square, sender.spot(), sender.now())
+
+  (here, now) = (sender.spot(), sender.now())
+  first: List<Clue> = match sender.square.landmark_beside(here) {
+    some(landmark) => [:beside(landmark.kind)]
+    none => with_glimpse([], sender.square, here, now)
+  }
+
+  with_glimpse(first, sender.square, here, now)
+}
+
+fn complain_of_parade(edit sender: Friend) {
+  if sender.square.parade.is_passing(sender.spot(), sender.now()) {
+    sender.say(:held_up, [:by_parade])
+  }
+}
+
+fn nag(edit sender: Friend) {
+  said = sender.messages_from_same_spot(sender.phone.messages.size - 1)
+    .flat_map(message => message.clues)
+  sender.say(:nag, with_glimpse([], sender.square, sender.spot(), sender.now(), already_said: said))
+}
+
+// Nobody wanders to a fountain, or the game might win itself.
+fn wander(edit sender: Friend) {
+  (here, now) = (sender.spot(), sender.now())
+  sights = Kind.all.filter(
+    kind => kind != :fountain and clue.yes_or_no(kind, sender.square, here, now) is :sees(_)
+  )
+  if sights.is_empty() { return }
+  kind = sights[here.luck(now, sights.size)]
+  sender.say(:wandering, [clue.yes_or_no(kind, sender.square, here, now)])
+  sender.head_for(kind)
+}
