@@ -1,0 +1,57 @@
+// The places that are shaded for a message, and where a reply might send its sender.
+import ./clue { all_true, places_that_fit }
+import ./friend { Friend }
+import ./spot { Spot }
+import ./square { Kind, Square }
+
+// `possible` is everywhere that the message could have come from. `narrowed` is the part of that
+// which also fits all that the sender had said since they last moved.
+pub data Shade { possible: List<Spot>, narrowed: List<Spot> }
+
+pub fn of_message(sender: Friend, index: Size) -> Shade {
+  require index < sender.phone.messages.size
+  spec sent = sender.phone.messages[index]
+
+  // Both areas include the place that the message really came from.
+  claim result.possible.has(sender.trail[sent.second])
+  claim result.narrowed.has(sender.trail[sent.second])
+
+  // A spot is shaded just if the message would have been true there.
+  claim every spot: Spot {
+    result.possible.has(spot) == all_true(sent.clues, sender.square, spot, sent.second)
+  }
+
+  claim every spot in result.narrowed { result.possible.has(spot) }
+
+  message = sender.phone.messages[index]
+  said_here = sender.messages_from_same_spot(index)
+  possible = places_that_fit(message.clues, sender.square, message.second)
+  narrowed = possible.filter(
+    spot => said_here.all(earlier => all_true(earlier.clues, sender.square, spot, earlier.second))
+  )
+  Shade { possible, narrowed }
+}
+
+// The spots from which someone who's sent to a kind of landmark would pick the one at `landmark`.
+pub data Outcome { landmark: Spot, starts: List<Spot> }
+
+pub fn outcomes(places: [Spot], kind: Kind, square: Square, second: Size) -> List<Outcome> {
+  var starts = Map<Spot, List<Spot>>()
+  for place in places {
+    if square.nearest_seen(place, kind, second) is some(landmark) {
+      starts.get_or_insert(landmark.spot, []).push(place)
+    }
+  }
+
+  starts.map((landmark, spots) => Outcome { landmark, starts: spots })
+}
+
+// Rounding never turns a doubt into a certainty.
+pub fn percent(part: Size, whole: Size) -> Int {
+  require part <= whole and whole > 0
+  claim (result == 0) == (part == 0) and (result == 100) == (part == whole)
+
+  if part == 0 { return 0 }
+  if part == whole { return 100 }
+  ((part * 100 + whole / 2) / whole).clamp(1, 99)
+}
