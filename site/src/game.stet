@@ -1,0 +1,111 @@
+// One night in the square: the clock, and all the friends together.
+import ./chatter
+import ./friend { Friend }
+import ./person { Person }
+import ./phone { Reply }
+import ./spot { Spot }
+import ./square { Kind, Square }
+
+// The first messages come in one after another, this many seconds apart.
+const seconds_between_hellos = 4
+
+pub data Start { person: Person, spot: Spot, bars: Size }
+
+// `second` counts up from 0 to `midnight`.
+pub type Game {
+  pub readonly square: Square,
+  pub readonly friends: List<Friend>,
+  pub readonly second: Size = 0,
+  pub readonly midnight: Size,
+}
+  claim @second <= @midnight
+  // Everyone is in the square that's drawn, at the time that the clock shows.
+  claim every one in @friends { identical(one.square, @square) and one.now() == @second }
+
+pub fn Game.new(square: Square, starts: [Start], midnight: Size) -> Game {
+  var friends = starts.map(start => Friend(start.person, square, start.spot, start.bars))
+  if friends.size > 0 { chatter.say_hello(edit friends[0]) }
+  Game { square, friends, midnight }
+}
+
+pub fn Game.is_over(self) -> Bool { @second == @midnight }
+pub fn Game.found_count(self) -> Size { @friends.count(one => one.is_home()) }
+
+// Whether there's nobody left for the player to reply to.
+pub fn Game.is_settled(self) -> Bool { not @friends.any(one => one.can_be_reached()) }
+
+// Friends who have met hold on to each other. Being alike, they take the same steps from then on.
+fn are_together(one: Friend, other: Friend) -> Bool {
+  one.spot() == other.spot() and one.goal == other.goal
+}
+
+pub fn Game.company_of(self, one: Friend) -> List<Person> {
+  @friends
+    .filter(other => other.person != one.person and are_together(one, other))
+    .map(other => other.person)
+}
+
+// Returns false if the reply couldn't be sent.
+pub fn Game.reply(edit self, to: Size, reply: Reply) -> Bool {
+  require to < @friends.size
+  spec before = old @friends
+  claim @friends.size == before.size
+  claim result == (not old @is_over() and before[to].phone.bars > 0 and not before[to].is_home())
+  claim if not result { identical(self, old self) }
+
+  // It costs exactly one bar, and only to the friend that it's for.
+  claim if result { @friends[to].phone.bars == before[to].phone.bars - 1 }
+  claim every index in 0..before.size {
+    index == to or identical(@friends[index].phone, before[index].phone)
+  }
+
+  // Whoever is sent to a kind of landmark picks the nearest one that they can see.
+  claim if result and reply is :send(kind) {
+    every index in 0..before.size {
+      if are_together(before[to], before[index]) { @friends[index].has_obeyed(kind, before[index]) }
+    }
+  }
+
+  if @is_over() or not @friends[to].can_be_reached() { return false }
+  reader = copy @friends[to]
+  for index in 0..@friends.size {
+    if index == to {
+      @friends[index].receive(reply)
+    } else if reply is :send(kind) and are_together(reader, @friends[index]) {
+      @friends[index].head_for(kind)
+    }
+  }
+
+  true
+}
+
+pub fn Game.tick(edit self) {
+  // Time alone costs no battery.
+  claim @friends.size == old @friends.size
+  claim every index in 0..@friends.size {
+    @friends[index].phone.bars == (old @friends)[index].phone.bars
+  }
+
+  if @is_over() { return }
+  @move_everyone()
+  for index in 0..@friends.size {
+    if @second == index * seconds_between_hellos {
+      chatter.say_hello(edit @friends[index])
+    } else {
+      company = @company_of(@friends[index])
+      chatter.speak_up(edit @friends[index], company)
+    }
+  }
+}
+
+// They move one at a time, so that of two who reach a landmark at once, the second joins the first.
+fn Game.move_everyone(edit self) {
+  require @second < @midnight
+
+  for index in 0..@friends.size {
+    waiting = @friends.filter(one => one.goal is none).map(one => one.spot())
+    @friends[index].advance(waiting)
+  }
+
+  @second += 1
+}

@@ -1,0 +1,60 @@
+import ./samples { at, small_square }
+
+fn game_of(mia: Spot, jonas: Spot, mias_bars: Size = 3) -> Game {
+  starts = [
+    Start { person: :mia, spot: mia, bars: mias_bars },
+    Start { person: :jonas, spot: jonas, bars: 3 },
+  ]
+  Game(small_square(), starts, 200)
+}
+
+fn pass(edit night: Game, seconds: Int) {
+  for _ in 0..seconds { night.tick() }
+}
+
+test "the first messages come in one after another" {
+  var night = game_of(at(18, 10), at(8, 8))
+  pass(edit night, 3)
+  expect night.friends.map(one => one.phone.messages.size) == [1, 0]
+  pass(edit night, 1)
+  expect night.friends.map(one => one.phone.messages.size) == [1, 1]
+}
+
+test "a reply moves only the friend that it's for" {
+  var night = game_of(at(18, 10), at(8, 8))
+  expect night.reply(0, :send(:clock))
+  pass(edit night, 10)
+  expect night.friends[0].spot().is_within(2, at(12, 10)) and night.friends[1].spot() == at(8, 8)
+}
+
+test "a friend whose phone is dead can be fetched by another" {
+  var night = game_of(at(8, 8), at(20, 10), mias_bars: 1)
+  expect night.reply(0, :send(:clock))
+  pass(edit night, 10)
+  expect not night.reply(0, :send(:fountain))
+
+  expect night.reply(1, :send(:clock))
+  pass(edit night, 20)
+  expect night.friends[1].phone.messages.last()?.occasion == :arrived([:mia])
+
+  expect night.reply(1, :send(:fountain)) and not night.is_settled()
+  pass(edit night, 20)
+  expect night.found_count() == 2 and night.is_settled()
+  expect night.friends.map(one => one.phone.bars) == [0, 1]
+}
+
+test "two who reach a landmark in the same second, from opposite sides, still meet" {
+  var night = game_of(at(9, 10), at(15, 10))
+  expect night.reply(0, :send(:clock)) and night.reply(1, :send(:clock))
+  pass(edit night, 10)
+  expect night.company_of(night.friends[0]) == [:jonas]
+}
+
+test "nothing happens after midnight" {
+  var night = game_of(at(18, 10), at(40, 8))
+  pass(edit night, 200)
+  at_midnight = copy night
+  pass(edit night, 5)
+  expect not night.reply(1, :ask(:clock))
+  expect night.is_over() and night == at_midnight
+}
