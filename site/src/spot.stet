@@ -38,12 +38,15 @@ pub fn Spot.touches(self, other: Spot) -> Bool {
   (@x - other.x).abs() <= 1 and (@y - other.y).abs() <= 1
 }
 
-pub fn Spot.neighbors(self) -> List<Spot> {
-  claim every spot in result { @touches(spot) }
+// The other stones that are no more than `steps` away, across or down.
+pub fn Spot.surroundings(self, steps: Size) -> List<Spot> {
+  claim every spot in result {
+    (spot.x - @x).abs() <= steps and (spot.y - @y).abs() <= steps
+  }
 
   var found = List<Spot>()
-  for y in max(@y - 1, 0)..min(@y + 2, rows) {
-    for x in max(@x - 1, 0)..min(@x + 2, columns) {
+  for y in max(@y - steps, 0)..min(@y + steps + 1, rows) {
+    for x in max(@x - steps, 0)..min(@x + steps + 1, columns) {
       if x != @x or y != @y { found.push(Spot { x, y }) }
     }
   }

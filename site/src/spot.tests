@@ -1,9 +1,9 @@
 const middle = Spot { x: 10, y: 10 }
 
 expect every_spot().size == 49 * 31
-expect middle.neighbors().size == 8
-expect Spot { x: 0, y: 0 }.neighbors().size == 3
-expect Spot { x: 48, y: 5 }.neighbors().size == 5
+expect middle.surroundings(1).size == 8
+expect Spot { x: 0, y: 0 }.surroundings(1).size == 3
+expect Spot { x: 48, y: 5 }.surroundings(1).size == 5
 
 test "a distance is measured in a straight line" {
   expect middle.is_within(5, Spot { x: 13, y: 14 })

@@ -7,10 +7,10 @@ pub table Kind | noun: Str       | sight: Int {
   fountain     | "fountain"      | 10
   clock        | "clock"         | 13
   pretzels     | "pretzel stand" | 8
-  statue       | "statue"        | 9
-  tree         | "fir tree"      | 11
-  carousel     | "carousel"      | 10
-  balloons     | "balloon cart"  | 10
+  statue       | "statue"        | 11
+  tree         | "fir tree"      | 12
+  carousel     | "carousel"      | 11
+  balloons     | "balloon cart"  | 12
 }
 
 pub data Landmark { kind: Kind, spot: Spot }
@@ -19,7 +19,7 @@ pub data Landmark { kind: Kind, spot: Spot }
 pub data Square { landmarks: List<Landmark>, home: Spot, parade: Parade }
 
 // Someone who's this many steps from a landmark, or fewer, is at it.
-const reach = 2
+pub const reach = 2
 
 pub fn Landmark.is_beside(self, spot: Spot) -> Bool { spot.is_within(reach, @spot) }
 

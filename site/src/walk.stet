@@ -28,7 +28,7 @@ fn toward_curb(from: Spot, target: Spot) -> Spot {
 fn way_through_crowd(target: Spot, from: Spot, square: Square, second: Size) -> Spot {
   claim from.touches(result)
 
-  var steps = from.neighbors().filter(spot => is_open(spot, square))
+  var steps = from.surroundings(1).filter(spot => is_open(spot, square))
   steps.sort_by(spot => spot.squared_distance(target))
   [best, detour, ..] = steps else return from
   is_jostled = from.luck(second, 5) < 2 and not from.is_within(3, target)

@@ -1,0 +1,51 @@
+import ./phone { Reply }
+
+test "a square has four of everything, and the player is at a fountain" {
+  made = Night.quiet.new_game(each(1..=20)).square
+  expect Kind.all.all(kind => made.landmarks.count(one => one.kind == kind) == 4)
+  expect made.landmark_beside(made.home)?.kind == :fountain
+}
+
+test "a seed always gives the same game, and another seed gives another" {
+  expect Night.busy.new_game(7) == Night.busy.new_game(7)
+  expect Night.busy.new_game(7).square != Night.busy.new_game(8).square
+}
+
+fn send_the_best_way(edit played: Game, index: Size, routes: Routes) {
+  (here, now) = (played.friends[index].spot(), played.second)
+  fewest = routes.replies_from(here)
+  kind = Kind.all.first_where(one => routes.replies_by_way_of(one, here, now) == fewest) else return
+  _ = played.reply(index, :send(kind))
+}
+
+test "everyone can be brought home in time, by a player who knows where they are" {
+  var played = each(Night.quiet, :busy, :packed).new_game(each(1..=8))
+  routes = Routes(played.square)
+  while not played.is_over() {
+    turn = played.second % 10
+    if turn < played.friends.size and played.friends[turn].goal is none {
+      send_the_best_way(edit played, turn, routes)
+    }
+
+    played.tick()
+  }
+
+  expect played.found_count() == played.friends.size
+}
+
+test "whatever is replied, friends who have met never part, and nobody stays in the parade" {
+  seed = each(1..=12)
+  var dice = random.new(seed), played = Night.packed.new_game(seed)
+  while not played.is_over() {
+    companies = played.friends.map(one => played.company_of(one))
+    kind = Kind.all[dice.below(Kind.all.size)]
+    reply: Reply = if dice.chance(0.2) { :ask(kind) } else { :send(kind) }
+    if dice.chance(0.2) { _ = played.reply(dice.below(6), reply) }
+    played.tick()
+
+    for index, one in played.friends {
+      expect companies[index].all(other => played.company_of(one).has(other))
+      expect one.goal is not none or not parade.is_on_avenue(one.spot())
+    }
+  }
+}
