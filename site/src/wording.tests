@@ -1,0 +1,31 @@
+import ./phone { Occasion }
+
+fn mia_says(occasion: Occasion, clues: List<Clue>) -> Text {
+  of_message(Message { second: 0, occasion, clues }, :mia)
+}
+
+test "a message says each of its clues" {
+  expect mia_says(:hello, [:sees(:clock), :sees(:pretzels)])
+    == "Where did you all go?! I can see a clock and a pretzel stand."
+  expect mia_says(:arrived([]), [:beside(:tree), :sees(:statue)])
+    == "Made it. Where are you? I'm at a fir tree. I can see a statue."
+  expect mia_says(:held_up, [:by_parade])
+    == "I can't get through! The parade is right in front of me."
+  expect mia_says(:nag, []) == "Hellooo? Don't forget me!"
+}
+
+test "an answer's yes or no agrees with its clue" {
+  expect mia_says(:answer(:ask(:clock)), [:cannot_see(:clock)]) == "No. I can't see any clock."
+  expect mia_says(:answer(:ask(:clock)), [:nearest(:clock, :south, false)])
+    == "Yes! The nearest clock I can see is a way off, toward the river."
+  expect mia_says(:answer(:ask(:clock)), [:nearest(:clock, :west, true)])
+    == "Yes! The nearest clock I can see is quite close, toward the opera."
+  expect mia_says(:answer(:send(:clock)), [:cannot_see(:clock)])
+    == "Go where? I can't see any clock."
+  expect mia_says(:answer(:send(:clock)), [:sees(:clock)]) == "On my way! I can see a clock."
+}
+
+expect names([:mia]) == "Mia" and names([:mia, :otto, :zoe]) == "Mia, Otto and Zoe"
+
+expect [300, 61, 1, 0].map(left => clock_time(left))
+  == ["11:55:00", "11:58:59", "11:59:59", "12:00:00"]
