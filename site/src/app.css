@@ -1,0 +1,4 @@
+main {
+  display: grid;
+  height: 100dvh;
+}
