@@ -1,8 +1,18 @@
-import ./rules/night { Night }
+// A game of bringing lost friends together before midnight, by text message.
+import ./play
 import ./views/board { Board }
-
-var game = Night.quiet.new_game(1)
+import ./views/inbox { Inbox }
+import ./views/landmarks { Landmarks }
+import ./views/shading { Shading }
+import ./views/top_bar { TopBar }
 
 view Page() {
-  <main class="dark"><Board shown={@game.square}/></main>
+  <main class="dark">
+    <TopBar/>
+    <aside><Inbox/></aside>
+    <Board shown={play.game.square}>
+      <Shading area={play.area} color={play.friend.person.color}/>
+      <Landmarks/>
+    </Board>
+  </main>
 }

@@ -56,6 +56,6 @@ fn wander(edit sender: Friend) {
   )
   if sights.is_empty() { return }
   kind = sights[here.luck(now, sights.size)]
-  sender.say(:wandering, [clue.yes_or_no(kind, sender.square, here, now)])
+  sender.say(:wandering(kind), [clue.yes_or_no(kind, sender.square, here, now)])
   sender.head_for(kind)
 }

@@ -36,7 +36,7 @@ test "someone who's ignored nags, and then wanders off, at no cost to the batter
   expect mia.phone.messages[1..] == [Message { second: 34, occasion: :nag, clues: [] }]
   pass(edit mia, 1)
   expect mia.phone.messages[2]
-    == Message { second: 68, occasion: :wandering, clues: [:sees(:clock)] }
+    == Message { second: 68, occasion: :wandering(:clock), clues: [:sees(:clock)] }
   expect mia.goal?.spot == at(30, 10) and mia.phone.bars == 3
 }
 

@@ -76,11 +76,12 @@ pub fn with_glimpse(
 
   unmentioned =
     Kind.all.filter(kind => not mentions(clues, kind) and not mentions(already_said, kind))
-  in_sight = unmentioned.filter(kind => square.can_see_any(spot, kind, second))
-  if in_sight.size > 0 {
-    clues.push(:sees(in_sight[spot.luck(second, in_sight.size)]))
-  }
+  var in_sight = unmentioned.filter(kind => square.can_see_any(spot, kind, second))
 
+  // Two tall things can be seen from almost anywhere, so a second glimpse is of something small.
+  in_sight.sort_by(kind => kind.sight)
+  choices = if clues.is_empty() { in_sight.size } else { min(in_sight.size, 2) }
+  if choices > 0 { clues.push(:sees(in_sight[spot.luck(second, choices)])) }
   clues
 }
 

@@ -18,9 +18,9 @@ pub table Night | title: Str | friends: Size | minutes: Size | distance: Int | s
 
 const parade_start = 40
 
-// The same seed always gives the same game.
+// The same seed always gives the same game, and the same square on all three nights.
 pub fn Night.new_game(self, seed: Int) -> Game {
-  var dice = random.stream(seed, Int(self))
+  var dice = random.new(seed)
   made = layout.new_square(Parade { start: parade_start, length: @parade_length }, edit dice)
   Game(made, @scatter_friends(made, edit dice), @minutes * 60)
 }

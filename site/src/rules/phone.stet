@@ -13,7 +13,7 @@ pub type Occasion =
   | arrived(company: List<Person>)
   | held_up
   | nag
-  | wandering
+  | wandering(kind: Kind)
   | found_you
 
 // A message doesn't hold its sender's position, so nothing that's drawn from it can give that away.

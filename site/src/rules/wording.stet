@@ -26,7 +26,7 @@ pub fn opening(message: Message, sender: Person) -> Text {
     :arrived(company) => "Made it, and I'm with {names(company)}!"
     :held_up => "I can't get through!"
     :nag => nag(sender)
-    :wandering => "I'm going for a look at something."
+    :wandering(kind) => "I can't stand here all night. Off to the {kind.noun}!"
     :found_you => cheer(sender)
   }
 }

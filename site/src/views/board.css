@@ -1,5 +1,6 @@
 .stage {
   container-type: size;
+  grid-area: stage;
   display: grid;
   place-items: center;
 }

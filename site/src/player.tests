@@ -1,0 +1,44 @@
+// Helpers for page tests, which read the drawing back as rows and columns.
+import test_tabs { BrowserTab, css, open_tab }
+
+// In square 1, the player's fountain is at (28, 10). Mia starts at (9, 15) and Jonas at (40, 1).
+pub const clocks: List<(Int, Int)> = [(20, 8), (20, 21), (28, 27), (37, 17)]
+pub const pretzel_stands: List<(Int, Int)> = [(5, 2), (10, 19), (28, 3), (35, 12)]
+pub const fountains: List<(Int, Int)> = [(4, 20), (19, 27), (28, 10), (43, 26)]
+
+pub fn start_game() -> BrowserTab { open_tab("/?square=1") }
+
+// The stones that a path goes through.
+pub fn stones(tab: BrowserTab, selector: Str) -> List<(Int, Int)> {
+  path = tab.attribute(css(selector), "d") else panic("{selector} isn't a path")
+  numbers = path
+    .replace("h0", " ")
+    .replace("M", " ")
+    .replace("L", " ")
+    .words()
+    .list()
+    .map(word => word.to_int() else panic("{word} isn't a number"))
+  List.filled_by(numbers.size / 2, index => (numbers[index * 2] / 20, numbers[index * 2 + 1] / 20))
+}
+
+pub fn stones_where(is_wanted: fn((Int, Int)) -> Bool) -> List<(Int, Int)> {
+  List
+    .filled_by(49 * 31, index => (Int(index % 49), Int(index / 49)))
+    .filter(stone => is_wanted(stone))
+}
+
+pub fn squared_gap(from: (Int, Int), to: (Int, Int)) -> Int {
+  (from.0 - to.0).pow(2) + (from.1 - to.1).pow(2)
+}
+
+pub fn is_near(stone: (Int, Int), steps: Int, landmarks: [(Int, Int)]) -> Bool {
+  landmarks.any(landmark => squared_gap(stone, landmark) <= steps * steps)
+}
+
+pub fn selected_clues(tab: BrowserTab) -> List<Text> {
+  tab.texts(css(".received[aria-pressed=true] strong"))
+}
+
+pub fn news(tab: BrowserTab) -> List<Text> { tab.texts(css(".contact small")) }
+
+pub fn open_thread(tab: BrowserTab, name: Str) { tab.click(css(".contact b", text: name)) }

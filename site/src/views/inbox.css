@@ -1,0 +1,101 @@
+.friends {
+  display: grid;
+  flex: none;
+  grid-template-columns: 1fr 1fr;
+  gap: 6px;
+  margin: 0;
+  padding: 10px;
+  border-bottom: 1px solid var(--border);
+  box-shadow: none;
+}
+
+.friends :global([role="tab"]) {
+  display: block;
+  height: auto;
+  margin: 0;
+  padding: 0;
+  border: 0;
+  border-radius: var(--radius);
+  box-shadow: none;
+}
+
+.contact {
+  position: relative;
+  display: grid;
+  grid-template: "face name battery" "face news news" / auto 1fr auto;
+  gap: 0 8px;
+  align-items: center;
+  padding: 6px 9px 6px 7px;
+  border: 2px solid transparent;
+  border-radius: var(--radius);
+  background: var(--popover);
+  color: var(--foreground);
+  line-height: 1.25;
+  text-align: start;
+}
+
+.contact:hover { background: var(--accent) }
+
+:global([aria-selected="true"]) > .contact {
+  border-color: var(--friend);
+  background: var(--accent);
+}
+
+.face {
+  grid-area: face;
+  background: var(--friend);
+  color: var(--ink);
+  font-weight: 700;
+}
+
+b { grid-area: name }
+small { grid-area: news; color: var(--muted-foreground); font-weight: 400 }
+.home small { color: var(--gold); font-weight: 700 }
+
+.unread {
+  position: absolute;
+  top: -1px;
+  left: 27px;
+  min-width: 17px;
+  border-radius: 9px;
+  background: #e0294b;
+  color: white;
+  font: 700 11px/17px var(--font-sans);
+  text-align: center;
+  animation: buzz 0.12s 4 alternate;
+}
+
+@keyframes buzz {
+  to { transform: scale(1.5) rotate(12deg) }
+}
+
+.battery {
+  position: relative;
+  display: flex;
+  grid-area: battery;
+  gap: 1px;
+  padding: 2px;
+  border: 1px solid;
+  border-radius: 3px;
+  color: #cfeedd;
+}
+
+.battery::after {
+  content: "";
+  position: absolute;
+  inset: 4px -3px 4px 100%;
+  background: currentColor;
+}
+
+.battery.low { color: var(--alarm) }
+i { width: 4px; height: 9px; background: currentColor; opacity: 0.13; transition: opacity 0.6s }
+i.full { opacity: 1 }
+
+.conversation {
+  display: flex;
+  flex: 1;
+  flex-direction: column;
+  min-height: 0;
+  margin: 0;
+  padding: 0;
+}

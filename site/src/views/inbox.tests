@@ -1,0 +1,47 @@
+import test_tabs { css, wait }
+import ../player { is_near, news, open_thread, selected_clues, start_game, stones, stones_where }
+
+with test_tabs
+
+fn sees_fountain_and_pretzels(stone: (Int, Int)) -> Bool {
+  is_near(stone, 10, player.fountains) and is_near(stone, 8, player.pretzel_stands)
+}
+
+test "a message shades just the places from which it's true" {
+  tab = start_game()
+  expect selected_clues(tab) == ["I can see a fountain and a pretzel stand."]
+  expect stones(tab, "path.possible") == stones_where(sees_fountain_and_pretzels)
+  expect stones(tab, "path.narrowed") == stones_where(sees_fountain_and_pretzels)
+}
+
+test "a new message is selected, and the one before it narrows its area" {
+  tab = start_game()
+  wait(34s)
+  expect selected_clues(tab) == ["I can see a clock."]
+  expect tab.texts(css(".received time")) == ["11:56:00", "11:56:34"]
+  sees_clock = stones_where(stone => is_near(stone, 13, player.clocks))
+  expect stones(tab, "path.possible") == sees_clock
+  expect stones(tab, "path.narrowed") == sees_clock.filter(sees_fountain_and_pretzels)
+}
+
+test "an older message stays selected while others come, until the player moves on" {
+  tab = start_game()
+  wait(34s)
+  tab.click(css(".received time", text: "11:56:00"))
+  wait(34s)
+  expect stones(tab, "path.possible") == stones_where(sees_fountain_and_pretzels)
+  open_thread(tab, "Otto")
+  expect selected_clues(tab) == ["I can see a fountain."]
+}
+
+test "messages pile up until they're read" {
+  tab = start_game()
+  expect news(tab) == ["Waiting", "No word yet", "No word yet", "No word yet"]
+  wait(40s)
+  expect tab.texts(css(".time")) == ["11:56:40"]
+  expect news(tab) == ["Restless", "Waiting", "Restless", "Waiting"]
+  expect tab.texts(css(".unread")) == ["1", "2", "1"]
+  open_thread(tab, "Priya")
+  open_thread(tab, "Jonas")
+  expect tab.texts(css(".unread")) == ["1"]
+}

@@ -1,0 +1,29 @@
+header {
+  display: grid;
+  grid-area: bar;
+  grid-template-columns: 1fr auto 1fr;
+  gap: 12px;
+  align-items: center;
+}
+
+h1, p { margin: 0; white-space: nowrap }
+h1 { font: italic 600 1.4rem var(--font-heading) }
+
+.time {
+  color: var(--gold);
+  font-size: 1.9rem;
+  font-variant-numeric: tabular-nums;
+  font-weight: 700;
+  line-height: 1.2;
+}
+
+.time.late { color: var(--alarm) }
+
+.tools {
+  display: flex;
+  gap: 4px;
+  align-items: center;
+  justify-content: end;
+}
+
+.score { margin-inline-end: 8px; font-weight: 600 }
