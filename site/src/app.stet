@@ -3,6 +3,7 @@ import ./play
 import ./views/board { Board }
 import ./views/inbox { Inbox }
 import ./views/landmarks { Landmarks }
+import ./views/reply_menu { ReplyMenu }
 import ./views/shading { Shading }
 import ./views/top_bar { TopBar }
 
@@ -14,5 +15,6 @@ view Page() {
       <Shading area={play.area} color={play.friend.person.color}/>
       <Landmarks/>
     </Board>
+    <ReplyMenu/>
   </main>
 }

@@ -1,6 +1,7 @@
 // The game that's being played, and which message the player is looking at.
 import router
 import ./rules/night { Night }
+import ./rules/phone { Reply }
 import ./rules/shade
 
 // Squares are numbered, so that one can be shared as /?square=1234.
@@ -41,6 +42,10 @@ pub fn select_message(index: Size) {
 pub fn unread_count(index: Size) -> Int {
   if index == @chosen { return 0 }
   @game.friends[index].phone.messages.size - (@read_counts.get(index) else 0)
+}
+
+pub fn reply(words: Reply) {
+  if @game.reply(@chosen, words) { @older_message = none }
 }
 
 task keep_time {

@@ -42,3 +42,21 @@ pub fn selected_clues(tab: BrowserTab) -> List<Text> {
 pub fn news(tab: BrowserTab) -> List<Text> { tab.texts(css(".contact small")) }
 
 pub fn open_thread(tab: BrowserTab, name: Str) { tab.click(css(".contact b", text: name)) }
+
+pub fn send(tab: BrowserTab, noun: Str) {
+  tab.click("{noun} 1")
+  tab.click("Go to the {noun}!")
+}
+
+pub fn ask(tab: BrowserTab, noun: Str) {
+  tab.click("{noun} 1")
+  tab.click("Can you see a {noun}?")
+}
+
+// The bars that are drawn full in each friend's battery.
+pub fn bars(tab: BrowserTab) -> List<Int> {
+  List.filled_by(
+    tab.count(css(".contact")),
+    index => Int(tab.count(css("[role=tab]:nth-child({index + 1}) i.full"))),
+  )
+}

@@ -1,3 +1,14 @@
+.landmark {
+  outline: none;
+  cursor: pointer;
+  pointer-events: all;
+  -webkit-tap-highlight-color: transparent;
+}
+
+.landmark:focus-visible > circle { stroke: white; stroke-width: 3 }
+.figure { transition: scale 0.15s }
+.landmark:hover .figure { scale: 1.15 }
+
 .you circle {
   fill: none;
   stroke: var(--gold);

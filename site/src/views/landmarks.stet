@@ -1,20 +1,49 @@
-// The landmarks, and the sign over the player's fountain.
+// The landmarks, which the player taps to reply, and the sign over the player's fountain.
 import ../play
+import ../rules/square { Landmark }
 import ./canvas { Layer, point }
 import ./figures { Figure }
 
+// The place in the square's list of the landmark whose menu is open.
+pub var tapped: Size? = none
+
+pub fn close_menu() { @tapped = none }
+
 pub view Landmarks() {
   <Layer role="group" aria-label="Landmarks">
-    for landmark in play.game.square.landmarks key point(landmark.spot) {
-      <g class="landmark" transform="translate({point(landmark.spot)})">
-        <circle r="52" fill="url(#lamplight)"/>
-        <Figure kind={landmark.kind}/>
-      </g>
+    for index, landmark in play.game.square.landmarks key index {
+      <LandmarkButton landmark={landmark} index={index}/>
     }
     <g class="you" transform="translate({point(play.game.square.home)})">
       <circle r="46"/>
-      <path d="M-24 -70h48a5 5 0 0 1 5 5v16a5 5 0 0 1 -5 5h-17l-7 8l-7 -8h-17a5 5 0 0 1 -5 -5v-16a5 5 0 0 1 5 -5z"/>
+      <path d="M-24 -70h48q5 0 5 5v16q0 5 -5 5h-17l-7 8l-7 -8h-17q-5 0 -5 -5v-16q0 -5 5 -5z"/>
       <text y="-51">"YOU"</text>
     </g>
   </Layer>
+}
+
+view LandmarkButton(landmark: Landmark, index: Size) {
+  number = play.game.square.landmarks[..=index].count(other => other.kind == landmark.kind)
+
+  <g
+    id="landmark-{index}"
+    class="landmark"
+    transform="translate({point(landmark.spot)})"
+    role="button"
+    tabindex="0"
+    aria-label="{landmark.kind.noun} {number}"
+    aria-haspopup="menu"
+    on.pointerdown={keep_from_zooming(event)}
+    on.click={@tapped = index}
+    on.keydown.enter.prevent={@tapped = index}
+    on.keydown.space.prevent={@tapped = index}
+  >
+    <circle r="50" fill="url(#lamplight)"/>
+    <g class="figure"><Figure kind={landmark.kind}/></g>
+  </g>
+}
+
+// A hasty double click on a landmark isn't a wish to zoom. A finger may be starting a pinch.
+fn keep_from_zooming(event: PointerEvent) {
+  if not event.touch { event.stop_propagation() }
 }
