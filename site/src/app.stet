@@ -1,6 +1,8 @@
 // A game of bringing lost friends together before midnight, by text message.
 import ./play
 import ./views/board { Board }
+import ./views/forecast { Odds, SightLines }
+import ./views/hint { Hint }
 import ./views/inbox { Inbox }
 import ./views/landmarks { Landmarks }
 import ./views/reply_menu { ReplyMenu }
@@ -10,10 +12,12 @@ import ./views/top_bar { TopBar }
 view Page() {
   <main class="dark">
     <TopBar/>
-    <aside><Inbox/></aside>
+    <aside><Inbox/><Hint/></aside>
     <Board shown={play.game.square}>
       <Shading area={play.area} color={play.friend.person.color}/>
+      <SightLines/>
       <Landmarks/>
+      <Odds/>
     </Board>
     <ReplyMenu/>
   </main>

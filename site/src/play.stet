@@ -25,6 +25,9 @@ pub live message_index: Size = @older_message else (@friend.phone.messages.size 
 pub live area = shade.of_message(@friend, @message_index)
 pub live seconds_left = @game.midnight - @game.second
 
+// Whether a reply would reach the chosen friend in the area that's shaded.
+pub live is_area_current = @friend.can_be_reached() and @friend.has_stayed_since(@message_index)
+
 fn linked_square() -> SquareNumber? { SquareNumber.of(try (try router.query("square")).to_int()) }
 fn any_square() -> SquareNumber { 1 + Random.below(square_count) }
 

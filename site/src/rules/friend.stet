@@ -41,6 +41,11 @@ pub fn Friend.messages_from_same_spot(self, index: Size) -> List<Message> {
   @phone.messages[..=index].filter(message => @stood_still(message.second, sent))
 }
 
+// Whether they're still standing where they sent the message at `index` from.
+pub fn Friend.has_stayed_since(self, index: Size) -> Bool {
+  @goal is none and @stood_still(@phone.messages[index].second, @now())
+}
+
 fn Friend.stood_still(self, from: Size, until: Size) -> Bool {
   from <= until < @trail.size and @trail[from..=until].all(spot => spot == @trail[until])
 }

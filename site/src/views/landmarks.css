@@ -6,8 +6,9 @@
 }
 
 .landmark:focus-visible > circle { stroke: white; stroke-width: 3 }
-.figure { transition: scale 0.15s }
-.landmark:hover .figure { scale: 1.15 }
+.figure { transition: scale 0.15s, opacity 0.15s }
+.twin .figure { scale: 1.15 }
+.faded .figure { opacity: 0.6 }
 
 .you circle {
   fill: none;

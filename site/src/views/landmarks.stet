@@ -1,11 +1,18 @@
 // The landmarks, which the player taps to reply, and the sign over the player's fountain.
 import ../play
-import ../rules/square { Landmark }
+import ../rules/square { Kind, Landmark }
 import ./canvas { Layer, point }
 import ./figures { Figure }
 
 // The place in the square's list of the landmark whose menu is open.
 pub var tapped: Size? = none
+
+// The one that the pointer is over, or that the keyboard has moved to.
+var pointed_at: Size? = none
+
+// The kind that the player seems to be thinking about.
+pub live considered: Kind? =
+  (@tapped else @pointed_at).map(index => play.game.square.landmarks[index].kind)
 
 pub fn close_menu() { @tapped = none }
 
@@ -28,11 +35,17 @@ view LandmarkButton(landmark: Landmark, index: Size) {
   <g
     id="landmark-{index}"
     class="landmark"
+    class.twin={@considered == landmark.kind}
+    class.faded={@considered is some(kind) and kind != landmark.kind}
     transform="translate({point(landmark.spot)})"
     role="button"
     tabindex="0"
     aria-label="{landmark.kind.noun} {number}"
     aria-haspopup="menu"
+    on.pointerenter={@pointed_at = index}
+    on.pointerleave={@pointed_at = none}
+    on.keyup={if event.key == "Tab" { @pointed_at = index }}
+    on.blur={@pointed_at = none}
     on.pointerdown={keep_from_zooming(event)}
     on.click={@tapped = index}
     on.keydown.enter.prevent={@tapped = index}

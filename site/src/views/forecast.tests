@@ -1,0 +1,47 @@
+import test_tabs { BrowserTab, css, wait }
+import ../player { is_near, send, squared_gap, start_game, stones }
+
+with test_tabs
+
+fn odds_at(tab: BrowserTab, x: Int, y: Int) -> List<Text> {
+  tab.texts(css(".odds[transform='translate({x * 20 + 10} {y * 20 + 10})']"))
+}
+
+fn share(part: Int, whole: Int) -> Text { "{(F64(part) * 100.0 / F64(whole)).to_fixed(0)}%" }
+
+test "each clock shows the share of the bright dots from which it would be picked" {
+  tab = start_game()
+  bright = stones(tab, "path.narrowed")
+  tab.hover("clock 1")
+  for clock in player.clocks {
+    picked = bright.count(
+      dot => is_near(dot, 13, [clock])
+        and player.clocks.min_by(other => squared_gap(dot, other)) == clock
+    )
+    expected: List<Text> = if picked == 0 { [] } else { [share(picked, bright.size)] }
+    expect odds_at(tab, clock.0, clock.1) == expected
+  }
+
+  blind = bright.count(dot => not is_near(dot, 13, player.clocks))
+  expect tab.texts(css(".hint")) == [
+    "Mia could end up at 3 different clocks, and will pick the nearest. "
+      + "From {share(blind, bright.size)} of the bright dots, none is in sight.",
+  ]
+  expect tab.count(css("circle.range[r='260']")) == 4
+
+  tab.hover(css("h1"))
+  expect tab.count(css(".odds")) == 0 and tab.has_text(css(".hint"), "Tap a landmark")
+}
+
+test "there are no odds for someone who has left the shaded area" {
+  tab = start_game()
+  send(tab, "clock")
+  tab.hover("statue 2")
+  expect tab.count(css(".odds")) == 0 and tab.has_text(css(".hint"), "Mia is walking")
+
+  wait(20s)
+  expect tab.count(css(".odds")) > 0
+  tab.click(css(".received", showing: "Where did you all go"))
+  tab.hover("statue 2")
+  expect tab.count(css(".odds")) == 0 and tab.is_visible("Mia has moved since sending this.")
+}

@@ -1,0 +1,10 @@
+.hint {
+  flex: none;
+  min-height: calc(3lh + 20px);
+  margin: 0;
+  padding: 10px 14px;
+  border-top: 1px solid var(--border);
+  background: var(--popover);
+  color: #d5d7ee;
+  line-height: 1.35;
+}
