@@ -14,12 +14,14 @@
   --accent: #323868;
   --border: #2e3360;
   --sidebar: #151833;
+  --secondary: #242952;
+  --secondary-foreground: #f1eff9;
   --primary: #ffd166;
   --primary-text: #ffd166;
   --primary-foreground: #15132b;
   --gold: #ffd166;
   --ink: #15132b;
-  --alarm: #ff7b7b;
+  --destructive: #ff7b7b;
   --radius: 0.7rem;
   --font-heading: "Iowan Old Style", "Palatino Linotype", Palatino, Georgia, serif;
 }

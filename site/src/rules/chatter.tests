@@ -33,10 +33,10 @@ test "someone who arrives says so once, and names something else in sight" {
 test "someone who's ignored nags, and then wanders off, at no cost to the battery" {
   var mia = mia_at(at(42, 10))
   pass(edit mia, 67)
-  expect mia.phone.messages[1..] == [Message { second: 34, occasion: :nag, clues: [] }]
+  expect mia.phone.messages[1..] is [Message { second: 34, occasion: :nag, clues: [], .. }]
   pass(edit mia, 1)
   expect mia.phone.messages[2]
-    == Message { second: 68, occasion: :wandering(:clock), clues: [:sees(:clock)] }
+    is Message { second: 68, occasion: :wandering(:clock), clues: [:sees(:clock)], .. }
   expect mia.goal?.spot == at(30, 10) and mia.phone.bars == 3
 }
 

@@ -6,14 +6,18 @@ import ./phone { Message, Occasion, Phone, Reply }
 import ./spot { Spot }
 import ./square { Kind, Landmark, Square }
 import ./walk { step_toward }
+import ./whereabouts { Whereabouts }
 
-// `trail` has where they were at each second so far.
+// `trail` has where they were at each second so far, and `goal` is where they're going. `known` and
+// `possible_goals` are as much of that as their messages have given away.
 pub type Friend {
   pub readonly person: Person,
   pub readonly square: Square,
   pub readonly trail: List<Spot>,
   pub readonly goal: Landmark? = none,
   pub readonly phone: Phone,
+  known: Whereabouts,
+  possible_goals: List<Spot> = [],
 }
   claim @trail.size > 0
   // Every message is true of where its sender was when it was sent.
@@ -21,11 +25,19 @@ pub type Friend {
     message.second < @trail.size
       and all_true(message.clues, @square, @trail[message.second], message.second)
   }
+  // What's worked out from the messages never rules out the truth.
+  claim @known.includes(@trail[@trail.size - 1])
+  claim if @goal is some(goal) { @possible_goals.has(goal.spot) }
+  claim every message in @phone.messages { message.narrowed.has(@trail[message.second]) }
+  // Nor does it keep a place from which the message would be false.
+  claim every message in @phone.messages {
+    every spot in message.narrowed { all_true(message.clues, @square, spot, message.second) }
+  }
   // The path that's shown at midnight has no jumps in it.
   claim every second in 1..@trail.size { @trail[second - 1].touches(@trail[second]) }
 
 pub fn Friend.new(person: Person, square: Square, start: Spot, bars: Size) -> Friend {
-  Friend { person, square, trail: [start], phone: Phone(bars) }
+  Friend { person, square, trail: [start], phone: Phone(bars), known: whereabouts.anywhere() }
 }
 
 pub fn Friend.now(self) -> Size { @trail.size - 1 }
@@ -53,12 +65,17 @@ fn Friend.stood_still(self, from: Size, until: Size) -> Bool {
 pub fn Friend.say(edit self, occasion: Occasion, clues: List<Clue>) {
   proved require all_true(clues, @square, @spot(), @now())
 
-  @phone.send(Message { second: @now(), occasion, clues })
+  narrowed = @known.given(clues, @square, @now())
+  @known = Whereabouts { places: narrowed }
+  @phone.send(Message { second: @now(), occasion, clues, narrowed })
 }
 
 // Someone who can't see any carries on as they were.
 pub fn Friend.head_for(edit self, kind: Kind) {
-  if @square.nearest_seen(@spot(), kind, @now()) is some(nearest) { @goal = nearest }
+  now = @now()
+  nearest = @square.nearest_seen(@spot(), kind, now) else return
+  @possible_goals = @known.destinations(kind, @square, now)
+  @goal = nearest
 }
 
 // What has to be so of someone who was `before`, and has just been sent to a kind of landmark.
@@ -101,6 +118,8 @@ pub fn Friend.advance(edit self, waiting: [Spot]) {
     companion = waiting.first_where(other => goal.is_beside(other))
     next = step_toward(companion else goal.spot, here, @square, @trail.size)
     has_arrived = if companion is some(other) { next == other } else { goal.is_beside(next) }
+    @known.allow_a_step()
+    if has_arrived { @known = whereabouts.beside_one_of(@possible_goals) }
     if has_arrived or @square.is_home(next) { @goal = none }
     @trail.push(next)
   } else {

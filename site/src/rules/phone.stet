@@ -1,6 +1,7 @@
 // A friend's phone: the messages that it has sent, and what's left of its battery.
 import ./clue { Clue }
 import ./person { Person }
+import ./spot { Spot }
 import ./square { Kind }
 
 // The two things that the player can say.
@@ -17,7 +18,8 @@ pub type Occasion =
   | found_you
 
 // A message doesn't hold its sender's position, so nothing that's drawn from it can give that away.
-pub data Message { second: Size, occasion: Occasion, clues: List<Clue> }
+// `narrowed` has the places that fit both it and the conversation before it.
+pub data Message { second: Size, occasion: Occasion, clues: List<Clue>, narrowed: List<Spot> = [] }
 
 pub fn Message.is_answer(self) -> Bool { @occasion is :answer(_) }
 

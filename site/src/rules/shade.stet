@@ -5,7 +5,7 @@ import ./spot { Spot }
 import ./square { Kind, Square }
 
 // `possible` is everywhere that the message could have come from. `narrowed` is the part of that
-// which also fits all that the sender had said since they last moved.
+// which also fits the conversation before it.
 pub data Shade { possible: List<Spot>, narrowed: List<Spot> }
 
 pub fn of_message(sender: Friend, index: Size) -> Shade {
@@ -24,12 +24,8 @@ pub fn of_message(sender: Friend, index: Size) -> Shade {
   claim every spot in result.narrowed { result.possible.has(spot) }
 
   message = sender.phone.messages[index]
-  said_here = sender.messages_from_same_spot(index)
   possible = places_that_fit(message.clues, sender.square, message.second)
-  narrowed = possible.filter(
-    spot => said_here.all(earlier => all_true(earlier.clues, sender.square, spot, earlier.second))
-  )
-  Shade { possible, narrowed }
+  Shade { possible, narrowed: message.narrowed }
 }
 
 // The spots from which someone who's sent to a kind of landmark would pick the one at `landmark`.

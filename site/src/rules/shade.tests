@@ -1,16 +1,15 @@
 import ./samples { at, small_square }
 
-fn mia_asked_twice(walks_between: Bool) -> Friend {
+fn mia_asked_twice() -> Friend {
   var mia = Friend(:mia, small_square(), at(30, 12), 5)
   mia.receive(:ask(:fountain))
-  if walks_between { mia.head_for(:clock) }
   mia.advance([])
   mia.receive(:ask(:clock))
   mia
 }
 
 test "what was said from the same spot narrows the area" {
-  area = of_message(mia_asked_twice(false), 1)
+  area = of_message(mia_asked_twice(), 1)
   expect area.possible.size == 26
 
   // Of the stones at the western clock, only one is out of sight of both fountains.
@@ -18,13 +17,28 @@ test "what was said from the same spot narrows the area" {
   expect area.narrowed.count(spot => spot.x > 24) == 13
 }
 
-test "what was said before a walk doesn't" {
-  area = of_message(mia_asked_twice(true), 1)
-  expect area.narrowed == area.possible
+test "it counts for less with each step that's taken" {
+  var mia = mia_asked_twice()
+  mia.head_for(:pretzels)
+  mia.advance([])
+  mia.receive(:ask(:fountain))
+  area = of_message(mia, 2)
+  expect area.narrowed.has(at(30, 13)) and not area.narrowed.has(at(30, 14))
 }
 
-test "nor does what was said later" {
-  area = of_message(mia_asked_twice(false), 0)
+test "after a walk, only the landmarks that could have been picked stay bright" {
+  var mia = Friend(:mia, small_square(), at(30, 15), 5)
+  mia.receive(:ask(:pretzels))
+  mia.receive(:ask(:fountain))
+  mia.receive(:send(:clock))
+  for _ in 0..20 { mia.advance([]) }
+  mia.receive(:ask(:clock))
+  area = of_message(mia, 3)
+  expect area.possible.size == 26 and area.narrowed == area.possible.filter(spot => spot.x > 24)
+}
+
+test "what was said later doesn't narrow it" {
+  area = of_message(mia_asked_twice(), 0)
   expect area.narrowed == area.possible
 }
 

@@ -42,8 +42,7 @@ fn chances(kind: Kind) -> Text {
 
   picks = match forecast.outcomes.size {
     1 => "There's only one {kind.noun} that {@name} could pick."
-    else =>
-      "{@name} could end up at {forecast.outcomes.size} different {kind.noun}s, and will pick the nearest."
+    else => "{@name} could end up at {forecast.outcomes.size} different {kind.noun}s, and will pick the nearest."
   }
 
   if blind == 0 { return picks }

@@ -87,7 +87,7 @@ small { grid-area: news; color: var(--muted-foreground); font-weight: 400 }
   background: currentColor;
 }
 
-.battery.low { color: var(--alarm) }
+.battery.low { color: var(--destructive) }
 i { width: 4px; height: 9px; background: currentColor; opacity: 0.13; transition: opacity 0.6s }
 i.full { opacity: 1 }
 

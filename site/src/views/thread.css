@@ -46,7 +46,7 @@ time { font-size: 0.72rem; opacity: 0.75 }
   text-align: center;
 }
 
-.ending.dead { color: var(--alarm) }
+.ending.dead { color: var(--destructive) }
 
 @keyframes arrive {
   from { opacity: 0; transform: scale(0.92) }

@@ -17,7 +17,7 @@ h1 { font: italic 600 1.4rem var(--font-heading) }
   line-height: 1.2;
 }
 
-.time.late { color: var(--alarm) }
+.time.late { color: var(--destructive) }
 
 .tools {
   display: flex;

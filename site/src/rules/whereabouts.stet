@@ -1,0 +1,60 @@
+// What a player with a good memory could work out about where a friend is. Nothing in this file is
+// ever told the friend's real position.
+import ./clue { Clue, all_true, places_that_fit }
+import ./spot { Spot, columns, every_spot }
+import ./square { Kind, Landmark, Square, reach }
+
+// The friend is no more than `steps` from one of `places`.
+pub data Whereabouts { places: List<Spot>, steps: Size = 0 }
+
+pub fn Whereabouts.includes(self, spot: Spot) -> Bool {
+  @places.any(place => (place.x - spot.x).abs() <= @steps and (place.y - spot.y).abs() <= @steps)
+}
+
+pub fn anywhere() -> Whereabouts {
+  claim every spot: Spot { result.includes(spot) }
+
+  Whereabouts { places: [Spot { x: 0, y: 0 }], steps: columns }
+}
+
+pub fn beside_one_of(places: List<Spot>) -> Whereabouts {
+  claim every place in places {
+    every spot: Spot {
+      if spot.is_within(reach, place) { result.includes(spot) }
+    }
+  }
+
+  Whereabouts { places, steps: reach }
+}
+
+pub fn Whereabouts.allow_a_step(edit self) {
+  claim every from: Spot {
+    every to: Spot {
+      if (old self).includes(from) and from.touches(to) { @includes(to) }
+    }
+  }
+
+  @steps = min(@steps + 1, columns)
+}
+
+pub fn Whereabouts.given(self, clues: [Clue], square: Square, second: Size) -> List<Spot> {
+  claim every spot: Spot {
+    result.has(spot) == (@includes(spot) and all_true(clues, square, spot, second))
+  }
+
+  places_that_fit(clues, square, second).filter(spot => @includes(spot))
+}
+
+// The spots of the landmarks that the friend might pick, if they were sent to this kind.
+pub fn Whereabouts.destinations(self, kind: Kind, square: Square, second: Size) -> List<Spot> {
+  claim every spot: Spot {
+    if @includes(spot) and square.nearest_seen(spot, kind, second) is some(picked) {
+      result.has(picked.spot)
+    }
+  }
+
+  picks = every_spot()
+    .filter(spot => @includes(spot))
+    .map(spot => square.nearest_seen(spot, kind, second))
+  square.landmarks.filter(landmark => picks.has(some(landmark))).map(landmark => landmark.spot)
+}
