@@ -3,8 +3,7 @@
 @palette { color: #ffd166; gray: cool }
 
 /* It's always night here. Each view's own styles are in the sheet beside it. */
-:root, .dark {
-  color-scheme: dark;
+.dark {
   --background: #0b0d22;
   --foreground: #f1eff9;
   --card: #151833;
@@ -13,7 +12,6 @@
   --muted-foreground: #aeb2d6;
   --accent: #323868;
   --border: #2e3360;
-  --sidebar: #151833;
   --secondary: #242952;
   --secondary-foreground: #f1eff9;
   --primary: #ffd166;
@@ -21,7 +19,7 @@
   --primary-foreground: #15132b;
   --gold: #ffd166;
   --ink: #15132b;
-  --destructive: #ff7b7b;
+  --destructive: #ff8a8a;
   --radius: 0.7rem;
   --font-heading: "Iowan Old Style", "Palatino Linotype", Palatino, Georgia, serif;
 }

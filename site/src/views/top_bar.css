@@ -27,3 +27,12 @@ h1 { font: italic 600 1.4rem var(--font-heading) }
 }
 
 .score { margin-inline-end: 8px; font-weight: 600 }
+
+.parade-news {
+  display: flex;
+  gap: 6px;
+  align-items: center;
+  margin-inline-end: auto;
+  color: var(--muted-foreground);
+  font-variant-numeric: tabular-nums;
+}

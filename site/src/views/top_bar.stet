@@ -1,6 +1,8 @@
 // The title, the time and the score.
+import icons { Icon }
 import ../play
 import ../rules/wording
+import ./procession
 
 pub view TopBar() {
   <header>
@@ -9,6 +11,9 @@ pub view TopBar() {
       {wording.clock_time(play.seconds_left)}
     </p>
     <div class="tools">
+      if procession.news(play.game.square.parade, play.game.second) is some(news) {
+        <p class="parade-news"><Icon name={icons.drum}/>{news}</p>
+      }
       <p class="score">"{play.game.found_count()} of {play.game.friends.size} with you"</p>
     </div>
   </header>

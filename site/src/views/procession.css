@@ -1,0 +1,9 @@
+.procession { transition: transform var(--tick, 1s) linear }
+.act { fill: #ffd16624 }
+
+.bulbs {
+  fill: none;
+  stroke: #fff6d6;
+  stroke-width: 3.5;
+  stroke-dasharray: 0 8;
+}
