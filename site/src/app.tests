@@ -1,5 +1,65 @@
-import test_tabs { css, open_tab }
+import test_tabs { css, open_tab, wait }
+import ./player { ask, bars, open_thread, start_game }
 
-test "the square is drawn with all its landmarks" with test_tabs {
-  expect open_tab("/").count(css(".landmark")) == 28
+with test_tabs
+
+test "the title shows the square and a first message, and the clock waits" {
+  tab = open_tab("/?square=1")
+  expect tab.count(css(".landmark")) == 28
+  expect tab.attribute(css(".you"), "transform") == "translate(570 210)"
+  expect tab.has_text(css(".sample"), "I can see a carousel and a fountain.")
+  wait(10s)
+  tab.click(css(".night b", text: "Everyone came"))
+  expect tab.is_visible("11:55:00") and tab.is_visible("0 of 6 with you")
+}
+
+test "tapping a landmark at the title begins the night that's shown" {
+  tab = open_tab("/?square=1")
+  ask(tab, "clock")
+  wait(2s)
+  expect tab.is_visible("11:57:02") and bars(tab) == [6, 7]
+}
+
+test "a link to a square that doesn't exist gives some other square" {
+  tab = open_tab("/?square={each("0", "10000", "fountain")}")
+  expect tab.count(css(".landmark")) == 28
+}
+
+test "the clock stops for a pause, and runs four times as fast in a hurry" {
+  tab = start_game()
+  tab.click("Pause")
+  wait(30s)
+  tab.click("Carry on")
+  wait(2s)
+  expect tab.is_visible("11:56:02")
+
+  // The second that has begun still takes its full time.
+  tab.click("Hurry")
+  wait(3s)
+  expect tab.is_visible("11:56:11")
+}
+
+test "leaving the tab pauses the game, and drops a reply that was half made" {
+  tab = start_game()
+  tab.click("clock 1")
+  tab.hide()
+  wait(1m)
+  tab.show()
+  tab.click("Carry on")
+  expect tab.is_visible("11:56:00") and not tab.is_visible("Go to the clock!")
+}
+
+test "a game that's given up leaves nothing behind" {
+  tab = start_game()
+  wait(12s)
+  open_thread(tab, "Otto")
+  ask(tab, "clock")
+  tab.click("Hurry")
+  tab.click("Pause")
+  tab.click("Give up")
+  expect tab.address() != "/?square=1"
+  tab.click(css(".night b", text: "A quiet one"))
+  wait(4s)
+  expect tab.is_visible("11:57:04") and tab.count(css(".sent")) == 0
+  expect tab.texts(css("[aria-selected=true] b")) == ["Mia"] and tab.texts(css(".unread")) == ["1"]
 }

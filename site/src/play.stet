@@ -4,12 +4,19 @@ import ./rules/night { Night }
 import ./rules/phone { Reply }
 import ./rules/shade
 
+pub const countdown_seconds = 5
+
 // Squares are numbered, so that one can be shared as /?square=1234.
 const square_count = 9999
 type SquareNumber = Int where 1 <= it <= square_count
 
+type Stage = title | playing | paused
+
+var stage = Stage.title
 pub var square_number = linked_square() else any_square()
-pub var game = Night.busy.new_game(@square_number)
+pub var level = Night.quiet
+pub var game = @level.new_game(@square_number)
+pub var is_hurrying = false
 
 // The friend whose messages are open.
 pub var chosen: Size = 0
@@ -20,6 +27,10 @@ var older_message: Size? = none
 // How many messages each friend had sent when the player last left them.
 var read_counts = Map<Size, Size>()
 
+pub live is_at_title = @stage == :title
+pub live is_paused = @stage == :paused
+pub live is_running = @stage == :playing and not @game.is_over()
+
 pub live friend = @game.friends[@chosen]
 pub live message_index: Size = @older_message else (@friend.phone.messages.size - 1)
 pub live area = shade.of_message(@friend, @message_index)
@@ -28,8 +39,46 @@ pub live seconds_left = @game.midnight - @game.second
 // Whether a reply would reach the chosen friend in the area that's shaded.
 pub live is_area_current = @friend.can_be_reached() and @friend.has_stayed_since(@message_index)
 
+// How long a second of the game takes. With nothing left to do, it rushes to the countdown.
+pub live pace = if @game.is_settled() {
+  if @seconds_left > countdown_seconds { 30ms } else { 1s }
+} else if @is_hurrying {
+  250ms
+} else {
+  1s
+}
+
 fn linked_square() -> SquareNumber? { SquareNumber.of(try (try router.query("square")).to_int()) }
 fn any_square() -> SquareNumber { 1 + Random.below(square_count) }
+
+fn set_up(chosen_night: Night) {
+  @level = chosen_night
+  @game = chosen_night.new_game(@square_number)
+  @is_hurrying = false
+  @chosen = 0
+  @older_message = none
+  @read_counts = Map()
+}
+
+pub fn start(chosen_night: Night) {
+  set_up(chosen_night)
+  @stage = :playing
+}
+
+// Behind the title is the first second of a quiet night.
+pub fn go_to_new_square() {
+  @square_number = any_square()
+  router.replace("?square={@square_number}")
+  set_up(:quiet)
+  @stage = :title
+}
+
+pub fn pause() {
+  if @is_running { @stage = :paused }
+}
+
+pub fn resume() { @stage = :playing }
+pub fn toggle_hurry() { @is_hurrying = not @is_hurrying }
 
 pub fn choose(index: Size) {
   if @game.friends[index].phone.messages.is_empty() { return }
@@ -48,14 +97,21 @@ pub fn unread_count(index: Size) -> Int {
 }
 
 pub fn reply(words: Reply) {
-  if @game.reply(@chosen, words) { @older_message = none }
+  if @is_running and @game.reply(@chosen, words) { @older_message = none }
 }
 
 task keep_time {
-  run while not @game.is_over()
+  run while @is_running
 
   loop {
-    await sleep(1s)
+    await sleep(@pace)
     @game.tick()
+  }
+}
+
+task pause_when_hidden {
+  loop {
+    await Window.wait_for(["visibilitychange"])
+    if not Window.is_visible() { pause() }
   }
 }

@@ -6,7 +6,11 @@ pub const clocks: List<(Int, Int)> = [(20, 8), (20, 21), (28, 27), (37, 17)]
 pub const pretzel_stands: List<(Int, Int)> = [(5, 2), (10, 19), (28, 3), (35, 12)]
 pub const fountains: List<(Int, Int)> = [(4, 20), (19, 27), (28, 10), (43, 26)]
 
-pub fn start_game() -> BrowserTab { open_tab("/?square=1") }
+pub fn start_game(title: Str = "The usual crowd") -> BrowserTab {
+  tab = open_tab("/?square=1")
+  tab.click(css(".night b", text: title))
+  tab
+}
 
 // The stones that a path goes through.
 pub fn stones(tab: BrowserTab, selector: Str) -> List<(Int, Int)> {

@@ -14,7 +14,20 @@ var pointed_at: Size? = none
 pub live considered: Kind? =
   (@tapped else @pointed_at).map(index => play.game.square.landmarks[index].kind)
 
+// Someone who goes straight for the map at the title has begun the night that it shows.
+fn open_menu(index: Size) {
+  if play.is_at_title { play.resume() }
+  if play.is_running { @tapped = index }
+}
+
 pub fn close_menu() { @tapped = none }
+
+task let_go_when_the_clock_stops {
+  run while not play.is_running
+
+  @tapped = none
+  @pointed_at = none
+}
 
 pub view Landmarks() {
   <Layer role="group" aria-label="Landmarks">
@@ -47,9 +60,9 @@ view LandmarkButton(landmark: Landmark, index: Size) {
     on.keyup={if event.key == "Tab" { @pointed_at = index }}
     on.blur={@pointed_at = none}
     on.pointerdown={keep_from_zooming(event)}
-    on.click={@tapped = index}
-    on.keydown.enter.prevent={@tapped = index}
-    on.keydown.space.prevent={@tapped = index}
+    on.click={open_menu(index)}
+    on.keydown.enter.prevent={open_menu(index)}
+    on.keydown.space.prevent={open_menu(index)}
   >
     <circle r="50" fill="url(#lamplight)"/>
     <g class="figure"><Figure kind={landmark.kind}/></g>

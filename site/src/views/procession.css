@@ -1,4 +1,4 @@
-.procession { transition: transform var(--tick, 1s) linear }
+.procession { transition: transform var(--pace) linear }
 .act { fill: #ffd16624 }
 
 .bulbs {

@@ -6,9 +6,9 @@ import ./canvas { Layer, height, middle, stone }
 const act_rows = 10
 const act_colors: List<Literal> = ["#f0526a", "#35c4b5", "#ff9f43", "#8f7bff", "#4aa8ff"]
 
-pub view Procession(of: Parade, second: Size) {
+pub view Procession(of: Parade, second: Size, pace: Duration) {
   if second < of.start or second >= of.end() { return }
-  <Layer role="img" aria-label="The parade">
+  <Layer role="img" aria-label="The parade" style.--pace="{pace.ms()}ms">
     // A nested SVG clips the parade to the avenue and the bridge.
     <svg x={middle(avenue) - 40} width="80" height={height + 50}>
       <g class="procession" transform="translate(40 {(of.head_row(second) + 1) * stone})">

@@ -10,11 +10,34 @@ pub view TopBar() {
     <p class="time" role="timer" class.late={0 < play.seconds_left <= 30}>
       {wording.clock_time(play.seconds_left)}
     </p>
-    <div class="tools">
-      if procession.news(play.game.square.parade, play.game.second) is some(news) {
-        <p class="parade-news"><Icon name={icons.drum}/>{news}</p>
-      }
-      <p class="score">"{play.game.found_count()} of {play.game.friends.size} with you"</p>
-    </div>
+    <Tools/>
   </header>
+}
+
+view Tools() {
+  <div class="tools">
+    if procession.news(play.game.square.parade, play.game.second) is some(news) {
+      <p class="parade-news"><Icon name={icons.drum}/>{news}</p>
+    }
+    <p class="score">"{play.game.found_count()} of {play.game.friends.size} with you"</p>
+    if not play.game.is_over() {
+      <button
+        class="icon ghost"
+        aria-label="Hurry"
+        data-tip="Hurry the clock"
+        aria-pressed={play.is_hurrying}
+        on.click={play.toggle_hurry()}
+      >
+        <Icon name={icons.fast_forward}/>
+      </button>
+      <button
+        class="icon ghost"
+        aria-label="Pause"
+        data-tip="Pause, and how to play"
+        on.click={play.pause()}
+      >
+        <Icon name={icons.pause}/>
+      </button>
+    }
+  </div>
 }

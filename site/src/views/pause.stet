@@ -1,0 +1,46 @@
+// The pause screen, which has the rules in full.
+import widgets/dialog { Dialog }
+import ../play
+import ../rules/clue { close_steps }
+import ../rules/square { Kind }
+import ./figures { Figure }
+
+pub view PauseDialog() {
+  <Dialog class="pause" aria-label="Paused" on.close={play.resume()}>
+    <header>
+      <h2>"Paused"</h2>
+      <button on.click={play.go_to_new_square()}>"Give up"</button>
+      <button class="primary" autofocus on.click={play.resume()}>"Carry on"</button>
+    </header>
+    <ul>
+      <li>
+        <b>"Nobody lies. "</b>
+        "The pale shading is everywhere that the selected message could have come from. "
+        "The bright dots also fit the conversation before it."
+      </li>
+      <li>
+        <b>"People pick the nearest one they can see, "</b>
+        "whichever of the four you tapped. If you ignore them for long, they wander off."
+      </li>
+      <li>
+        <b>"Each reply costs its reader one bar. "</b>
+        "A question tells you which way the landmark is, and whether it's within {close_steps} steps."
+      </li>
+      <li>
+        <b>"Friends who stop at the same landmark stay together. "</b>
+        "One reply then moves them all, even those whose phones are dead."
+      </li>
+      <li><b>"Nobody can cross the parade, "</b>"and only clocks can be seen over it."</li>
+    </ul>
+    <h3>"How far away each can be seen"</h3>
+    <ul class="sights">
+      for kind in Kind.all.sorted_by(one => one.sight) {
+        <li>
+          <svg viewBox="-36 -42 72 72" aria-hidden="true"><Figure kind={kind}/></svg>
+          <b>"{kind.sight} steps"</b>
+          {kind.noun}
+        </li>
+      }
+    </ul>
+  </Dialog>
+}
