@@ -21,7 +21,15 @@ pub fn speak_up(edit sender: Friend, company: List<Person>) {
   }
 }
 
-pub fn say_hello(edit sender: Friend) { sender.say(:hello, look_around(sender)) }
+// Everyone was told to meet by the fountain, so those who can't see one say so.
+pub fn say_hello(edit sender: Friend) {
+  var clues = look_around(sender)
+  if not sender.square.can_see_any(sender.spot(), :fountain, sender.now()) {
+    clues.push(:cannot_see(:fountain))
+  }
+
+  sender.say(:hello, clues)
+}
 
 // Two things: the landmark that they're at and one in sight, or else two in sight.
 fn look_around(sender: Friend) -> List<Clue> {

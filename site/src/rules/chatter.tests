@@ -17,9 +17,10 @@ fn pass(edit mia: Friend, seconds: Int, company: List<Person> = []) {
 
 fn occasions(mia: Friend) -> List<Occasion> { mia.phone.messages.map(message => message.occasion) }
 
-test "a first message names two things in sight" {
+test "a first message names two things in sight, and misses the fountain" {
   clues = mia_at(at(34, 15)).phone.messages[0].clues
-  expect clues.size == 2 and clues.has(:sees(:clock)) and clues.has(:sees(:pretzels))
+  expect clues.has(:sees(:clock)) and clues.has(:sees(:pretzels))
+  expect clues[2..] == [:cannot_see(:fountain)]
 }
 
 test "someone who arrives says so once, and names something else in sight" {

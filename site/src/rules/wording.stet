@@ -32,7 +32,10 @@ pub fn opening(message: Message, sender: Person) -> Text {
 }
 
 pub fn of_clues(clues: [Clue]) -> Text {
-  if clues is [:sees(one), :sees(other)] { return "I can see a {one.noun} and a {other.noun}." }
+  if clues is [:sees(one), :sees(other), ..] {
+    return "I can see a {one.noun} and a {other.noun}. {of_clues(clues[2..])}".trim()
+  }
+
   clues.map(of_clue).join(" ")
 }
 

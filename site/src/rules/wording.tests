@@ -7,6 +7,8 @@ fn mia_says(occasion: Occasion, clues: List<Clue>) -> Text {
 test "a message says each of its clues" {
   expect mia_says(:hello, [:sees(:clock), :sees(:pretzels)])
     == "Where did you all go?! I can see a clock and a pretzel stand."
+  expect of_clues([:sees(:tree), :sees(:statue), :cannot_see(:fountain)])
+    == "I can see a fir tree and a statue. I can't see any fountain."
   expect mia_says(:arrived([]), [:beside(:tree), :sees(:statue)])
     == "Made it. Where are you? I'm at a fir tree. I can see a statue."
   expect mia_says(:held_up, [:by_parade])
