@@ -1,12 +1,15 @@
 // A game of bringing lost friends together before midnight, by text message.
 import widgets/tooltips { Tooltips }
 import ./play
+import ./replay
 import ./views/board { Board }
 import ./views/forecast { Odds, SightLines }
 import ./views/hint { Hint }
 import ./views/inbox { Inbox }
 import ./views/landmarks { Landmarks }
+import ./views/midnight { Rewind, Verdict }
 import ./views/pause { PauseDialog }
+import ./views/people { People, Trails }
 import ./views/procession { Procession }
 import ./views/reply_menu { ReplyMenu }
 import ./views/shading { Shading }
@@ -17,22 +20,37 @@ view Page() {
   <main>
     if not play.is_at_title { <TopBar/> }
     <aside>
-      if play.is_at_title {
-        <Title/>
-      } else {
-        <Inbox/>
-        <Hint/>
-      }
+      if play.is_at_title { <Title/> } else { <Messages/> }
     </aside>
-    <Board shown={play.game.square}>
-      <Shading area={play.area} color={play.friend.person.color}/>
-      <Procession of={play.game.square.parade} second={play.game.second} pace={play.pace}/>
-      <SightLines/>
-      <Landmarks/>
-      <Odds/>
-    </Board>
+    <Picture/>
     <ReplyMenu/>
     if play.is_paused { <PauseDialog/> }
     <Tooltips/>
   </main>
+}
+
+view Messages() {
+  if play.game.is_over() { <Verdict/> }
+  <Inbox/>
+  if play.game.is_over() { <Rewind/> } else { <Hint/> }
+}
+
+view Picture() {
+  is_over = play.game.is_over()
+
+  <Board shown={play.game.square}>
+    if not is_over or replay.is_at_message {
+      <Shading area={play.area} color={play.friend.person.color}/>
+    }
+    <Procession
+      of={play.game.square.parade}
+      second={replay.second}
+      pace={if is_over { replay.pace } else { play.pace }}
+    />
+    <SightLines/>
+    <Landmarks/>
+    if is_over { <Trails/> }
+    <People/>
+    <Odds/>
+  </Board>
 }

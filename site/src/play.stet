@@ -37,7 +37,8 @@ pub live area = shade.of_message(@friend, @message_index)
 pub live seconds_left = @game.midnight - @game.second
 
 // Whether a reply would reach the chosen friend in the area that's shaded.
-pub live is_area_current = @friend.can_be_reached() and @friend.has_stayed_since(@message_index)
+pub live is_area_current =
+  not @game.is_over() and @friend.can_be_reached() and @friend.has_stayed_since(@message_index)
 
 // How long a second of the game takes. With nothing left to do, it rushes to the countdown.
 pub live pace = if @game.is_settled() {

@@ -1,5 +1,5 @@
 // Helpers for page tests, which read the drawing back as rows and columns.
-import test_tabs { BrowserTab, css, open_tab }
+import test_tabs { BrowserTab, css, open_tab, wait }
 
 // In square 1, the player's fountain is at (28, 10). Mia starts at (9, 15) and Jonas at (40, 1).
 pub const clocks: List<(Int, Int)> = [(20, 8), (20, 21), (28, 27), (37, 17)]
@@ -57,10 +57,31 @@ pub fn ask(tab: BrowserTab, noun: Str) {
   tab.click("Can you see a {noun}?")
 }
 
+// This takes 34 seconds, and he arrives at second 29.
+pub fn lead_jonas_home(tab: BrowserTab) {
+  wait(4s)
+  open_thread(tab, "Jonas")
+  for noun in ["statue", "pretzel stand", "fountain"] {
+    send(tab, noun)
+    wait(10s)
+  }
+}
+
 // The bars that are drawn full in each friend's battery.
 pub fn bars(tab: BrowserTab) -> List<Int> {
   List.filled_by(
     tab.count(css(".contact")),
     index => Int(tab.count(css("[role=tab]:nth-child({index + 1}) i.full"))),
   )
+}
+
+pub fn win_quiet_night(tab: BrowserTab) {
+  for (name, first_stop) in [("Mia", "fir tree"), ("Jonas", "pretzel stand")] {
+    open_thread(tab, name)
+    send(tab, first_stop)
+    wait(12s)
+    send(tab, "fountain")
+  }
+
+  wait(20s)
 }

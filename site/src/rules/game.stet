@@ -31,6 +31,10 @@ pub fn Game.new(square: Square, starts: [Start], midnight: Size) -> Game {
 pub fn Game.is_over(self) -> Bool { @second == @midnight }
 pub fn Game.found_count(self) -> Size { @friends.count(one => one.is_home()) }
 
+pub fn Game.reply_count(self) -> Int {
+  @friends.sum(one => one.phone.starting_bars - one.phone.bars)
+}
+
 // Whether there's nobody left for the player to reply to.
 pub fn Game.is_settled(self) -> Bool { not @friends.any(one => one.can_be_reached()) }
 

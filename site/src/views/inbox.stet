@@ -5,6 +5,7 @@ import ../play
 import ../rules/friend { Friend }
 import ../rules/phone { Phone }
 import ./thread { Thread }
+import ../rules/wording
 
 pub view Inbox() {
   live everyone = List.filled_by(play.game.friends.size, index => index)
@@ -35,7 +36,9 @@ view Contact(one: Friend, unread: Int) {
     <Avatar class="face" name={one.person.title} aria-hidden="true"/>
     <b>{one.person.title}</b>
     <Battery of={one.phone}/>
-    <small>{news_of(one)}</small>
+    <small>
+      {if play.game.is_over() { fate_of(one) } else { news_of(one) }}
+    </small>
     if unread > 0 {
       <span class="unread" role="img" aria-label="{unread} unread">"{unread}"</span>
     }
@@ -53,6 +56,14 @@ fn news_of(one: Friend) -> Text {
   } else {
     "Waiting"
   }
+}
+
+fn fate_of(one: Friend) -> Text {
+  if one.trail.find_where(spot => one.square.is_home(spot)) is some(second) {
+    return "Found at {wording.clock_time(play.game.midnight - second)}"
+  }
+
+  "{F64(one.spot().squared_distance(one.square.home)).sqrt().to_fixed(0)} steps away"
 }
 
 view Battery(of: Phone) {

@@ -33,13 +33,7 @@ test "tapping the player's own fountain still sends Mia to the one that's neares
 
 test "a friend can be led home from one landmark to the next" {
   tab = start_game()
-  wait(4s)
-  open_thread(tab, "Jonas")
-  for noun in ["statue", "pretzel stand", "fountain"] {
-    send(tab, noun)
-    wait(10s)
-  }
-
+  player.lead_jonas_home(tab)
   expect tab.is_visible("1 of 4 with you") and tab.is_visible("Jonas is with you.")
   expect news(tab)[1] == "With you" and bars(tab)[1] == 3
   tab.click("clock 1")

@@ -1,5 +1,6 @@
 // The conversation with the chosen friend.
 import ../play
+import ../replay
 import ../rules/phone { Message }
 import ../rules/wording
 
@@ -23,7 +24,10 @@ view Bubble(message: Message, index: Size) {
   <button
     class="plain received"
     aria-pressed={index == play.message_index}
-    on.click={play.select_message(index)}
+    on.click={
+      play.select_message(index)
+      if play.game.is_over() { replay.go_to(message.second) }
+    }
   >
     <span>
       "{wording.opening(message, play.friend.person)} "

@@ -1,6 +1,7 @@
 // The title, the time and the score.
 import icons { Icon }
 import ../play
+import ../replay
 import ../rules/wording
 import ./procession
 
@@ -8,7 +9,7 @@ pub view TopBar() {
   <header>
     <h1>"Meet Me by the Fountain"</h1>
     <p class="time" role="timer" class.late={0 < play.seconds_left <= 30}>
-      {wording.clock_time(play.seconds_left)}
+      {wording.clock_time(play.game.midnight - replay.second)}
     </p>
     <Tools/>
   </header>
@@ -16,7 +17,8 @@ pub view TopBar() {
 
 view Tools() {
   <div class="tools">
-    if procession.news(play.game.square.parade, play.game.second) is some(news) {
+    if not play.game.is_over()
+        and procession.news(play.game.square.parade, play.game.second) is some(news) {
       <p class="parade-news"><Icon name={icons.drum}/>{news}</p>
     }
     <p class="score">"{play.game.found_count()} of {play.game.friends.size} with you"</p>

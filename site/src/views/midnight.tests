@@ -1,0 +1,97 @@
+import test_tabs { BrowserTab, css, wait }
+import ../player { is_near, lead_jonas_home, news, open_thread, send, start_game, stones }
+
+with test_tabs
+
+fn stone_under(tab: BrowserTab, name: Str) -> (Int, Int) {
+  transform = tab.attribute(css(".person[aria-label={name}]"), "transform") else panic("not drawn")
+  numbers = transform
+    .replace("translate(", "")
+    .replace(")", "")
+    .words()
+    .list()
+    .filter_map(word => word.to_int())
+  (numbers[0] / 20, numbers[1] / 20)
+}
+
+fn midnight_with_jonas() -> BrowserTab {
+  tab = start_game()
+  lead_jonas_home(tab)
+  wait(206s)
+  tab
+}
+
+test "only those who've been found are drawn before midnight, and then everyone is" {
+  tab = start_game()
+  lead_jonas_home(tab)
+  wait(205s)
+  expect tab.is_visible("11:59:59")
+  expect tab.count(css(".person")) == 1 and tab.count(css(".trail")) == 0
+
+  // A reply that's half made when the bells ring is never sent.
+  open_thread(tab, "Mia")
+  tab.click("clock 1")
+  wait(1s)
+  expect tab.count(css(".person")) == 4 and tab.count(css(".trail")) == 4
+  expect tab.is_visible("12:00:00") and not tab.is_visible("Go to the clock!")
+}
+
+test "a path goes from where its walker began, by each landmark that they were sent to" {
+  tab = midnight_with_jonas()
+  path = stones(tab, "#trail-jonas .trail")
+  expect path[0] == (40, 1) and path.last() == stone_under(tab, "Jonas")
+  for landmark in [(37, 7), (35, 12), (28, 10)] {
+    expect path.any(stone => is_near(stone, 2, [landmark]))
+  }
+}
+
+test "the verdict says who was found when, and how far off the others were" {
+  tab = midnight_with_jonas()
+  expect tab.texts(css(".verdict p"))
+    == ["After 3 replies, Mia, Priya and Otto watched the fireworks from somewhere else."]
+  steps = F64(player.squared_gap(stone_under(tab, "Otto"), (28, 10))).sqrt()
+  expect news(tab)[1] == "Found at 11:56:29" and news(tab)[3] == "{steps.to_fixed(0)} steps away"
+}
+
+test "each message, when it's tapped, shows its sender standing on a bright dot" {
+  tab = midnight_with_jonas()
+  expect tab.count(css("path.narrowed")) == 0 and tab.count(css(".received")) == 7
+  for number in 1..=7 {
+    tab.click(css(".received:nth-of-type({number})"))
+    expect stones(tab, "path.narrowed").has(stone_under(tab, "Jonas"))
+    expect tab.texts(css(".time")) == tab.texts(css("[aria-pressed=true] time"))
+  }
+}
+
+test "the night can be rewound and replayed, and a new one ends the replay" {
+  tab = midnight_with_jonas()
+  tab.type("Time", "3")
+  expect tab.is_visible("11:56:03") and stones(tab, "#trail-jonas .trail") == [(40, 1)]
+  tab.click("Replay")
+  wait(20s)
+  expect tab.texts(css(".time")) == ["12:00:00"]
+
+  tab.click("Replay")
+  expect stone_under(tab, "Mia") == (9, 15)
+  tab.click("Same again")
+  wait(2s)
+  expect tab.is_visible("11:56:02") and tab.count(css(".person")) == 0
+}
+
+test "when every phone is dead, the clock rushes on to midnight" {
+  tab = start_game("A quiet one")
+  wait(4s)
+  for name in ["Mia", "Jonas"] {
+    open_thread(tab, name)
+    for _ in 0..7 { player.ask(tab, "clock") }
+  }
+
+  wait(12s)
+  expect tab.is_visible("After 14 replies, you had the fountain to yourself.")
+}
+
+test "a quiet night can be won" {
+  tab = start_game("A quiet one")
+  player.win_quiet_night(tab)
+  expect tab.is_visible("Everyone made it to your fountain, in 4 replies.")
+}
