@@ -3,6 +3,7 @@ import widgets/tooltips { Tooltips }
 import ./play
 import ./replay
 import ./views/board { Board }
+import ./views/fireworks { Countdown, Fireworks }
 import ./views/forecast { Odds, SightLines }
 import ./views/hint { Hint }
 import ./views/inbox { Inbox }
@@ -52,5 +53,6 @@ view Picture() {
     if is_over { <Trails/> }
     <People/>
     <Odds/>
+    if is_over { <Fireworks/> } else { <Countdown/> }
   </Board>
 }
