@@ -24,7 +24,7 @@ view Page() {
       if play.is_at_title { <Title/> } else { <Messages/> }
     </aside>
     <Picture/>
-    <ReplyMenu/>
+    if landmarks.tapped is some(index) { <ReplyMenu index={index}/> }
     if play.is_paused { <PauseDialog/> }
     <Tooltips/>
   </main>

@@ -63,3 +63,17 @@ test "a game that's given up leaves nothing behind" {
   expect tab.is_visible("11:57:04") and tab.count(css(".sent")) == 0
   expect tab.texts(css("[aria-selected=true] b")) == ["Mia"] and tab.texts(css(".unread")) == ["1"]
 }
+
+test "a phone fits all six friends, and a finger can reply" {
+  tab = test_tabs.open_blank_tab()
+  tab.add_touch_screen()
+  tab.resize(360, 680)
+  tab.visit("/?square=1")
+  tab.tap(css(".night b", text: "Everyone came"))
+  tab.tap("fountain 3")
+  picture = tab.bounding_box(css(".board"))
+  expect tab.bounding_box(css("[role=menu]")).y > picture.y + picture.height
+  tab.tap("Can you see a fountain?")
+  expect tab.texts(css(".sent")) == ["Can you see a fountain?"]
+  for part in ["html", "header", ".friends"] { expect not tab.overflows_horizontally(css(part)) }
+}

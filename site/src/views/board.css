@@ -16,3 +16,12 @@
   aspect-ratio: 1080 / 750;
   user-select: none;
 }
+
+@media (max-width: 900px) and (orientation: portrait) {
+  .stage { aspect-ratio: 1080 / 750 }
+}
+
+/* On a small picture the zoom buttons would cover a landmark, and fingers can pinch instead. */
+@container (max-width: 600px) {
+  .frame :global(button) { display: none }
+}

@@ -6,16 +6,21 @@ import ./canvas { Layer, height, width }
 pub view Countdown() {
   if not (0 < play.seconds_left <= play.countdown_seconds) { return }
   <Layer aria-hidden="true">
-    <text class="count" key={play.seconds_left} x={width / 2} y={height / 2 + 70}>"{play.seconds_left}"</text>
+    <text class="count" key={play.seconds_left} x={width / 2} y={height / 2 + 70}>
+      "{play.seconds_left}"
+    </text>
   </Layer>
 }
 
 // Each friend who was found adds rockets in their own color.
 pub view Fireworks() {
   found = play.game.friends.filter(one => one.is_home())
+
   <div class="sky" aria-hidden="true">
     for index in 0..6 { <Burst number={index} color="#ffd166"/> }
-    for index in 0..found.size * 3 { <Burst number={index + 6} color={found[index / 3].person.color}/> }
+    for index in 0..found.size * 3 {
+      <Burst number={index + 6} color={found[index / 3].person.color}/>
+    }
   </div>
 }
 
@@ -26,7 +31,7 @@ view Burst(number: Int, color: Literal) {
     viewBox="-110 -110 220 220"
     style.color={color}
     style.left="{8 + number * 37 % 85}%"
-    style.top="{10 + number * 29 % 67}%"
+    style.top="{10 + (number * 19 + 30) % 71}%"
     style.width="{22 + number * 7 % 15}%"
     style.animation-delay="{number * 730 % 2900}ms"
   >

@@ -10,6 +10,6 @@
 .odds rect { fill: white; stroke: var(--ink); stroke-width: 2 }
 .odds text { fill: var(--ink); font-size: 18px; font-weight: 800; text-anchor: middle }
 
-@media (max-width: 600px) {
+@container (max-width: 600px) {
   .odds > * { scale: 1.7 }
 }

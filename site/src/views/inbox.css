@@ -95,7 +95,34 @@ i.full { opacity: 1 }
   display: flex;
   flex: 1;
   flex-direction: column;
-  min-height: 0;
+  min-height: 6rem;
   margin: 0;
   padding: 0;
+}
+
+/* With little room, the friends share one row. */
+@media (max-width: 600px), (max-height: 560px) {
+  .friends {
+    grid-auto-columns: minmax(0, 1fr);
+    grid-auto-flow: column;
+    grid-template-columns: none;
+    gap: 3px;
+    padding: 8px 6px 6px;
+  }
+
+  .friends :global([role="tab"]) { min-width: 0 }
+
+  .contact {
+    grid-template: "name" "battery" "news" 1fr / minmax(0, 1fr);
+    gap: 2px;
+    justify-items: center;
+    height: 100%;
+    padding: 3px 0;
+    text-align: center;
+  }
+
+  .face { display: none }
+  b { color: var(--friend) }
+  small { font-size: 0.66rem; white-space: normal }
+  .unread { inset: -7px -3px auto auto }
 }

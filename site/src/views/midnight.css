@@ -19,3 +19,4 @@ h2 { outline: none; color: var(--gold); font: italic 600 2rem/1.1 var(--font-hea
 
 .rewind p { grid-column: 1 / -1; color: var(--muted-foreground) }
 input { width: 100% }
+.row button:not(.primary), .rewind button { background: var(--accent) }

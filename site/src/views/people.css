@@ -23,7 +23,7 @@
   to { translate: 0 -5px }
 }
 
-@media (max-width: 600px) {
+@container (max-width: 600px) {
   .person > g { scale: 1.6 }
   .trail { stroke-width: 6 }
 }

@@ -8,13 +8,19 @@ import ../rules/phone { Reply }
 import ../rules/wording
 import ./landmarks
 
-pub view ReplyMenu() {
-  index = landmarks.tapped else return
+const below_landmark = Placement { align: :center, gap: -12 }
+const above_hint = Placement { side: :top, align: :center, gap: 8 }
+
+// `index` is the landmark's place in the square's list.
+pub view ReplyMenu(index: Size) {
+  var is_phone = min(Window.size().0, Window.size().1) <= 500
+
   kind = play.game.square.landmarks[index].kind
 
+  // On a phone, a menu beside the landmark would hide most of the square.
   <ContextMenu
-    anchor={:element("#landmark-{index}")}
-    placement={Placement { align: :center, gap: -14 }}
+    anchor={:element(if @is_phone { ".hint" } else { "#landmark-{index}" })}
+    placement={if @is_phone { above_hint } else { below_landmark }}
     popup_label="Reply"
     on.close={landmarks.close_menu()}
   >

@@ -13,6 +13,6 @@
   to { transform: translate(0.08%, -0.15%) }
 }
 
-@media (max-width: 600px) {
+@container (max-width: 600px) {
   .side { font-size: 25px; letter-spacing: 1px }
 }

@@ -6,6 +6,8 @@
   min-height: 0;
   padding: 12px;
   overflow-y: auto;
+  scrollbar-color: var(--accent) transparent;
+  scrollbar-width: thin;
 }
 
 .sent, .received {

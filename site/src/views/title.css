@@ -41,3 +41,11 @@ small { display: block; color: inherit }
 .night:not(.primary):hover { background: var(--accent) }
 .night small { font-weight: 400 }
 .which { color: var(--muted-foreground); font-size: 0.85rem; text-align: center }
+
+@media (max-width: 600px), (max-height: 680px) {
+  .title { gap: 9px; padding: 12px 16px; font-size: 0.875rem; line-height: 1.35 }
+  h1 { font-size: 1.85rem }
+  .date { display: none }
+  .nights { gap: 5px }
+  .night { padding-block: 4px }
+}

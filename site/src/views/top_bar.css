@@ -36,3 +36,17 @@ h1 { font: italic 600 1.4rem var(--font-heading) }
   color: var(--muted-foreground);
   font-variant-numeric: tabular-nums;
 }
+
+@media (max-width: 1000px) {
+  header { grid-template-columns: auto 1fr; padding-inline: 10px 4px }
+  h1 { display: none }
+}
+
+@media (max-width: 600px) {
+  .time { font-size: 1.6rem }
+  .tools { display: grid; grid-auto-flow: column; grid-template: auto auto / 1fr; gap: 0 }
+  .score { grid-area: 1 / 1; line-height: 1.2 }
+  .parade-news { grid-area: 2 / 1; font-size: 0.75rem }
+  .parade-news :global(svg) { display: none }
+  button { grid-row: span 2 }
+}
