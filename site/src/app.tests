@@ -7,7 +7,7 @@ test "the title shows the square and a first message, and the clock waits" {
   tab = open_tab("/?square=1")
   expect tab.count(css(".landmark")) == 28
   expect tab.attribute(css(".you"), "transform") == "translate(570 210)"
-  expect tab.has_text(css(".sample"), "I can see a carousel and a fountain.")
+  expect tab.has_text(css(".sample"), "I can see a fountain and a carousel.")
   wait(10s)
   tab.click(css(".night b", text: "Everyone came"))
   expect tab.is_visible("11:55:00") and tab.is_visible("0 of 6 with you")

@@ -21,14 +21,14 @@ pub fn speak_up(edit sender: Friend, company: List<Person>) {
   }
 }
 
-// Everyone was told to meet by the fountain, so those who can't see one say so.
+// Everyone was told to meet by the fountain, so they all say whether they can see one.
 pub fn say_hello(edit sender: Friend) {
-  var clues = look_around(sender)
-  if not sender.square.can_see_any(sender.spot(), :fountain, sender.now()) {
-    clues.push(:cannot_see(:fountain))
+  (here, now) = (sender.spot(), sender.now())
+  if sender.square.can_see_any(here, :fountain, now) {
+    sender.say(:hello, with_glimpse([:sees(:fountain)], sender.square, here, now))
+  } else {
+    sender.say(:hello, look_around(sender) + [:cannot_see(:fountain)])
   }
-
-  sender.say(:hello, clues)
 }
 
 // Two things: the landmark that they're at and one in sight, or else two in sight.

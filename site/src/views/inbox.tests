@@ -31,7 +31,7 @@ test "an older message stays selected while others come, until the player moves 
   wait(34s)
   expect stones(tab, "path.possible") == stones_where(sees_fountain_and_pretzels)
   open_thread(tab, "Otto")
-  expect selected_clues(tab) == ["I can see a fountain."]
+  expect selected_clues(tab) == ["I can see a statue."]
 }
 
 test "messages pile up until they're read" {
