@@ -30,3 +30,6 @@
     transition: none !important;
   }
 }
+
+/* Over the river, where they hide no landmarks and no messages. */
+.toasts { --toasts-inset: auto auto 0.5rem 1rem }

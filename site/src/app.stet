@@ -2,6 +2,7 @@
 import widgets/tooltips { Tooltips }
 import ./play
 import ./replay
+import ./views/announcer { Announcer }
 import ./views/board { Board }
 import ./views/fireworks { Countdown, Fireworks }
 import ./views/forecast { Odds, SightLines }
@@ -26,6 +27,7 @@ view Page() {
     <Picture/>
     if landmarks.tapped is some(index) { <ReplyMenu index={index}/> }
     if play.is_paused { <PauseDialog/> }
+    <Announcer/>
     <Tooltips/>
   </main>
 }

@@ -3,6 +3,7 @@ import icons { Icon }
 import ../play
 import ../replay
 import ../rules/wording
+import ../sound
 import ./procession
 
 pub view TopBar() {
@@ -22,6 +23,9 @@ view Tools() {
       <p class="parade-news"><Icon name={icons.drum}/>{news}</p>
     }
     <p class="score">"{play.game.found_count()} of {play.game.friends.size} with you"</p>
+    <button class="icon ghost" aria-label={if sound.is_on { "Mute" } else { "Unmute" }} data-tip="Sound" on.click={sound.toggle()}>
+      <Icon name={if sound.is_on { icons.volume_2 } else { icons.volume_x }}/>
+    </button>
     if not play.game.is_over() {
       <button
         class="icon ghost"
