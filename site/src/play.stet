@@ -1,5 +1,6 @@
 // The game that's being played, and which message the player is looking at.
 import router
+import ./records { Score }
 import ./rules/night { Night }
 import ./rules/phone { Reply }
 import ./rules/shade
@@ -107,6 +108,9 @@ task keep_time {
   loop {
     await sleep(@pace)
     @game.tick()
+    if @game.is_over() and @game.found_count() > 0 {
+      records.offer(@level, Score { found: @game.found_count(), replies: @game.reply_count() })
+    }
   }
 }
 

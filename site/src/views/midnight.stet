@@ -1,5 +1,7 @@
 // How the night ended, and the controls for going back through it.
+import browser
 import icons { Icon }
+import widgets/toasts
 import ../play
 import ../replay
 import ../rules/game { Game }
@@ -12,8 +14,20 @@ pub view Verdict() {
     <div class="row">
       <button class="primary" on.click={play.go_to_new_square()}>"New square"</button>
       <button on.click={play.start(play.level)}>"Same again"</button>
+      <button on.click={copy_link()}>"Copy link"</button>
     </div>
   </section>
+}
+
+action copy_link() {
+  skip if running
+
+  link = "{window.location.origin}{window.location.pathname}?square={play.square_number}"
+  if await Clipboard.write(link) {
+    toasts.show("Copied a link to this square.")
+  } else {
+    toasts.show("This square is at {link}", duration: 0s)
+  }
 }
 
 fn summary(ended: Game) -> Text {

@@ -98,9 +98,24 @@ test "when every phone is dead, the clock rushes on to midnight" {
   expect tab.is_visible("After 14 replies, you had the fountain to yourself.")
 }
 
-test "a quiet night can be won" {
+test "a quiet night can be won, and its square shared" {
   set_time_limit(120s)
   tab = start_game("A quiet one")
   player.win_quiet_night(tab)
   expect tab.is_visible("Everyone made it to your fountain, in 4 replies.")
+  tab.click("Copy link")
+  expect tab.copied() is some(link) and link.starts_with("http") and link.ends_with("/?square=1")
+}
+
+test "a best result outlasts a worse one, and a reload" {
+  set_time_limit(120s)
+  tab = start_game("A quiet one")
+  player.win_quiet_night(tab)
+  tab.click("Same again")
+  player.ask(tab, "clock")
+  player.win_quiet_night(tab)
+  expect tab.is_visible("Everyone made it to your fountain, in 5 replies.")
+  tab.reload()
+  expect tab.texts(css(".best")) == ["Best: 2 found in 4 replies"]
+  expect tab.has_text(css(".night.primary"), "Best")
 }

@@ -40,6 +40,7 @@ small { display: block; color: inherit }
 .night:not(.primary) { border-color: var(--border); background: var(--muted) }
 .night:not(.primary):hover { background: var(--accent) }
 .night small { font-weight: 400 }
+.best { width: 6rem; margin-inline-start: auto; text-align: end; white-space: normal }
 .which { color: var(--muted-foreground); font-size: 0.85rem; text-align: center }
 
 @media (max-width: 600px), (max-height: 680px) {

@@ -1,6 +1,7 @@
 // The first screen, which explains the game by the message that's shaded beside it.
 import icons { Icon }
 import ../play
+import ../records
 import ../rules/night { Night }
 import ../rules/wording
 
@@ -38,6 +39,11 @@ view NightButton(choice: Night) {
       <b>{choice.title}</b>
       <small>"{choice.friends} friends, {choice.minutes} minutes"</small>
     </span>
+    if records.best_on(choice) is some(best) {
+      <small class="best">
+        "Best: {best.found} found in {best.replies.with_noun("reply", "replies")}"
+      </small>
+    }
     <Icon name={icons.play}/>
   </button>
 }

@@ -23,7 +23,12 @@ view Tools() {
       <p class="parade-news"><Icon name={icons.drum}/>{news}</p>
     }
     <p class="score">"{play.game.found_count()} of {play.game.friends.size} with you"</p>
-    <button class="icon ghost" aria-label={if sound.is_on { "Mute" } else { "Unmute" }} data-tip="Sound" on.click={sound.toggle()}>
+    <button
+      class="icon ghost"
+      aria-label={if sound.is_on { "Mute" } else { "Unmute" }}
+      data-tip="Sound"
+      on.click={sound.toggle()}
+    >
       <Icon name={if sound.is_on { icons.volume_2 } else { icons.volume_x }}/>
     </button>
     if not play.game.is_over() {
