@@ -1,5 +1,6 @@
 // A game of bringing lost friends together before midnight, by text message.
 import widgets/tooltips { Tooltips }
+import ./keys
 import ./play
 import ./replay
 import ./views/announcer { Announcer }
@@ -19,7 +20,7 @@ import ./views/title { Title }
 import ./views/top_bar { TopBar }
 
 view Page() {
-  <main>
+  <main on.keydown={keys.press(event)}>
     if not play.is_at_title { <TopBar/> }
     <aside>
       if play.is_at_title { <Title/> } else { <Messages/> }

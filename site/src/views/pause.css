@@ -13,3 +13,9 @@ li { margin: 0 }
 
 .sights b { display: block }
 svg { width: 48px; margin: auto; stroke-linecap: round; stroke-linejoin: round }
+
+.keys { display: block; columns: 3; column-gap: 2rem; margin: 16px 0 0; font-size: 0.8rem }
+
+@media (hover: none) and (pointer: coarse) {
+  .keys { display: none }
+}

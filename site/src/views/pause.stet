@@ -1,12 +1,19 @@
 // The pause screen, which has the rules in full.
 import widgets/dialog { Dialog }
+import widgets/shortcuts
+import ../keys
 import ../play
 import ../rules/clue { close_steps }
 import ../rules/square { Kind }
 import ./figures { Figure }
 
 pub view PauseDialog() {
-  <Dialog class="pause" aria-label="Paused" on.close={play.resume()}>
+  <Dialog
+    class="pause"
+    aria-label="Paused"
+    on.close={play.resume()}
+    on.keydown={if event.key == "p" { play.resume() }}
+  >
     <header>
       <h2>"Paused"</h2>
       <button on.click={play.go_to_new_square()}>"Give up"</button>
@@ -42,5 +49,6 @@ pub view PauseDialog() {
         </li>
       }
     </ul>
+    <shortcuts.Sheet class="keys" commands={keys.commands}/>
   </Dialog>
 }
