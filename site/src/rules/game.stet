@@ -4,7 +4,7 @@ import ./friend { Friend }
 import ./person { Person }
 import ./phone { Reply }
 import ./spot { Spot }
-import ./square { Kind, Square }
+import ./square { Landmark, Square }
 
 // The first messages come in one after another, this many seconds apart.
 const seconds_between_hellos = 4
@@ -106,9 +106,12 @@ pub fn Game.tick(edit self) {
 fn Game.move_everyone(edit self) {
   require @second < @midnight
 
+  // Those who are together all go by what the first of them saw, so that they take the same step.
+  var seen = Map<(Spot, Landmark?), List<Spot>>()
   for index in 0..@friends.size {
     waiting = @friends.filter(one => one.goal is none).map(one => one.spot())
-    @friends[index].advance(waiting)
+    group = (@friends[index].spot(), @friends[index].goal)
+    @friends[index].advance(seen.get_or_insert(group, waiting))
   }
 
   @second += 1

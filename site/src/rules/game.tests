@@ -58,3 +58,19 @@ test "nothing happens after midnight" {
   expect not night.reply(1, :ask(:clock))
   expect night.is_over() and night == at_midnight
 }
+
+test "a pair isn't split up when someone else reaches their landmark first" {
+  starts = [
+    Start { person: :mia, spot: at(12, 14), bars: 3 },
+    Start { person: :jonas, spot: at(15, 10), bars: 3 },
+    Start { person: :priya, spot: at(12, 14), bars: 3 },
+  ]
+  var night = Game(small_square(), starts, 200)
+  expect night.reply(0, :send(:clock)) and night.reply(1, :send(:clock))
+  for _ in 0..8 {
+    night.tick()
+    expect night.company_of(night.friends[0]).has(:priya)
+  }
+
+  expect night.company_of(night.friends[0]) == [:jonas, :priya]
+}
