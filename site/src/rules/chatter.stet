@@ -4,8 +4,18 @@ import ./friend { Friend }
 import ./person { Person }
 import ./square { Kind }
 
+// A text costs nothing, takes nobody anywhere, and doesn't turn them from where they were going.
+pub spec fn has_only_texted(after: Friend, before: Friend) -> Bool {
+  after.phone.bars == before.phone.bars
+    and identical(after.square, before.square)
+    and identical(after.trail, before.trail)
+    and (before.goal is none or after.goal == before.goal)
+}
+
 // Called once a second, after everyone has taken their step. `company` is who else is with them.
 pub fn speak_up(edit sender: Friend, company: List<Person>) {
+  claim has_only_texted(sender, old sender)
+
   last = copy sender.phone.messages.last() else return
   has_moved = sender.now() > 0 and sender.trail[sender.now() - 1] != sender.spot()
   is_restless = sender.now() - last.second >= sender.person.patience
@@ -23,6 +33,8 @@ pub fn speak_up(edit sender: Friend, company: List<Person>) {
 
 // Everyone was told to meet by the fountain, so they all say whether they can see one.
 pub fn say_hello(edit sender: Friend) {
+  claim has_only_texted(sender, old sender)
+
   (here, now) = (sender.spot(), sender.now())
   if sender.square.can_see_any(here, :fountain, now) {
     sender.say(:hello, with_glimpse([:sees(:fountain)], sender.square, here, now))

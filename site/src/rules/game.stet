@@ -83,12 +83,22 @@ pub fn Game.reply(edit self, to: Size, reply: Reply) -> Bool {
   true
 }
 
+// What the mere passing of time may never do to someone.
+pub spec fn is_unharmed(after: Friend, before: Friend) -> Bool {
+  // It costs no battery, and a friend who has been found isn't lost again.
+  after.phone.bars == before.phone.bars
+    and (after.is_home() or not before.is_home())
+    // Nobody forgets where they were sent until they're there, or have run into the player.
+    and if before.goal is some(goal) {
+      after.goal == goal or goal.is_beside(after.spot()) or after.is_home()
+    } else {
+      true
+    }
+}
+
 pub fn Game.tick(edit self) {
-  // Time alone costs no battery.
-  claim @friends.size == old @friends.size
-  claim every index in 0..@friends.size {
-    @friends[index].phone.bars == (old @friends)[index].phone.bars
-  }
+  claim @second == min(old @second + 1, @midnight) and @friends.size == old @friends.size
+  claim every index in 0..@friends.size { is_unharmed(@friends[index], (old @friends)[index]) }
 
   if @is_over() { return }
   @move_everyone()
@@ -105,6 +115,9 @@ pub fn Game.tick(edit self) {
 // They move one at a time, so that of two who reach a landmark at once, the second joins the first.
 fn Game.move_everyone(edit self) {
   require @second < @midnight
+  claim @second == old @second + 1 and @midnight == old @midnight
+  claim @friends.size == old @friends.size
+  claim every index in 0..@friends.size { is_unharmed(@friends[index], (old @friends)[index]) }
 
   // Those who are together all go by what the first of them saw, so that they take the same step.
   var seen = Map<(Spot, Landmark?), List<Spot>>()
