@@ -75,5 +75,6 @@ test "a phone fits all six friends, and a finger can reply" {
   expect tab.bounding_box(css("[role=menu]")).y > picture.y + picture.height
   tab.tap("Can you see a fountain?")
   expect tab.texts(css(".sent")) == ["Can you see a fountain?"]
+  wait(40s)
   for part in ["html", "header", ".friends"] { expect not tab.overflows_horizontally(css(part)) }
 }

@@ -43,9 +43,10 @@ h1 { font: italic 600 1.4rem var(--font-heading) }
 }
 
 @media (max-width: 600px) {
-  .time { font-size: 1.6rem }
+  header { gap: 8px }
+  .time { font-size: 1.4rem }
   .tools { display: grid; grid-auto-flow: column; grid-template: auto auto / 1fr; gap: 0 }
-  .score { grid-area: 1 / 1; line-height: 1.2 }
+  .score { grid-area: 1 / 1; margin: 0; font-size: 0.875rem; line-height: 1.2 }
   .parade-news { grid-area: 2 / 1; font-size: 0.75rem }
   .parade-news :global(svg) { display: none }
   button { grid-row: span 2 }
