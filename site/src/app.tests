@@ -13,6 +13,14 @@ test "the title shows the square and a first message, and the clock waits" {
   expect tab.is_visible("11:55:00") and tab.is_visible("0 of 6 with you")
 }
 
+test "each side's name is drawn on the side that messages mean by it" {
+  tab = open_tab("/?square=1")
+  [north, east, south, west] = ["cathedral", "station", "river", "opera"].map(
+    name => tab.bounding_box(css("text.side", text: name))
+  ) else panic("four sides")
+  expect west.x < north.x < east.x and north.y < west.y < south.y
+}
+
 test "tapping a landmark at the title begins the night that's shown" {
   tab = open_tab("/?square=1")
   ask(tab, "clock")

@@ -33,6 +33,22 @@ test "each clock shows the share of the bright dots from which it would be picke
   expect tab.count(css(".odds")) == 0 and tab.has_text(css(".hint"), "Tap a landmark")
 }
 
+test "the odds count only the bright dots, and nothing that's behind the parade" {
+  tab = start_game("A quiet one")
+  wait(66s)
+  bright = stones(tab, "path.narrowed")
+  expect bright.size < stones(tab, "path.possible").size
+  tab.hover("fir tree 1")
+
+  // The parade has reached row 26, so this tree is hidden from the whole western half.
+  tree = (28, 15)
+  in_range = bright.filter(dot => is_near(dot, 12, [tree]))
+  picked =
+    in_range.count(dot => dot.0 >= 24 and squared_gap(dot, tree) <= squared_gap(dot, (44, 16)))
+  expect in_range.any(dot => dot.0 < 24)
+  expect odds_at(tab, 28, 15) == [share(picked, bright.size)]
+}
+
 test "there are no odds for someone who has left the shaded area" {
   tab = start_game()
   send(tab, "clock")
