@@ -86,3 +86,10 @@ test "a phone fits all six friends, and a finger can reply" {
   wait(40s)
   for part in ["html", "header", ".friends"] { expect not tab.overflows_horizontally(css(part)) }
 }
+
+test "clicking about at random breaks nothing" {
+  set_time_limit(120s)
+  tab = start_game()
+  wait(15s)
+  tab.run_random_steps(40)
+}

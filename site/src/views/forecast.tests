@@ -53,7 +53,7 @@ test "there are no odds for someone who has left the shaded area" {
   tab = start_game()
   send(tab, "clock")
   tab.hover("statue 2")
-  expect tab.count(css(".odds")) == 0 and tab.has_text(css(".hint"), "Mia is walking")
+  expect tab.count(css(".odds")) == 0 and tab.has_text(css(".hint"), "Mia is on the way")
 
   wait(20s)
   expect tab.count(css(".odds")) > 0

@@ -7,29 +7,35 @@ import ./forecast
 import ./landmarks
 
 live name = play.friend.person.title
+live company = play.game.company_of(play.friend)
 
 pub view Hint() {
   <p class="hint">{advice()}</p>
 }
 
 fn advice() -> Text {
+  if play.game.is_settled() { return "There's nobody left to text. Here comes midnight!" }
   if play.friend.is_home() { return "That's {@name} found. Who's next?" }
-  if play.friend.phone.is_dead() {
-    return "If {@name} ends up at a landmark, send someone else to that one, and they'll go on together."
-  }
-
+  if play.friend.phone.is_dead() { return how_to_rescue() }
   if play.friend.goal is not none {
-    return "{@name} is walking, and will text on arrival. The shading is where this message came from."
+    return "{@name} is on the way, and will text on arrival. "
+      + "The shading is where this message came from."
   }
 
   if not play.is_area_current { return "{@name} has moved since sending this." }
   if landmarks.considered is some(kind) { return chances(kind) }
+  if @company.size > 0 {
+    return "Wherever you send {@name}, {wording.names(@company)} will go too."
+  }
 
-  company = play.game.company_of(play.friend)
-  if company.is_empty() {
-    "{@name} is on one of the bright dots. Tap a landmark to ask about it, or to send {@name} toward it."
-  } else {
-    "Wherever you send {@name}, {wording.names(company)} will go too."
+  "{@name} is on one of the bright dots. "
+    + "Tap a landmark to ask about it, or to send {@name} toward it."
+}
+
+fn how_to_rescue() -> Text {
+  match play.game.friends.first_where(one => @company.has(one.person) and one.can_be_reached()) {
+    some(guide) => "{@name} is with {guide.person.title}, whose phone still works."
+    none => "If {@name} stops at a landmark, send someone else there, and they'll go on together."
   }
 }
 
