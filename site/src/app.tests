@@ -78,6 +78,9 @@ test "a phone fits all six friends, and a finger can reply" {
   tab.resize(360, 680)
   tab.visit("/?square=1")
   tab.tap(css(".night b", text: "Everyone came"))
+  (sign, fountain) = (tab.bounding_box(css(".you circle")), tab.bounding_box("fountain 1"))
+  expect (sign.x + sign.width / 2.0 - fountain.x - fountain.width / 2.0).abs() < 1.0
+
   tab.tap("fountain 3")
   picture = tab.bounding_box(css(".board"))
   expect tab.bounding_box(css("[role=menu]")).y > picture.y + picture.height

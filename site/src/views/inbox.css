@@ -122,7 +122,7 @@ i.full { opacity: 1 }
   }
 
   .face { display: none }
-  b { color: var(--friend) }
+  b { color: var(--friend); font-size: 0.82rem }
   small { font-size: 0.66rem; white-space: normal }
   .unread { inset: -7px -3px auto auto }
 }

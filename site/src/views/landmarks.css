@@ -21,6 +21,6 @@
 .you text { fill: var(--ink); font-size: 17px; font-weight: 800; text-anchor: middle }
 
 @container (max-width: 600px) {
-  .figure, .you { scale: 1.2 }
+  .figure, .you > * { scale: 1.2 }
   .twin .figure { scale: 1.35 }
 }

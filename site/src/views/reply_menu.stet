@@ -9,7 +9,7 @@ import ../rules/wording
 import ./landmarks
 
 const below_landmark = Placement { align: :center, gap: -12 }
-const above_hint = Placement { side: :top, align: :center, gap: 8 }
+const above_hint = Placement { side: :top, align: :center, window_padding: 0 }
 
 // `index` is the landmark's place in the square's list.
 pub view ReplyMenu(index: Size) {
