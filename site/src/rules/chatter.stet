@@ -63,8 +63,7 @@ fn complain_of_parade(edit sender: Friend) {
 }
 
 fn nag(edit sender: Friend) {
-  said = sender.messages_from_same_spot(sender.phone.messages.size - 1)
-    .flat_map(message => message.clues)
+  said = sender.clues_from_here()
   sender.say(:nag, with_glimpse([], sender.square, sender.spot(), sender.now(), already_said: said))
 }
 

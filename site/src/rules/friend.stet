@@ -45,21 +45,20 @@ pub fn Friend.spot(self) -> Spot { @trail[@now()] }
 pub fn Friend.is_home(self) -> Bool { @square.is_home(@spot()) }
 pub fn Friend.can_be_reached(self) -> Bool { not @phone.is_dead() and not @is_home() }
 
-// The message at `index`, and those before it that were sent without a step in between.
-pub fn Friend.messages_from_same_spot(self, index: Size) -> List<Message> {
-  require index < @phone.messages.size
-
-  sent = @phone.messages[index].second
-  @phone.messages[..=index].filter(message => @stood_still(message.second, sent))
+// All that they've said since they last moved.
+pub fn Friend.clues_from_here(self) -> List<Clue> {
+  @phone.messages
+    .filter(message => @stood_still_since(message.second))
+    .flat_map(message => message.clues)
 }
 
 // Whether they're still standing where they sent the message at `index` from.
 pub fn Friend.has_stayed_since(self, index: Size) -> Bool {
-  @goal is none and @stood_still(@phone.messages[index].second, @now())
+  @goal is none and @stood_still_since(@phone.messages[index].second)
 }
 
-fn Friend.stood_still(self, from: Size, until: Size) -> Bool {
-  from <= until < @trail.size and @trail[from..=until].all(spot => spot == @trail[until])
+fn Friend.stood_still_since(self, second: Size) -> Bool {
+  @trail[second..].all(spot => spot == @spot())
 }
 
 pub fn Friend.say(edit self, occasion: Occasion, clues: List<Clue>) {

@@ -48,7 +48,7 @@ fn chances(kind: Kind) -> Text {
 
   picks = match forecast.outcomes.size {
     1 => "There's only one {kind.noun} that {@name} could pick."
-    else => "{@name} could end up at {forecast.outcomes.size} different {kind.noun}s, and will pick the nearest."
+    count => "{@name} could end up at {count} different {kind.noun}s, and will pick the nearest."
   }
 
   if blind == 0 { return picks }

@@ -31,7 +31,8 @@ pub view PauseDialog() {
       </li>
       <li>
         <b>"Each reply costs its reader one bar. "</b>
-        "A question tells you which way the landmark is, and whether it's within {close_steps} steps."
+        "A question tells you which way the landmark is, "
+        "and whether it's within {close_steps} steps."
       </li>
       <li>
         <b>"Friends who stop at the same landmark stay together. "</b>
