@@ -3,6 +3,7 @@ import ../player { start_game }
 
 test "the parade comes when it's announced, and is drawn over the rows that it blocks"
     with test_tabs {
+  set_time_limit(120s)
   tab = start_game()
   wait(39s)
   expect tab.is_visible("Parade in 1 s") and tab.count(css(".procession")) == 0

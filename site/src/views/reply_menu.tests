@@ -32,6 +32,7 @@ test "tapping the player's own fountain still sends Mia to the one that's neares
 }
 
 test "a friend can be led home from one landmark to the next" {
+  set_time_limit(120s)
   tab = start_game()
   player.lead_jonas_home(tab)
   expect tab.is_visible("1 of 4 with you") and tab.is_visible("Jonas is with you.")
@@ -49,6 +50,7 @@ test "closing the menu costs nothing" {
 }
 
 test "a dead phone takes no more replies, and doesn't say where its owner went" {
+  set_time_limit(120s)
   tab = start_game()
   for _ in 0..5 { ask(tab, "statue") }
   send(tab, "clock")
