@@ -57,16 +57,22 @@ view LandmarkButton(landmark: Landmark, index: Size) {
     aria-haspopup="menu"
     on.pointerenter={@pointed_at = index}
     on.pointerleave={@pointed_at = none}
-    on.keyup={if event.key == "Tab" { @pointed_at = index }}
+    on.keyup={release_key(event, index)}
     on.blur={@pointed_at = none}
     on.pointerdown={keep_from_zooming(event)}
     on.click={open_menu(index)}
-    on.keydown.enter.prevent={open_menu(index)}
-    on.keydown.space.prevent={open_menu(index)}
+    on.keydown.enter.prevent={if not event.repeat { open_menu(index) }}
+    on.keydown.space={event.prevent_default()}
   >
     <circle r="50" fill="url(#lamplight)"/>
     <g class="figure"><Figure kind={landmark.kind}/></g>
   </g>
+}
+
+// Space opens the menu only once it's let go, or else its repeats would press the first reply.
+fn release_key(event: KeyEvent, index: Size) {
+  if event.key == "Tab" { @pointed_at = index }
+  if event.key == " " { open_menu(index) }
 }
 
 // A hasty double click on a landmark isn't a wish to zoom. A finger may be starting a pinch.

@@ -1,4 +1,4 @@
-import test_tabs { css, wait }
+import test_tabs { BrowserTab, css, wait }
 import ../player { ask, bars, is_near, news, open_thread, selected_clues, send, start_game, stones }
 
 with test_tabs
@@ -47,6 +47,23 @@ test "closing the menu costs nothing" {
   expect tab.is_visible("Go to the statue!")
   tab.press("escape")
   expect not tab.is_visible("Go to the statue!") and bars(tab)[0] == 6
+}
+
+fn hold(tab: BrowserTab, key: Str) {
+  tab.key_down(key)
+  for _ in 0..3 { tab.key_repeat(key) }
+  tab.key_up(key)
+}
+
+test "a key that's held down opens the menu or sends one reply, and never does both" {
+  set_time_limit(120s)
+  key = each("enter", "space")
+  tab = start_game()
+  tab.focus("clock 1")
+  hold(tab, key)
+  expect bars(tab) == [6, 6, 6, 6] and tab.is_visible("Go to the clock!")
+  hold(tab, key)
+  expect bars(tab) == [5, 6, 6, 6] and not tab.is_visible("Go to the clock!")
 }
 
 test "a dead phone takes no more replies, and doesn't say where its owner went" {
