@@ -3,6 +3,9 @@ import widgets/tooltips { Tooltips }
 import ./keys
 import ./play
 import ./replay
+import ./rules/draft { Draft }
+import ./rules/friend { Friend }
+import ./rules/game { Game }
 import ./views/announcer { Announcer }
 import ./views/board { Board }
 import ./views/fireworks { Countdown, Fireworks }
@@ -18,6 +21,13 @@ import ./views/reply_menu { ReplyMenu }
 import ./views/shading { Shading }
 import ./views/title { Title }
 import ./views/top_bar { TopBar }
+
+// Only a landmark can begin a draft, and only a choice in the menu can send it. There's no other
+// way to reply, for any handler or task.
+claim never uses Draft.begin except [landmarks.LandmarkButton]
+claim never uses Draft.send except [reply_menu.Choice]
+claim never uses Game.reply except [Draft.send]
+claim never uses Friend.receive except [Game.reply]
 
 view Page() {
   <main on.keydown={keys.press(event)}>

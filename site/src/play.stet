@@ -1,9 +1,11 @@
 // The game that's being played, and which message the player is looking at.
 import router
 import ./records { Score }
+import ./rules/draft { Draft }
 import ./rules/night { Night }
 import ./rules/phone { Reply }
 import ./rules/shade
+import ./rules/square { Kind }
 
 pub const countdown_seconds = 5
 
@@ -18,6 +20,7 @@ pub var square_number = linked_square() else any_square()
 pub var level = Night.quiet
 pub var game = @level.new_game(@square_number)
 pub var is_hurrying = false
+var next_reply = Draft()
 
 // The friend whose messages are open.
 pub var chosen: Size = 0
@@ -98,8 +101,10 @@ pub fn unread_count(index: Size) -> Int {
   @game.friends[index].phone.messages.size - (@read_counts.get(index) else 0)
 }
 
+pub fn begin_reply(kind: Kind) { @next_reply.begin(kind) }
+
 pub fn reply(words: Reply) {
-  if @is_running and @game.reply(@chosen, words) { @older_message = none }
+  if @is_running and @next_reply.send(words, @chosen, edit @game) { @older_message = none }
 }
 
 task keep_time {

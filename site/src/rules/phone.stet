@@ -7,6 +7,12 @@ import ./square { Kind }
 // The two things that the player can say.
 pub type Reply = ask(kind: Kind) | send(kind: Kind)
 
+pub fn Reply.subject(self) -> Kind {
+  match self {
+    :ask(kind) | :send(kind) => kind
+  }
+}
+
 // Why a message was sent. Each reply is answered at once, so the answers are the record of them.
 pub type Occasion =
   | hello

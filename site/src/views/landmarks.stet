@@ -17,7 +17,9 @@ pub live considered: Kind? =
 // Someone who goes straight for the map at the title has begun the night that it shows.
 fn open_menu(index: Size) {
   if play.is_at_title { play.resume() }
-  if play.is_running { @tapped = index }
+  if not play.is_running { return }
+  @tapped = index
+  play.begin_reply(play.game.square.landmarks[index].kind)
 }
 
 pub fn close_menu() { @tapped = none }

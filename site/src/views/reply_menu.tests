@@ -49,6 +49,33 @@ test "closing the menu costs nothing" {
   expect not tab.is_visible("Go to the statue!") and bars(tab)[0] == 6
 }
 
+test "looking through the menu sends nothing, and a double click sends one reply" {
+  set_time_limit(120s)
+  tab = start_game()
+  tab.double_click("clock 1")
+  tab.hover("Can you see a clock?")
+  tab.hover("Go to the clock!")
+  for key in ["up", "down"] { tab.press(key) }
+  wait(5s)
+  tab.pointer_down()
+  expect bars(tab) == [6, 6, 6, 6]
+  tab.pointer_up()
+  expect bars(tab) == [5, 6, 6, 6]
+
+  tab.click("statue 1")
+  tab.double_click("Can you see a statue?")
+  expect tab.texts(css(".sent")) == ["Go to the clock!", "Can you see a statue?"]
+  expect bars(tab) == [4, 6, 6, 6]
+}
+
+test "a reply that was dropped doesn't get in the way of the next" {
+  tab = start_game()
+  tab.click("clock 1")
+  tab.press("escape")
+  ask(tab, "statue")
+  expect tab.texts(css(".sent")) == ["Can you see a statue?"] and bars(tab)[0] == 5
+}
+
 fn hold(tab: BrowserTab, key: Str) {
   tab.key_down(key)
   for _ in 0..3 { tab.key_repeat(key) }

@@ -1,0 +1,29 @@
+// The reply that the player has begun by tapping a landmark. Sending it uses it up, so one tap can
+// cost only one bar, however many events follow.
+import ./game { Game }
+import ./phone { Reply }
+import ./square { Kind }
+
+pub type Draft { subject: Kind? = none }
+
+pub fn Draft.new() -> Draft {
+  claim result.subject is none
+
+  Draft {}
+}
+
+pub fn Draft.begin(edit self, kind: Kind) {
+  claim @subject == kind
+
+  @subject = kind
+}
+
+// Returns false if the reply couldn't be sent.
+pub fn Draft.send(edit self, reply: Reply, to: Size, edit played: Game) -> Bool {
+  require to < played.friends.size
+  claim @subject is none
+  claim Game.reply.calls.size == if old @subject == reply.subject() { 1 } else { 0 }
+  claim before Game.reply(_, reader, sent) { reader == to and sent == reply }
+
+  @subject.take() == reply.subject() and played.reply(to, reply)
+}
