@@ -40,6 +40,9 @@ pub fn Game.is_settled(self) -> Bool { not @friends.any(one => one.can_be_reache
 
 // Friends who have met hold on to each other. Being alike, they take the same steps from then on.
 fn are_together(one: Friend, other: Friend) -> Bool {
+  // The claims about a reply call this too, so they wouldn't notice a slip in it.
+  claim result == (one.trail.last() == other.trail.last() and one.goal == other.goal)
+
   one.spot() == other.spot() and one.goal == other.goal
 }
 
@@ -69,6 +72,19 @@ pub fn Game.reply(edit self, to: Size, reply: Reply) -> Bool {
       if are_together(before[to], before[index]) { @friends[index].has_obeyed(kind, before[index]) }
     }
   }
+
+  // Anyone else is left just as they were, and a question turns nobody from their goal.
+  claim every index in 0..before.size {
+    are_together(before[to], before[index]) or identical(@friends[index], before[index])
+  }
+
+  claim if reply is :ask(_) {
+    every index in 0..before.size { @friends[index].goal == before[index].goal }
+  }
+
+  // It takes no time, and moves nobody.
+  claim @second == old @second and @midnight == old @midnight and identical(@square, old @square)
+  claim every index in 0..before.size { identical(@friends[index].trail, before[index].trail) }
 
   if @is_over() or not @friends[to].can_be_reached() { return false }
   reader = copy @friends[to]

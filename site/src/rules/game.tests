@@ -27,6 +27,19 @@ test "a reply moves only the friend that it's for" {
   expect night.friends[0].spot().is_within(2, at(12, 10)) and night.friends[1].spot() == at(8, 8)
 }
 
+test "a reply doesn't turn someone who's only passing over its reader's stone" {
+  var alone = game_of(at(40, 8), at(20, 10))
+  expect alone.reply(1, :send(:clock))
+  pass(edit alone, 2)
+
+  var night = game_of(alone.friends[1].spot(), at(20, 10))
+  expect night.reply(1, :send(:clock))
+  pass(edit night, 2)
+  expect night.friends[0].spot() == night.friends[1].spot()
+  expect night.reply(0, :send(:pretzels))
+  expect night.friends.map(one => one.goal?.spot) == [some(at(15, 15)), at(12, 10)]
+}
+
 test "a friend whose phone is dead can be fetched by another" {
   var night = game_of(at(8, 8), at(20, 10), mias_bars: 1)
   expect night.reply(0, :send(:clock))
