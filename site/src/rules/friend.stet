@@ -1,9 +1,10 @@
 // One lost friend. Only this file can move a friend or send from their phone, so the claims here
 // cover everything that they ever do.
 import ./clue { Clue, all_true }
+import ./parade { avenue }
 import ./person { Person }
 import ./phone { Message, Occasion, Phone, Reply }
-import ./spot { Spot }
+import ./spot { Spot, rows }
 import ./square { Kind, Landmark, Square }
 import ./walk { step_toward }
 import ./whereabouts { Whereabouts }
@@ -35,6 +36,10 @@ pub type Friend {
   }
   // The path that's shown at midnight has no jumps in it.
   claim every second in 1..@trail.size { @trail[second - 1].touches(@trail[second]) }
+  // Nor does it go through the parade.
+  claim every second in 1..@trail.size {
+    @square.parade.allows_step(@trail[second - 1], @trail[second], second)
+  }
 
 pub fn Friend.new(person: Person, square: Square, start: Spot, bars: Size) -> Friend {
   Friend { person, square, trail: [start], phone: Phone(bars), known: whereabouts.anywhere() }
@@ -124,4 +129,16 @@ pub fn Friend.advance(edit self, waiting: [Spot]) {
   } else {
     @trail.push(here)
   }
+}
+
+// From when the parade's head reaches the last row until its tail leaves the first, everyone stays
+// in their own half of the square.
+pub proof fn stays_on_one_side(walker: Friend, from: Size, until: Size) {
+  require from <= until < walker.trail.size
+  require walker.square.parade.start + rows - 1 <= from
+  require until < walker.square.parade.start + walker.square.parade.length
+  claim if walker.trail[from].x < avenue { walker.trail[until].x < avenue }
+  claim if walker.trail[from].x > avenue { walker.trail[until].x > avenue }
+
+  if from < until { stays_on_one_side(walker, from, until - 1) }
 }

@@ -6,12 +6,7 @@ import ./square { Square }
 // Where someone who's heading for `target` is a second later.
 pub fn step_toward(target: Spot, from: Spot, square: Square, second: Size) -> Spot {
   claim from.touches(result)
-
-  // Nobody walks into the parade, or gets across while it fills the avenue.
-  claim if square.parade.occupies(result, second) { square.parade.occupies(from, second) }
-  claim if square.parade.cuts_square(second) {
-    (from.x >= avenue or result.x < avenue) and (from.x <= avenue or result.x > avenue)
-  }
+  claim square.parade.allows_step(from, result, second)
 
   if square.parade.occupies(from, second) { return toward_curb(from, target) }
   wanted = way_through_crowd(target, from, square, second)
