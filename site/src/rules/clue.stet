@@ -57,7 +57,7 @@ pub fn answer(kind: Kind, square: Square, spot: Spot, second: Size) -> Clue {
 
 // Someone who's sent somewhere doesn't stop to say which way it is.
 pub fn yes_or_no(kind: Kind, square: Square, spot: Spot, second: Size) -> Clue {
-  claim result.is_true(square, spot, second)
+  claim result.is_true(square, spot, second) and result.subject() == kind
 
   full = answer(kind, square, spot, second)
   if full is :nearest(_, _, _) { :sees(kind) } else { full }

@@ -68,6 +68,7 @@ fn Friend.stood_still_since(self, second: Size) -> Bool {
 
 pub fn Friend.say(edit self, occasion: Occasion, clues: List<Clue>) {
   proved require all_true(clues, @square, @spot(), @now())
+  proved require occasion.is_backed_by(clues)
 
   narrowed = @known.given(clues, @square, @now())
   @known = Whereabouts { places: narrowed }
@@ -91,8 +92,18 @@ pub spec fn Friend.has_obeyed(self, kind: Kind, before: Friend) -> Bool {
   }
 }
 
+// They've sent just one more message, which answers this reply and is stamped with this second.
+pub spec fn Friend.has_answered(self, reply: Reply, before: Friend) -> Bool {
+  count = before.phone.messages.size
+  @phone.messages.size == count + 1
+    and @phone.messages[..count] == before.phone.messages
+    and @phone.messages[count].occasion == :answer(reply)
+    and @phone.messages[count].second == before.now()
+}
+
 pub fn Friend.receive(edit self, reply: Reply) {
   proved require @can_be_reached()
+  claim @has_answered(reply, old self)
   claim @phone.bars == old @phone.bars - 1
   claim match reply {
     :ask(_) => @goal == old @goal

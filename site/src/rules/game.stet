@@ -66,6 +66,9 @@ pub fn Game.reply(edit self, to: Size, reply: Reply) -> Bool {
     index == to or identical(@friends[index].phone, before[index].phone)
   }
 
+  // It's answered at once, and a Phone's claims say that the answer is about the same kind.
+  claim if result { @friends[to].has_answered(reply, before[to]) }
+
   // Whoever is sent to a kind of landmark picks the nearest one that they can see.
   claim if result and reply is :send(kind) {
     every index in 0..before.size {

@@ -23,6 +23,19 @@ pub type Occasion =
   | wandering(kind: Kind)
   | found_you
 
+// The clues that have to go with an occasion, for the message's opening words to be true. Above all,
+// an answer is about the kind that the reply named.
+pub spec fn Occasion.is_backed_by(self, clues: [Clue]) -> Bool {
+  match self {
+    :answer(:ask(kind)) => clues is [said] and said.subject() == kind and said is not :sees(_)
+    :answer(:send(kind)) => clues is [said] and said.subject() == kind
+    :wandering(kind) => clues == [:sees(kind)]
+    :held_up => clues == [:by_parade]
+    :found_you => clues == [:with_you]
+    :hello | :arrived(_) | :nag => true
+  }
+}
+
 // A message doesn't hold its sender's position, so nothing that's drawn from it can give that away.
 // `narrowed` has the places that fit both it and the conversation before it.
 pub data Message { second: Size, occasion: Occasion, clues: List<Clue>, narrowed: List<Spot> = [] }
@@ -36,6 +49,7 @@ pub type Phone {
 }
   // Each reply has cost exactly one bar, and nothing else has cost any.
   claim @bars == @starting_bars - @messages.count(message => message.is_answer())
+  claim every message in @messages { message.occasion.is_backed_by(message.clues) }
 
 pub fn Phone.new(bars: Size) -> Phone { Phone { starting_bars: bars, bars } }
 
@@ -43,6 +57,7 @@ pub fn Phone.is_dead(self) -> Bool { @bars == 0 }
 
 // A dead phone sends nothing. The answer that uses up the last bar still gets through.
 pub fn Phone.send(edit self, take message: Message) {
+  proved require message.occasion.is_backed_by(message.clues)
   claim if old @is_dead() {
     identical(self, old self)
   } else {
