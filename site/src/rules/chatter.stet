@@ -2,6 +2,7 @@
 import ./clue { Clue, with_glimpse }
 import ./friend { Friend }
 import ./person { Person }
+import ./phone { Message }
 import ./square { Kind }
 
 // A text costs nothing, takes nobody anywhere, and doesn't turn them from where they were going.
@@ -12,9 +13,32 @@ pub spec fn has_only_texted(after: Friend, before: Friend) -> Bool {
     and (before.goal is none or after.goal == before.goal)
 }
 
+// The message that's been sent since `before`, if there is one.
+pub spec fn new_message(after: Friend, before: Friend) -> Message? {
+  after.phone.messages.get(before.phone.messages.size)
+}
+
+// What was said before still stands, and at most one message follows it, stamped with this second.
+pub spec fn has_kept_the_record(after: Friend, before: Friend) -> Bool {
+  count = before.phone.messages.size
+  count <= after.phone.messages.size <= count + 1
+    and after.phone.messages[..count] == before.phone.messages
+    and if new_message(after, before) is some(sent) { sent.second == after.now() } else { true }
+}
+
+// The kind of landmark that they've just said they're off to.
+pub spec fn announced(after: Friend, before: Friend) -> Kind? {
+  if new_message(after, before) is some(sent) and sent.occasion is :wandering(kind) { kind } else { none }
+}
+
 // Called once a second, after everyone has taken their step. `company` is who else is with them.
 pub fn speak_up(edit sender: Friend, company: List<Person>) {
   claim has_only_texted(sender, old sender)
+  claim has_kept_the_record(sender, old sender)
+  claim match announced(sender, old sender) {
+    some(kind) => sender.is_heading_for_nearest(kind)
+    none => sender.goal == (old sender).goal
+  }
 
   last = copy sender.phone.messages.last() else return
   has_moved = sender.now() > 0 and sender.trail[sender.now() - 1] != sender.spot()
@@ -34,6 +58,8 @@ pub fn speak_up(edit sender: Friend, company: List<Person>) {
 // Everyone was told to meet by the fountain, so they all say whether they can see one.
 pub fn say_hello(edit sender: Friend) {
   claim has_only_texted(sender, old sender)
+  claim has_kept_the_record(sender, old sender) and sender.goal == (old sender).goal
+  claim if new_message(sender, old sender) is some(sent) { sent.occasion == :hello }
 
   (here, now) = (sender.spot(), sender.now())
   if sender.square.can_see_any(here, :fountain, now) {

@@ -83,6 +83,10 @@ pub fn Friend.head_for(edit self, kind: Kind) {
   @goal = nearest
 }
 
+pub spec fn Friend.is_heading_for_nearest(self, kind: Kind) -> Bool {
+  @goal is some(goal) and @square.is_nearest_seen(goal, @spot(), kind, @now())
+}
+
 // What has to be so of someone who was `before`, and has just been sent to a kind of landmark.
 pub spec fn Friend.has_obeyed(self, kind: Kind, before: Friend) -> Bool {
   if before.square.can_see_any(before.spot(), kind, before.now()) {

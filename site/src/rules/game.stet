@@ -115,9 +115,30 @@ pub spec fn is_unharmed(after: Friend, before: Friend) -> Bool {
     }
 }
 
+// Someone who says that they're off to a kind of landmark picks the nearest one that they can see.
+// Nobody else gets a new goal without a reply.
+spec fn keeps_their_word(after: Friend, before: Friend) -> Bool {
+  match chatter.announced(after, before) {
+    some(kind) => after.is_heading_for_nearest(kind)
+    none => after.goal is none or after.goal == before.goal
+  }
+}
+
+// Their path so far stays as it was, and only someone who has a goal takes a step.
+spec fn has_kept_their_path(after: Friend, before: Friend) -> Bool {
+  after.trail == before.trail + [after.spot()]
+    and (before.goal is not none or after.spot() == before.spot())
+}
+
 pub fn Game.tick(edit self) {
   claim @second == min(old @second + 1, @midnight) and @friends.size == old @friends.size
   claim every index in 0..@friends.size { is_unharmed(@friends[index], (old @friends)[index]) }
+  claim every index in 0..@friends.size {
+    (after, before) = (@friends[index], (old @friends)[index])
+    keeps_their_word(after, before)
+      and chatter.has_kept_the_record(after, before)
+      and (old @is_over() or has_kept_their_path(after, before))
+  }
 
   if @is_over() { return }
   @move_everyone()
@@ -137,6 +158,12 @@ fn Game.move_everyone(edit self) {
   claim @second == old @second + 1 and @midnight == old @midnight
   claim @friends.size == old @friends.size
   claim every index in 0..@friends.size { is_unharmed(@friends[index], (old @friends)[index]) }
+  claim every index in 0..@friends.size {
+    (after, before) = (@friends[index], (old @friends)[index])
+    identical(after.phone, before.phone)
+      and (after.goal is none or after.goal == before.goal)
+      and has_kept_their_path(after, before)
+  }
 
   // Those who are together all go by what the first of them saw, so that they take the same step.
   var seen = Map<(Spot, Landmark?), List<Spot>>()

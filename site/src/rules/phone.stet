@@ -50,6 +50,8 @@ pub type Phone {
   // Each reply has cost exactly one bar, and nothing else has cost any.
   claim @bars == @starting_bars - @messages.count(message => message.is_answer())
   claim every message in @messages { message.occasion.is_backed_by(message.clues) }
+  // Nothing follows the answer that took the last bar.
+  claim if @bars == 0 and @messages.last() is some(final) { final.is_answer() }
 
 pub fn Phone.new(bars: Size) -> Phone { Phone { starting_bars: bars, bars } }
 
