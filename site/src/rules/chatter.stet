@@ -8,6 +8,7 @@ import ./square { Kind }
 // A text costs nothing, takes nobody anywhere, and doesn't turn them from where they were going.
 pub spec fn has_only_texted(after: Friend, before: Friend) -> Bool {
   after.phone.bars == before.phone.bars
+    and after.person == before.person
     and identical(after.square, before.square)
     and identical(after.trail, before.trail)
     and (before.goal is none or after.goal == before.goal)
@@ -28,7 +29,11 @@ pub spec fn has_kept_the_record(after: Friend, before: Friend) -> Bool {
 
 // The kind of landmark that they've just said they're off to.
 pub spec fn announced(after: Friend, before: Friend) -> Kind? {
-  if new_message(after, before) is some(sent) and sent.occasion is :wandering(kind) { kind } else { none }
+  if new_message(after, before) is some(sent) and sent.occasion is :wandering(kind) {
+    kind
+  } else {
+    none
+  }
 }
 
 // Called once a second, after everyone has taken their step. `company` is who else is with them.
@@ -38,6 +43,10 @@ pub fn speak_up(edit sender: Friend, company: List<Person>) {
   claim match announced(sender, old sender) {
     some(kind) => sender.is_heading_for_nearest(kind)
     none => sender.goal == (old sender).goal
+  }
+
+  claim if new_message(sender, old sender) is some(sent) and sent.occasion is :arrived(named) {
+    named == company and (old sender).has_just_stopped()
   }
 
   last = copy sender.phone.messages.last() else return

@@ -83,6 +83,10 @@ pub fn Friend.head_for(edit self, kind: Kind) {
   @goal = nearest
 }
 
+pub spec fn Friend.has_just_stopped(self) -> Bool {
+  @goal is none and not @is_home() and @now() > 0 and @trail[@now() - 1] != @spot()
+}
+
 pub spec fn Friend.is_heading_for_nearest(self, kind: Kind) -> Bool {
   @goal is some(goal) and @square.is_nearest_seen(goal, @spot(), kind, @now())
 }

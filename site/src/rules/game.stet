@@ -47,6 +47,12 @@ fn are_together(one: Friend, other: Friend) -> Bool {
 }
 
 pub fn Game.company_of(self, one: Friend) -> List<Person> {
+  claim every who: Person {
+    result.has(who)
+      == (who != one.person
+        and any other in @friends { other.person == who and are_together(one, other) })
+  }
+
   @friends
     .filter(other => other.person != one.person and are_together(one, other))
     .map(other => other.person)
@@ -130,6 +136,12 @@ spec fn has_kept_their_path(after: Friend, before: Friend) -> Bool {
     and (before.goal is not none or after.spot() == before.spot())
 }
 
+spec fn is_at(who: Person, spot: Spot, friends: [Friend]) -> Bool {
+  any index in 0..friends.size {
+    friends[index].person == who and friends[index].spot() == spot
+  }
+}
+
 pub fn Game.tick(edit self) {
   claim @second == min(old @second + 1, @midnight) and @friends.size == old @friends.size
   claim every index in 0..@friends.size { is_unharmed(@friends[index], (old @friends)[index]) }
@@ -140,16 +152,54 @@ pub fn Game.tick(edit self) {
       and (old @is_over() or has_kept_their_path(after, before))
   }
 
+  // Whoever says "Made it" is at their goal, and on the same stone as everyone that they name.
+  claim every index in 0..@friends.size {
+    (after, before) = (@friends[index], (old @friends)[index])
+    if chatter.new_message(after, before) is some(sent) and sent.occasion is :arrived(company) {
+      before.goal is some(goal)
+        and goal.is_beside(after.spot())
+        and every who in company { is_at(who, after.spot(), @friends) }
+    }
+  }
+
   if @is_over() { return }
   @move_everyone()
+  @let_everyone_speak()
+}
+
+fn Game.let_everyone_speak(edit self) {
+  spec moved = old @friends
+  claim @second == old @second and @friends.size == moved.size
+  claim every index in 0..moved.size { has_spoken_truly(@friends[index], moved[index], moved) }
+
   for index in 0..@friends.size {
+    invariant @friends.size == moved.size
+    invariant every done in 0..index { has_spoken_truly(@friends[done], moved[done], moved) }
+    invariant every rest in index..moved.size { identical(@friends[rest], moved[rest]) }
+
     if @second == index * seconds_between_hellos {
       chatter.say_hello(edit @friends[index])
     } else {
       company = @company_of(@friends[index])
+      prove every who in company { is_at(who, moved[index].spot(), moved) }
       chatter.speak_up(edit @friends[index], company)
     }
   }
+}
+
+// All that `tick` has to know of one friend's turn to speak.
+spec fn has_spoken_truly(after: Friend, before: Friend, everyone: [Friend]) -> Bool {
+  chatter.has_only_texted(after, before)
+    and chatter.has_kept_the_record(after, before)
+    and match chatter.announced(after, before) {
+      some(kind) => after.is_heading_for_nearest(kind)
+      none => after.goal == before.goal
+    }
+    and if chatter.new_message(after, before) is some(sent) and sent.occasion is :arrived(company) {
+      before.has_just_stopped() and every who in company { is_at(who, before.spot(), everyone) }
+    } else {
+      true
+    }
 }
 
 // They move one at a time, so that of two who reach a landmark at once, the second joins the first.

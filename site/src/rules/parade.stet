@@ -29,7 +29,8 @@ pub fn Parade.occupies(self, spot: Spot, second: Size) -> Bool {
 // Nobody walks into the parade, or gets across while it fills the avenue.
 pub spec fn Parade.allows_step(self, from: Spot, to: Spot, second: Size) -> Bool {
   keeps_side = (from.x >= avenue or to.x < avenue) and (from.x <= avenue or to.x > avenue)
-  (@occupies(from, second) or not @occupies(to, second)) and (keeps_side or not @cuts_square(second))
+  (@occupies(from, second) or not @occupies(to, second))
+    and (keeps_side or not @cuts_square(second))
 }
 
 // Whether the parade is on this stone or one that touches it.

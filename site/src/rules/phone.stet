@@ -23,8 +23,8 @@ pub type Occasion =
   | wandering(kind: Kind)
   | found_you
 
-// The clues that have to go with an occasion, for the message's opening words to be true. Above all,
-// an answer is about the kind that the reply named.
+// The clues that have to go with an occasion, for the message's opening words to be true. Above
+// all, an answer is about the kind that the reply named.
 pub spec fn Occasion.is_backed_by(self, clues: [Clue]) -> Bool {
   match self {
     :answer(:ask(kind)) => clues is [said] and said.subject() == kind and said is not :sees(_)
