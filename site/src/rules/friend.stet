@@ -142,7 +142,7 @@ pub fn Friend.advance(edit self, waiting: [Spot]) {
     next = step_toward(companion else goal.spot, here, @square, @trail.size)
     has_arrived = if companion is some(other) { next == other } else { goal.is_beside(next) }
     @known.allow_a_step()
-    if has_arrived { @known = whereabouts.beside_one_of(@possible_goals) }
+    if has_arrived { @known = @known.beside_one_of(@possible_goals) }
     if has_arrived or @square.is_home(next) { @goal = none }
     @trail.push(next)
   } else {

@@ -34,7 +34,24 @@ test "after a walk, only the landmarks that could have been picked stay bright" 
   for _ in 0..20 { mia.advance([]) }
   mia.receive(:ask(:clock))
   area = of_message(mia, 3)
-  expect area.possible.size == 26 and area.narrowed == area.possible.filter(spot => spot.x > 24)
+  expect area.possible.size == 26
+
+  // Her three steps from the stand at (28, 15) can't have taken her to the clock's far side.
+  expect area.narrowed == area.possible.filter(spot => 24 < spot.x < 32 and spot.y >= 10)
+}
+
+test "after a walk, no dot is further away than there was time to go" {
+  var mia = Friend(:mia, small_square(), at(33, 10), 5)
+  mia.receive(:ask(:clock))
+  mia.receive(:send(:clock))
+  for _ in 0..20 { mia.advance([]) }
+  mia.receive(:ask(:clock))
+
+  // She was east of a clock, and got there in one step. So she can't be on its western side.
+  expect mia.trail[1] == mia.spot()
+  bright = of_message(mia, 2).narrowed
+  expect bright.has(at(14, 10)) and bright.has(at(32, 10))
+  expect not bright.has(at(10, 10)) and not bright.has(at(28, 10))
 }
 
 test "what was said later doesn't narrow it" {

@@ -17,14 +17,17 @@ pub fn anywhere() -> Whereabouts {
   Whereabouts { places: [Spot { x: 0, y: 0 }], steps: columns }
 }
 
-pub fn beside_one_of(places: List<Spot>) -> Whereabouts {
-  claim every place in places {
-    every spot: Spot {
-      if spot.is_within(reach, place) { result.includes(spot) }
-    }
+// What's left, once the friend is known to be at one of these landmarks.
+pub fn Whereabouts.beside_one_of(self, landmarks: [Spot]) -> Whereabouts {
+  claim result.steps == 0
+  claim every spot: Spot {
+    result.places.has(spot)
+      == (@includes(spot) and any landmark in landmarks { spot.is_within(reach, landmark) })
   }
 
-  Whereabouts { places, steps: reach }
+  places = every_spot()
+    .filter(spot => landmarks.any(landmark => spot.is_within(reach, landmark)) and @includes(spot))
+  Whereabouts { places }
 }
 
 pub fn Whereabouts.allow_a_step(edit self) {
