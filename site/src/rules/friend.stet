@@ -5,12 +5,13 @@ import ./parade { avenue }
 import ./person { Person }
 import ./phone { Message, Occasion, Phone, Reply }
 import ./spot { Spot, rows }
-import ./square { Kind, Landmark, Square }
+import ./square { Kind, Landmark, Square, reach }
 import ./walk { step_toward }
 import ./whereabouts { Whereabouts }
 
 // `trail` has where they were at each second so far, and `goal` is where they're going. `known` and
-// `possible_goals` are as much of that as their messages have given away.
+// `possible_goals` are as much of that as their messages have given away. `walked` has, for each
+// second, how many seconds they had spent on the way to a goal by then.
 pub type Friend {
   pub readonly person: Person,
   pub readonly square: Square,
@@ -19,8 +20,10 @@ pub type Friend {
   pub readonly phone: Phone,
   known: Whereabouts,
   possible_goals: List<Spot> = [],
+  walked: List<Int> = [0],
 }
   claim @trail.size > 0
+  claim @walked.size == @trail.size
   // Every message is true of where its sender was when it was sent.
   claim every message in @phone.messages {
     message.second < @trail.size
@@ -34,12 +37,31 @@ pub type Friend {
   claim every message in @phone.messages {
     every spot in message.narrowed { all_true(message.clues, @square, spot, message.second) }
   }
+  // Nor one that they had no time to walk to, from the places that any earlier message left.
+  claim every later in 0..@phone.messages.size {
+    every earlier in 0..later {
+      follows(@phone.messages[later], @phone.messages[earlier], @walked)
+    }
+  }
+  claim every message in @phone.messages {
+    @known.follows_from(message.narrowed, @walked[@trail.size - 1] - @walked[message.second])
+  }
   // The path that's shown at midnight has no jumps in it.
   claim every second in 1..@trail.size { @trail[second - 1].touches(@trail[second]) }
   // Nor does it go through the parade.
   claim every second in 1..@trail.size {
     @square.parade.allows_step(@trail[second - 1], @trail[second], second)
   }
+
+spec fn follows(later: Message, earlier: Message, walked: [Int]) -> Bool {
+  steps = walked[later.second] - walked[earlier.second]
+  every dot in later.narrowed { whereabouts.can_reach(dot, earlier.narrowed, steps) }
+}
+
+// How many of the seconds between these two they spent on the way to a goal.
+pub spec fn Friend.seconds_walked(self, from: Size, until: Size) -> Int {
+  @walked[until] - @walked[from]
+}
 
 pub fn Friend.new(person: Person, square: Square, start: Spot, bars: Size) -> Friend {
   Friend { person, square, trail: [start], phone: Phone(bars), known: whereabouts.anywhere() }
@@ -70,6 +92,14 @@ pub fn Friend.say(edit self, occasion: Occasion, clues: List<Clue>) {
   proved require all_true(clues, @square, @spot(), @now())
   proved require occasion.is_backed_by(clues)
 
+  // Its bright dots are just the places that were still possible, and from which it's true.
+  claim if @phone.messages.get(old @phone.messages.size) is some(sent) {
+    every spot: Spot {
+      sent.narrowed.has(spot)
+        == ((old @known).includes(spot) and all_true(clues, @square, spot, @now()))
+    }
+  }
+
   narrowed = @known.given(clues, @square, @now())
   @known = Whereabouts { places: narrowed }
   @phone.send(Message { second: @now(), occasion, clues, narrowed })
@@ -77,6 +107,12 @@ pub fn Friend.say(edit self, occasion: Occasion, clues: List<Clue>) {
 
 // Someone who can't see any carries on as they were.
 pub fn Friend.head_for(edit self, kind: Kind) {
+  claim if @square.can_see_any(@spot(), kind, @now()) {
+    @possible_goals == (old @known).destinations(kind, @square, @now())
+  } else {
+    identical(self, old self)
+  }
+
   now = @now()
   nearest = @square.nearest_seen(@spot(), kind, now) else return
   @possible_goals = @known.destinations(kind, @square, now)
@@ -136,7 +172,21 @@ pub fn Friend.advance(edit self, waiting: [Spot]) {
   // Nobody gives up on their landmark until they're at it, or have run into the player.
   claim if old @goal is some(goal) { @goal == goal or goal.is_beside(@spot()) or @is_home() }
 
-  here = @spot()
+  // A second counts as walked just if they were on their way somewhere.
+  spec is_walking = old @goal is not none and not old @is_home()
+  claim @walked[..@now()] == old @walked
+  claim @seconds_walked(old @now(), @now()) == if is_walking { 1 } else { 0 }
+
+  // When they stop, they're known to be at one of the landmarks that they might have picked.
+  claim if @has_just_stopped() {
+    every spot: Spot {
+      if @known.includes(spot) {
+        any goal in old @possible_goals { spot.is_within(reach, goal) }
+      }
+    }
+  }
+
+  (here, walked_so_far) = (@spot(), @walked[@now()])
   if @goal is some(goal) and not @is_home() {
     companion = waiting.first_where(other => goal.is_beside(other))
     next = step_toward(companion else goal.spot, here, @square, @trail.size)
@@ -144,8 +194,10 @@ pub fn Friend.advance(edit self, waiting: [Spot]) {
     @known.allow_a_step()
     if has_arrived { @known = @known.beside_one_of(@possible_goals) }
     if has_arrived or @square.is_home(next) { @goal = none }
+    @walked.push(walked_so_far + 1)
     @trail.push(next)
   } else {
+    @walked.push(walked_so_far)
     @trail.push(here)
   }
 }

@@ -3,6 +3,7 @@ import ./clue { all_true, places_that_fit }
 import ./friend { Friend }
 import ./spot { Spot }
 import ./square { Kind, Square }
+import ./whereabouts { can_reach }
 
 // `possible` is everywhere that the message could have come from. `narrowed` is the part of that
 // which also fits the conversation before it.
@@ -22,6 +23,16 @@ pub fn of_message(sender: Friend, index: Size) -> Shade {
   }
 
   claim every spot in result.narrowed { result.possible.has(spot) }
+
+  // From a bright dot of any earlier message, there was time to walk to each of these. So if the
+  // sender has been waiting since that message, it's true of these too.
+  claim every position in 0..index {
+    earlier = sender.phone.messages[position]
+    steps = sender.seconds_walked(earlier.second, sent.second)
+    every dot in result.narrowed { can_reach(dot, earlier.narrowed, steps) }
+  }
+
+  claim result.narrowed == sent.narrowed
 
   message = sender.phone.messages[index]
   possible = places_that_fit(message.clues, sender.square, message.second)

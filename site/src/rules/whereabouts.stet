@@ -11,6 +11,18 @@ pub fn Whereabouts.includes(self, spot: Spot) -> Bool {
   @places.any(place => (place.x - spot.x).abs() <= @steps and (place.y - spot.y).abs() <= @steps)
 }
 
+// Whether someone on one of `starts` could get to `spot` in this many steps.
+pub spec fn can_reach(spot: Spot, starts: [Spot], steps: Int) -> Bool {
+  any start in starts {
+    (start.x - spot.x).abs() <= steps and (start.y - spot.y).abs() <= steps
+  }
+}
+
+// Whether that's so of every spot that this includes.
+pub spec fn Whereabouts.follows_from(self, starts: [Spot], steps: Int) -> Bool {
+  every place in @places { can_reach(place, starts, steps - @steps) }
+}
+
 pub fn anywhere() -> Whereabouts {
   claim every spot: Spot { result.includes(spot) }
 
@@ -31,6 +43,7 @@ pub fn Whereabouts.beside_one_of(self, landmarks: [Spot]) -> Whereabouts {
 }
 
 pub fn Whereabouts.allow_a_step(edit self) {
+  claim @places == old @places and @steps <= old @steps + 1
   claim every from: Spot {
     every to: Spot {
       if (old self).includes(from) and from.touches(to) { @includes(to) }
@@ -53,6 +66,12 @@ pub fn Whereabouts.destinations(self, kind: Kind, square: Square, second: Size) 
   claim every spot: Spot {
     if @includes(spot) and square.nearest_seen(spot, kind, second) is some(picked) {
       result.has(picked.spot)
+    }
+  }
+
+  claim every place in result {
+    any spot: Spot {
+      @includes(spot) and square.nearest_seen(spot, kind, second)?.spot == place
     }
   }
 
