@@ -25,6 +25,14 @@ test "an answer's yes or no agrees with its clue" {
   expect mia_says(:answer(:send(:clock)), [:cannot_see(:clock)])
     == "Go where? I can't see any clock."
   expect mia_says(:answer(:send(:clock)), [:sees(:clock)]) == "On my way! I can see a clock."
+  expect mia_says(:answer(:send(:clock)), [:beside(:clock)]) == "Easy! I'm at a clock."
+}
+
+test "news of a walk names where it's to, or who was there" {
+  expect mia_says(:wandering(:tree), [:sees(:tree)])
+    == "I can't stand here all night. Off to the fir tree! I can see a fir tree."
+  expect mia_says(:arrived([:otto, :zoe]), [:beside(:clock)])
+    == "Made it, and I'm with Otto and Zoe! I'm at a clock."
 }
 
 expect names([:mia]) == "Mia" and names([:mia, :otto, :zoe]) == "Mia, Otto and Zoe"

@@ -45,3 +45,17 @@ test "messages pile up until they're read" {
   open_thread(tab, "Jonas")
   expect tab.texts(css(".unread")) == ["1"]
 }
+
+test "a thread shows each message whole, in its own sender's words" {
+  set_time_limit(120s)
+  tab = start_game()
+  wait(4s)
+  open_thread(tab, "Jonas")
+  player.send(tab, "clock")
+  player.send(tab, "statue")
+  expect tab.texts(css(".received > span")) == [
+    "I turned round for ONE second. I can see a statue and a carousel. I can't see any fountain.",
+    "Go where? I can't see any clock.",
+    "On my way! I can see a statue.",
+  ]
+}
