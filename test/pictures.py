@@ -1,0 +1,112 @@
+#!/usr/bin/env python3
+"""Checks what the player really sees in square 1. The page tests read only the markup, so they'd
+pass if a style hid the shading, or a landmark had another's drawing.
+
+To run just this, run it from the project's top. The pictures are left in tmp/screenshots.
+"""
+
+import math
+import statistics
+import unittest
+
+from support.screenshots import Screenshot, count_like, evaluate
+
+STONES = [(x, y) for y in range(31) for x in range(49)]
+HOME, MIAS_STONE, MIAS_PINK = (28, 10), (9, 15), "#ff8fb8"
+
+# Where the rules have each landmark, by the word that messages use for it.
+LANDMARKS = evaluate(
+    "Night.busy.new_game(1).square.landmarks.map(one => (one.kind.noun, (one.spot.x, one.spot.y)))"
+)
+
+TELLTALE_COLORS = {
+    "fountain": "#2f9be0",  # the water
+    "clock": "#8f9bd6",  # the rim and the post
+    "pretzel stand": "#f0a64f",  # the pretzel
+    "statue": "#e6e9f7",  # the marble
+    "fir tree": "#2fae72",  # the needles
+    "carousel": "#e6495f",  # the roof
+    "balloon cart": "#ff74c0",  # two of the balloons
+}
+
+
+def can_see(stone, wanted, steps):
+    return any(noun == wanted and math.dist(stone, spot) <= steps for noun, spot in LANDMARKS)
+
+
+def is_covered(stone):
+    """Whether a landmark, the YOU sign and its ring, or a zoom button may be drawn over it."""
+    x, y = stone
+    return (
+        any(abs(x - column) <= 1 and -2 <= y - row <= 1 for _, (column, row) in LANDMARKS)
+        or (abs(x - HOME[0]) <= 3 and -4 <= y - HOME[1] <= 3)
+        or (x >= 44 and y == 30)
+    )
+
+
+def shading_of(stone, bare, shaded):
+    """Goes by how much nearer to pink the stone has become, and whether it has a dot."""
+    pairs = zip(bare.around(stone, 4), shaded.around(stone, 4))
+    tint = statistics.median((after[0] - before[0]) / (256 - before[0]) for before, after in pairs)
+    has_dot = count_like(MIAS_PINK, shaded.around(stone, 1), within=30) > 0
+    if abs(tint) < 0.02 and not has_dot:
+        return "none"
+    if 0.1 < tint < 0.25 and not has_dot:
+        return "pale"
+    if tint > 0.3 and has_dot:
+        return "bright"
+    return f"a tint of {tint:.2f}, with {'a' if has_dot else 'no'} dot"
+
+
+def shading_for_mia(stone):
+    """She has said "I can see a fountain and a pretzel stand", and now "I can see a clock"."""
+    if not can_see(stone, "clock", 13):
+        return "none"
+    fits_both = can_see(stone, "fountain", 10) and can_see(stone, "pretzel stand", 8)
+    return "bright" if fits_both else "pale"
+
+
+class OnADesktop(unittest.TestCase):
+    width, height, pixel_ratio = 1280, 800, 1.0
+
+    @classmethod
+    def setUpClass(cls):
+        # Jonas's last message shades only the player's fountain, which leaves the rest bare.
+        board = evaluate(
+            "tab = start_game()",
+            "tab.set_reduced_motion(true)",
+            f"tab.resize({cls.width}, {cls.height}, pixel_ratio: {cls.pixel_ratio})",
+            "player.lead_jonas_home(tab)",
+            'tab.hover(css(".time"))',
+            f'tab.screenshot("bare-{cls.width}")',
+            'open_thread(tab, "Mia")',
+            f'tab.screenshot("shaded-{cls.width}")',
+            'tab.bounding_box(css(".board"))',
+        )
+        cls.bare = Screenshot(f"bare-{cls.width}", board, cls.pixel_ratio)
+        cls.shaded = Screenshot(f"shaded-{cls.width}", board, cls.pixel_ratio)
+
+    def test_the_senders_stone_is_bright(self):
+        self.assertEqual(shading_of(MIAS_STONE, self.bare, self.shaded), "bright")
+
+    def test_each_stone_is_shaded_as_the_messages_say(self):
+        in_view = [stone for stone in STONES if not is_covered(stone)]
+        self.assertEqual({shading_for_mia(stone) for stone in in_view}, {"none", "pale", "bright"})
+        for stone in in_view:
+            seen = shading_of(stone, self.bare, self.shaded)
+            self.assertEqual(seen, shading_for_mia(stone), stone)
+
+    def test_each_landmark_looks_like_what_messages_call_it(self):
+        self.assertEqual(len(LANDMARKS), 28)
+        for noun, stone in LANDMARKS:
+            patch = self.shaded.around(stone, 30)
+            areas = {name: count_like(color, patch) for name, color in TELLTALE_COLORS.items()}
+            self.assertEqual([name for name in areas if areas[name] > 200], [noun], (stone, areas))
+
+
+class OnAPhone(OnADesktop):
+    width, height, pixel_ratio = 360, 640, 3.0
+
+
+if __name__ == "__main__":
+    unittest.main()
