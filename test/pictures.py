@@ -5,6 +5,7 @@ pass if a style hid the shading, or a landmark had another's drawing.
 To run just this, run it from the project's top. The pictures are left in tmp/screenshots.
 """
 
+import itertools
 import math
 import statistics
 import unittest
@@ -13,6 +14,7 @@ from support.screenshots import Screenshot, count_like, evaluate
 
 STONES = [(x, y) for y in range(31) for x in range(49)]
 HOME, MIAS_STONE, MIAS_PINK = (28, 10), (9, 15), "#ff8fb8"
+BOARD = 'tab.bounding_box(css(".board"))'
 
 # Where the rules have each landmark, by the word that messages use for it.
 LANDMARKS = evaluate(
@@ -72,7 +74,7 @@ class OnADesktop(unittest.TestCase):
     @classmethod
     def setUpClass(cls):
         # Jonas's last message shades only the player's fountain, which leaves the rest bare.
-        board = evaluate(
+        board, cls.batteries = evaluate(
             "tab = start_game()",
             "tab.set_reduced_motion(true)",
             f"tab.resize({cls.width}, {cls.height}, pixel_ratio: {cls.pixel_ratio})",
@@ -81,7 +83,7 @@ class OnADesktop(unittest.TestCase):
             f'tab.screenshot("bare-{cls.width}")',
             'open_thread(tab, "Mia")',
             f'tab.screenshot("shaded-{cls.width}")',
-            'tab.bounding_box(css(".board"))',
+            f'({BOARD}, tab.bounding_boxes(css(".battery")))',
         )
         cls.bare = Screenshot(f"bare-{cls.width}", board, cls.pixel_ratio)
         cls.shaded = Screenshot(f"shaded-{cls.width}", board, cls.pixel_ratio)
@@ -103,9 +105,59 @@ class OnADesktop(unittest.TestCase):
             areas = {name: count_like(color, patch) for name, color in TELLTALE_COLORS.items()}
             self.assertEqual([name for name in areas if areas[name] > 200], [noun], (stone, areas))
 
+    def test_three_replies_have_put_out_three_of_jonass_bars(self):
+        counts = []
+        for left, top, width, height in self.batteries:
+            inside = [left + step / 4 for step in range(9, int(width * 4) - 9)]
+            is_lit = [min(self.shaded.color_at(x, top + height / 2)) > 170 for x in inside]
+            counts.append(sum(lit for lit, _ in itertools.groupby(is_lit)))
+        self.assertEqual(counts, [6, 3, 6, 6])
+
 
 class OnAPhone(OnADesktop):
     width, height, pixel_ratio = 360, 640, 3.0
+
+
+class LaterInTheNight(unittest.TestCase):
+    def test_the_parade_covers_just_the_stones_that_it_blocks(self):
+        board = evaluate(
+            'tab = start_game("A quiet one")',
+            "tab.set_reduced_motion(true)",
+            'tab.hover(css(".time"))',
+            "wait(39s)",
+            'tab.screenshot("before-parade")',
+            "wait(11s)",
+            'tab.screenshot("parade")',
+            BOARD,
+        )
+        before, during = Screenshot("before-parade", board), Screenshot("parade", board)
+
+        def has_changed(stone):
+            changes = map(math.dist, before.around(stone, 4), during.around(stone, 4))
+            return statistics.median(changes) > 15
+
+        blocked = [(x, y) for y in range(11) for x in (23, 24, 25)]
+        self.assertEqual([stone for stone in STONES if has_changed(stone)], blocked)
+
+    def test_midnight_shows_a_friend_and_her_path(self):
+        board, path = evaluate(
+            'tab = start_game("A quiet one")',
+            "player.win_quiet_night(tab)",
+            'tab.hover(css(".time"))',
+            'tab.screenshot("midnight")',
+            'path = player.stones(tab, "#trail-mia .trail")',
+            'tab.type("Time", "0")',
+            'tab.screenshot("rewound")',
+            f"({BOARD}, path)",
+        )
+        midnight = Screenshot("midnight", board)
+        self.assertGreater(len(path), 10)
+        for stone in path:
+            self.assertGreater(count_like(MIAS_PINK, midnight.around(stone, 9)), 20, stone)
+
+        # She fills most of her stone, where the ring that marks her start takes a fifth.
+        start = Screenshot("rewound", board).around(path[0], 9)
+        self.assertGreater(count_like(MIAS_PINK, start, within=60), len(start) / 2)
 
 
 if __name__ == "__main__":

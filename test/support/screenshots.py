@@ -66,7 +66,7 @@ def read_png(path):
 class Screenshot:
     """What `tab.screenshot(name)` saved. `board` is the box of the square's picture."""
 
-    def __init__(self, name, board, pixel_ratio):
+    def __init__(self, name, board, pixel_ratio=1.0):
         self.rows = read_png(Path(f"tmp/screenshots/{name}.png"))
         self.board = board
         self.pixel_ratio = pixel_ratio
