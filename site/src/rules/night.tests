@@ -1,3 +1,4 @@
+import ./friend { Friend }
 import ./phone { Reply }
 
 test "a square has four of everything, and the player is at a fountain" {
@@ -47,5 +48,24 @@ test "whatever is replied, friends who have met never part, and nobody stays in 
       expect companies[index].all(other => played.company_of(one).has(other))
       expect one.goal is not none or not parade.is_on_avenue(one.spot())
     }
+  }
+}
+
+test "a walk ends at its landmark, from any direction and whichever side a friend waits on" {
+  set_time_limit(120s)
+  seed = each(1..=6)
+  var dice = random.new(seed)
+  made = Night.quiet.new_game(seed).square
+  starts = every_spot().filter(spot => is_lost(spot, made))
+  for _ in 0..150 {
+    var mia = Friend(:mia, made, starts[dice.below(starts.size)], 1)
+    mia.head_for(Kind.all[dice.below(Kind.all.size)])
+    goal = copy mia.goal else continue
+    sides = goal.spot.surroundings(2).filter(spot => 2 <= spot.squared_distance(goal.spot) <= 4)
+    waiting = sides[dice.below(sides.size)]
+
+    // Nothing is seen from over 13 steps away, and the parade isn't due yet.
+    for _ in 0..26 { mia.advance([waiting]) }
+    expect mia.goal is none and (mia.spot() == waiting or mia.is_home())
   }
 }

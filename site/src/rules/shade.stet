@@ -42,9 +42,29 @@ pub fn of_message(sender: Friend, index: Size) -> Shade {
 // The spots from which someone who's sent to a kind of landmark would pick the one at `landmark`.
 pub data Outcome { landmark: Spot, starts: List<Spot> }
 
+spec fn pick(from: Spot, kind: Kind, square: Square, second: Size) -> Spot? {
+  square.nearest_seen(from, kind, second)?.spot
+}
+
 pub fn outcomes(places: [Spot], kind: Kind, square: Square, second: Size) -> List<Outcome> {
+  claim every outcome in result {
+    outcome.starts == places.filter(place => pick(place, kind, square, second) == outcome.landmark)
+  }
+
+  // Nobody can end up at a landmark that's given no chance.
+  claim every place in places {
+    if pick(place, kind, square, second) is some(picked) {
+      any outcome in result { outcome.landmark == picked }
+    }
+  }
+
   var starts = Map<Spot, List<Spot>>()
-  for place in places {
+  for at, place in places {
+    invariant every spot: Spot {
+      so_far = places[..at].filter(from => pick(from, kind, square, second) == spot)
+      if starts.get(spot) is some(found) { found == so_far } else { so_far.is_empty() }
+    }
+
     if square.nearest_seen(place, kind, second) is some(landmark) {
       starts.get_or_insert(landmark.spot, []).push(place)
     }
