@@ -98,6 +98,9 @@ pub fn Game.reply(edit self, to: Size, reply: Reply) -> Bool {
   if @is_over() or not @friends[to].can_be_reached() { return false }
   reader = copy @friends[to]
   for index in 0..@friends.size {
+    // Those still to come are untouched, so the reader can still be reached.
+    invariant every rest in index..before.size { identical(@friends[rest], before[rest]) }
+
     if index == to {
       @friends[index].receive(reply)
     } else if reply is :send(kind) and are_together(reader, @friends[index]) {
@@ -173,7 +176,6 @@ fn Game.let_everyone_speak(edit self) {
   claim every index in 0..moved.size { has_spoken_truly(@friends[index], moved[index], moved) }
 
   for index in 0..@friends.size {
-    invariant @friends.size == moved.size
     invariant every done in 0..index { has_spoken_truly(@friends[done], moved[done], moved) }
     invariant every rest in index..moved.size { identical(@friends[rest], moved[rest]) }
 
