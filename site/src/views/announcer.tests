@@ -4,6 +4,7 @@ import ../player { open_thread, send, start_game }
 with test_tabs
 
 test "a reunion is announced once, even while another friend's messages are open" {
+  set_time_limit(120s)
   tab = start_game("A quiet one")
   send(tab, "fir tree")
   wait(12s)
@@ -16,6 +17,7 @@ test "a reunion is announced once, even while another friend's messages are open
 }
 
 test "muting is remembered" {
+  set_time_limit(120s)
   start_game().click("Mute")
   expect start_game().is_visible("Unmute")
 }

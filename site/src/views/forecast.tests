@@ -10,6 +10,7 @@ fn odds_at(tab: BrowserTab, x: Int, y: Int) -> List<Text> {
 fn share(part: Int, whole: Int) -> Text { "{(F64(part) * 100.0 / F64(whole)).to_fixed(0)}%" }
 
 test "each clock shows the share of the bright dots from which it would be picked" {
+  set_time_limit(120s)
   tab = start_game()
   bright = stones(tab, "path.narrowed")
   tab.hover("clock 1")
@@ -34,6 +35,7 @@ test "each clock shows the share of the bright dots from which it would be picke
 }
 
 test "the odds count only the bright dots, and nothing that's behind the parade" {
+  set_time_limit(120s)
   tab = start_game("A quiet one")
   wait(66s)
   bright = stones(tab, "path.narrowed")
@@ -50,6 +52,7 @@ test "the odds count only the bright dots, and nothing that's behind the parade"
 }
 
 test "there are no odds for someone who has left the shaded area" {
+  set_time_limit(120s)
   tab = start_game()
   send(tab, "clock")
   tab.hover("statue 2")

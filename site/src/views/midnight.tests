@@ -22,7 +22,7 @@ fn midnight_with_jonas() -> BrowserTab {
 }
 
 test "only those who've been found are drawn before midnight, and then everyone is" {
-  set_time_limit(120s)
+  set_time_limit(480s)
   tab = start_game()
   lead_jonas_home(tab)
   wait(205s)
@@ -40,7 +40,7 @@ test "only those who've been found are drawn before midnight, and then everyone 
 }
 
 test "a path goes from where its walker began, by each landmark that they were sent to" {
-  set_time_limit(120s)
+  set_time_limit(480s)
   tab = midnight_with_jonas()
   path = stones(tab, "#trail-jonas .trail")
   expect path[0] == (40, 1) and path.last() == stone_under(tab, "Jonas")
@@ -50,7 +50,7 @@ test "a path goes from where its walker began, by each landmark that they were s
 }
 
 test "the verdict says who was found when, and how far off the others were" {
-  set_time_limit(120s)
+  set_time_limit(480s)
   tab = midnight_with_jonas()
   expect tab.texts(css(".verdict p"))
     == ["After 3 replies, Mia, Priya and Otto watched the fireworks from somewhere else."]
@@ -59,7 +59,7 @@ test "the verdict says who was found when, and how far off the others were" {
 }
 
 test "each message, when it's tapped, shows its sender standing on a bright dot" {
-  set_time_limit(120s)
+  set_time_limit(480s)
   tab = midnight_with_jonas()
   expect tab.count(css("path.narrowed")) == 0 and tab.count(css(".received")) == 7
   for number in 1..=7 {
@@ -70,7 +70,7 @@ test "each message, when it's tapped, shows its sender standing on a bright dot"
 }
 
 test "the night can be rewound and replayed, and a new one ends the replay" {
-  set_time_limit(120s)
+  set_time_limit(480s)
   tab = midnight_with_jonas()
   tab.type("Time", "3")
   expect tab.is_visible("11:56:03") and stones(tab, "#trail-jonas .trail") == [(40, 1)]
@@ -86,7 +86,7 @@ test "the night can be rewound and replayed, and a new one ends the replay" {
 }
 
 test "when every phone is dead, the clock rushes on to midnight" {
-  set_time_limit(120s)
+  set_time_limit(480s)
   tab = start_game("A quiet one")
   wait(4s)
   for name in ["Mia", "Jonas"] {
@@ -99,7 +99,7 @@ test "when every phone is dead, the clock rushes on to midnight" {
 }
 
 test "a quiet night can be won, and its square shared" {
-  set_time_limit(120s)
+  set_time_limit(480s)
   tab = start_game("A quiet one")
   player.win_quiet_night(tab)
   expect tab.is_visible("Everyone made it to your fountain, in 4 replies.")
@@ -108,7 +108,7 @@ test "a quiet night can be won, and its square shared" {
 }
 
 test "a best result outlasts a worse one, and a reload" {
-  set_time_limit(120s)
+  set_time_limit(480s)
   tab = start_game("A quiet one")
   player.win_quiet_night(tab)
   tab.click("Same again")

@@ -4,6 +4,7 @@ import ../player { ask, bars, is_near, news, open_thread, selected_clues, send, 
 with test_tabs
 
 test "a question is answered, and costs the chosen friend one bar" {
+  set_time_limit(120s)
   tab = start_game()
   tab.click("clock 3")
   expect tab.is_visible("Text Mia, for 1 of 6 bars")
@@ -21,6 +22,7 @@ test "a question is answered, and costs the chosen friend one bar" {
 }
 
 test "tapping the player's own fountain still sends Mia to the one that's nearest to her" {
+  set_time_limit(120s)
   tab = start_game()
   send(tab, "fountain")
   expect news(tab)[0] == "Walking"
@@ -42,6 +44,7 @@ test "a friend can be led home from one landmark to the next" {
 }
 
 test "closing the menu costs nothing" {
+  set_time_limit(120s)
   tab = start_game()
   tab.press_in("statue 2", "enter")
   expect tab.is_visible("Go to the statue!")
@@ -69,6 +72,7 @@ test "looking through the menu sends nothing, and a double click sends one reply
 }
 
 test "a reply that was dropped doesn't get in the way of the next" {
+  set_time_limit(120s)
   tab = start_game()
   tab.click("clock 1")
   tab.press("escape")
