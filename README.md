@@ -29,32 +29,56 @@ the browser.
 
 ## The rules that it keeps
 
-These are proved, for any square and any replies:
+### Proved, for any square and any replies
 
-- Each clue in each message is true of where its sender stood when it was sent.
-- The area to shade is just the places where those clues would be true. It includes the sender's
-  real position, and so do the bright dots.
-- Someone who's sent to a kind of landmark picks the nearest one that they can see, and so does
-  anyone with them. Unless they're sent elsewhere, they keep that goal until they're at it or have
-  found you. If they can't see any, their goal doesn't change.
-- A reply costs its reader exactly one bar, and costs nobody else. Time alone costs none. A reply
-  is refused, and changes nothing, just when that phone is dead, that friend has been found, or it's
-  midnight.
-- Nobody moves more than one stone a second, and no passing second loses a friend who's been found.
-- The function that picks each step never walks anyone into the parade, or across the avenue while
-  the parade fills it.
+- **Messages.** Each clue in each message is true of where its sender stood when it was sent. No
+  reply or passing second rewrites an earlier message or path.
+- **Answers.** A reply is answered at once, with a clue about the kind of landmark that it named.
+  Someone who says that they've made it is at their goal, on the same stone as anyone they name.
+- **The area to shade** is just the places where a message's clues would be true. It includes the
+  sender's real position, and so do the bright dots.
+- **The bright dots** are within that area. For every earlier message, each can be reached from one
+  of that message's bright dots, at a stone for each second that the sender has since spent on the
+  way somewhere. So for someone who's waiting, they only ever get fewer. When a walk ends at its
+  goal, just the places beside a landmark that could have been picked are kept.
+- **The odds.** The places that are counted for a landmark are just those from which it would be
+  picked, and no landmark that could be picked is left out.
+- **Goals.** Someone who's sent to a kind of landmark picks the nearest one that they can see. So
+  does anyone with them, and so does a wanderer, of the kind that they named. If they can't see any,
+  their goal doesn't change. Unless they're sent elsewhere, they keep a goal until they're at it or
+  have found you. Nobody gets a goal in any other way, or moves without one.
+- **A reply** costs its reader exactly one bar, and costs nobody else. Time alone costs none. It
+  changes nothing about a friend who isn't with its reader, and a question changes nobody's goal. The
+  game refuses a reply, and changes nothing, just when that phone is dead, that friend has been
+  found, or it's midnight.
+- **One tap, one reply.** Tapping a landmark begins a draft, which allows one reply about that kind
+  and is then used up. The compiler checks that only a landmark's handlers can begin a draft, that
+  only a choice in the menu can send one, and that the page has no other way to reply.
+- **Paths.** No friend's path jumps a stone, steps into the parade, or crosses the avenue while the
+  parade fills it. The parade can still catch up with someone who's on the avenue. No passing second
+  loses a friend who's been found.
 
-A proof says nothing about a call that panics. These are only tested:
+### Where the proofs stop, and what's only tested
 
-- What "can see", "at", "quite close" and the directions mean, since the code and the claims share
-  those definitions, and how a clue is put into words. One test checks the sentences of random games
-  against separate geometry, along with who a friend says is with them.
-- That a walk gets to its landmark, and that friends who have met stay together.
-- That a square can be won by a player who knows where everyone is. That's tried on a sample of
-  squares. A real player has to guess, and can be unlucky.
-- All that the page draws and handles, including the shading, the odds, the batteries and the paths.
+A proof says nothing about a call that panics. Indexes and arithmetic that aren't proved safe are
+checked as the page runs, and none of the rules above relies on a check of its own answer.
 
-Nothing checks how the sounds sound.
+- **What the words mean.** The code and the claims share their definitions of "can see", "nearest",
+  "at", "quite close", the directions and where the parade is, and no claim covers the wording.
+  honesty.tests checks each sentence of random games against separate geometry, opening words
+  included, and checks which landmark is picked from every stone of three squares.
+- **Walks.** That a walk gets to its landmark, that someone who's caught on the avenue gets off it,
+  that friends who have met stay together, and that anyone texts or wanders off when they should.
+- **Fairness.** That a square can be won by a player who knows where everyone is. That's tried on a
+  sample of squares. A real player has to guess, and can be unlucky.
+- **What the page handles.** Which events count as a tap or a choice, and that the page passes the
+  rules the chosen friend, message and draft. The tests try hovering, double clicks and held keys.
+- **What the page draws.** The page tests read its markup. test/pictures.py reads screenshots of
+  square 1: the shading, each landmark's telltale color and the batteries at a desktop's size and a
+  phone's, and the parade and one friend's midnight path at a desktop's. It skips the shading that's
+  under a landmark, the YOU sign or the zoom buttons. Those, and the parade, can hide a bright dot.
+
+Nothing checks how the sounds sound, how the fireworks look, or that a drawing is a good likeness.
 
 ## Where the brief was silent
 
@@ -62,6 +86,8 @@ Nothing checks how the sounds sound.
   still answered and obeyed, and after that the phone is silent.
 - Friends are reunited at your fountain. Someone who passes within two steps of it is found, even on
   the way to somewhere else.
+- The bright dots err on the side of too many. They allow a walker a stone a second in any direction,
+  whatever is in the way.
 - Of two landmarks that are equally near, people pick the one toward the cathedral, and then the one
   toward the opera.
 - When there's nobody left to text, the clock rushes to the countdown. Leaving the tab pauses it.
@@ -72,7 +98,7 @@ site/src/rules/ has the game and its claims, and no vars or views. Begin with fr
 game.stet. site/src/play.stet and replay.stet hold the page's state, and site/src/views/ draws it.
 
     stet prove --thorough
-    stet test --thorough --scripts    # the page tests need Chromium
+    stet test --thorough --scripts    # needs Chromium, and Python 3 for test/pictures.py
 
 The page uses Stet's look, icons, avatar, tabs, menus, dialog, toasts, tooltips, shortcuts and
 extra/zoomable. It leaves out extra/data_table, which might have held the results, because each
