@@ -101,6 +101,13 @@ pub fn Game.reply(edit self, to: Size, reply: Reply) -> Bool {
     // Those still to come are untouched, so the reader can still be reached.
     invariant every rest in index..before.size { identical(@friends[rest], before[rest]) }
 
+    // The prover can find this by itself, but only after a long search.
+    invariant every done in 0..index {
+      if reply is :send(kind) and are_together(before[to], before[done]) {
+        @friends[done].has_obeyed(kind, before[done])
+      }
+    }
+
     if index == to {
       @friends[index].receive(reply)
     } else if reply is :send(kind) and are_together(reader, @friends[index]) {
