@@ -48,8 +48,8 @@ the browser.
   their goal doesn't change. Unless they're sent elsewhere, they keep a goal until they're at it or
   have found you. Nobody gets a goal in any other way, or moves without one.
 - **A reply** costs its reader exactly one bar, and costs nobody else. Time alone costs none. It
-  changes nothing about a friend who isn't with its reader, and a question changes nobody's goal. The
-  game refuses a reply, and changes nothing, just when that phone is dead, that friend has been
+  changes nothing about a friend who isn't with its reader, and a question changes nobody's goal.
+  The game refuses a reply, and changes nothing, just when that phone is dead, that friend has been
   found, or it's midnight.
 - **One tap, one reply.** Tapping a landmark begins a draft, which allows one reply about that kind
   and is then used up. The compiler checks that only a landmark's handlers can begin a draft, that
@@ -86,8 +86,8 @@ Nothing checks how the sounds sound, how the fireworks look, or that a drawing i
   still answered and obeyed, and after that the phone is silent.
 - Friends are reunited at your fountain. Someone who passes within two steps of it is found, even on
   the way to somewhere else.
-- The bright dots err on the side of too many. They allow a walker a stone a second in any direction,
-  whatever is in the way.
+- The bright dots err on the side of too many. They allow a walker a stone a second in any
+  direction, whatever is in the way.
 - Of two landmarks that are equally near, people pick the one toward the cathedral, and then the one
   toward the opera.
 - When there's nobody left to text, the clock rushes to the countdown. Leaving the tab pauses it.
