@@ -46,18 +46,22 @@ def is_covered(stone):
     )
 
 
+def has_dot(stone, picture):
+    return count_like(MIAS_PINK, picture.around(stone, 1), within=30) > 0
+
+
 def shading_of(stone, bare, shaded):
     """Goes by how much nearer to pink the stone has become, and whether it has a dot."""
     pairs = zip(bare.around(stone, 4), shaded.around(stone, 4))
     tint = statistics.median((after[0] - before[0]) / (256 - before[0]) for before, after in pairs)
-    has_dot = count_like(MIAS_PINK, shaded.around(stone, 1), within=30) > 0
-    if abs(tint) < 0.02 and not has_dot:
+    is_dotted = has_dot(stone, shaded)
+    if abs(tint) < 0.02 and not is_dotted:
         return "none"
-    if 0.1 < tint < 0.25 and not has_dot:
+    if 0.1 < tint < 0.25 and not is_dotted:
         return "pale"
-    if tint > 0.3 and has_dot:
+    if tint > 0.3 and is_dotted:
         return "bright"
-    return f"a tint of {tint:.2f}, with {'a' if has_dot else 'no'} dot"
+    return f"a tint of {tint:.2f}, with {'a' if is_dotted else 'no'} dot"
 
 
 def shading_for_mia(stone):
@@ -119,6 +123,23 @@ class OnAPhone(OnADesktop):
 
 
 class LaterInTheNight(unittest.TestCase):
+    def test_someone_under_a_trees_boughs_has_a_dot(self):
+        board, stone = evaluate(
+            "tab = start_game()",
+            "tab.set_reduced_motion(true)",
+            "tab.resize(360, 640, pixel_ratio: 3.0)",
+            'send(tab, "fir tree")',
+            "wait(12s)",
+            'tab.hover(css(".time"))',
+            'tab.screenshot("under-tree")',
+            "var played = Night.busy.new_game(1)",
+            "_ = played.reply(0, :send(:tree))",
+            "for _ in 0..12 { played.tick() }",
+            f"({BOARD}, (played.friends[0].spot().x, played.friends[0].spot().y))",
+        )
+        self.assertEqual(stone, (6, 11))
+        self.assertTrue(has_dot(stone, Screenshot("under-tree", board, 3.0)))
+
     def test_the_parade_covers_just_the_stones_that_it_blocks(self):
         board = evaluate(
             'tab = start_game("A quiet one")',
