@@ -102,6 +102,11 @@ class OnADesktop(unittest.TestCase):
             seen = shading_of(stone, self.bare, self.shaded)
             self.assertEqual(seen, shading_for_mia(stone), stone)
 
+    def test_nothing_hides_a_bright_dot(self):
+        bright = [stone for stone in STONES if shading_for_mia(stone) == "bright"]
+        self.assertTrue(any(map(is_covered, bright)))
+        self.assertEqual([stone for stone in bright if not has_dot(stone, self.shaded)], [])
+
     def test_each_landmark_looks_like_what_messages_call_it(self):
         self.assertEqual(len(LANDMARKS), 28)
         for noun, stone in LANDMARKS:
@@ -140,8 +145,8 @@ class LaterInTheNight(unittest.TestCase):
         self.assertEqual(stone, (6, 11))
         self.assertTrue(has_dot(stone, Screenshot("under-tree", board, 3.0)))
 
-    def test_the_parade_covers_just_the_stones_that_it_blocks(self):
-        board = evaluate(
+    def test_the_parade_covers_just_the_stones_that_it_blocks_and_hides_no_dot(self):
+        board, bright = evaluate(
             'tab = start_game("A quiet one")',
             "tab.set_reduced_motion(true)",
             'tab.hover(css(".time"))',
@@ -149,7 +154,9 @@ class LaterInTheNight(unittest.TestCase):
             'tab.screenshot("before-parade")',
             "wait(11s)",
             'tab.screenshot("parade")',
-            BOARD,
+            "wait(16s)",
+            'tab.screenshot("parade-on-dots")',
+            f'({BOARD}, player.stones(tab, "path.narrowed"))',
         )
         before, during = Screenshot("before-parade", board), Screenshot("parade", board)
 
@@ -159,6 +166,11 @@ class LaterInTheNight(unittest.TestCase):
 
         blocked = [(x, y) for y in range(11) for x in (23, 24, 25)]
         self.assertEqual([stone for stone in STONES if has_changed(stone)], blocked)
+
+        # By now its head is at row 26.
+        later = Screenshot("parade-on-dots", board)
+        self.assertIn((24, 23), bright)
+        self.assertEqual([stone for stone in bright if not has_dot(stone, later)], [])
 
     def test_midnight_shows_a_friend_and_her_path(self):
         board, path = evaluate(
