@@ -37,13 +37,11 @@ def can_see(stone, wanted, steps):
 
 
 def is_covered(stone):
-    """Whether a landmark, the YOU sign and its ring, or a zoom button may be drawn over it."""
+    """Whether a landmark, or the YOU sign and its ring, may be drawn over its tint."""
     x, y = stone
-    return (
-        any(abs(x - column) <= 1 and -2 <= y - row <= 1 for _, (column, row) in LANDMARKS)
-        or (abs(x - HOME[0]) <= 3 and -4 <= y - HOME[1] <= 3)
-        or (x >= 44 and y == 30)
-    )
+    if abs(x - HOME[0]) <= 3 and -4 <= y - HOME[1] <= 3:
+        return True
+    return any(abs(x - column) <= 1 and -2 <= y - row <= 1 for _, (column, row) in LANDMARKS)
 
 
 def has_dot(stone, picture):

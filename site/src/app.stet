@@ -18,7 +18,7 @@ import ./views/pause { PauseDialog }
 import ./views/people { People, Trails }
 import ./views/procession { Procession }
 import ./views/reply_menu { ReplyMenu }
-import ./views/shading { Shading }
+import ./views/shading { BrightDots, Shading }
 import ./views/title { Title }
 import ./views/top_bar { TopBar }
 
@@ -51,11 +51,12 @@ view Messages() {
 
 view Picture() {
   is_over = play.game.is_over()
+  is_shaded = not is_over or replay.is_at_message
+  is_lost = not is_over and not play.friend.is_home()
+  color = play.friend.person.color
 
   <Board shown={play.game.square}>
-    if not is_over or replay.is_at_message {
-      <Shading area={play.area} color={play.friend.person.color}/>
-    }
+    if is_shaded { <Shading area={play.area} color={color}/> }
     <Procession
       of={play.game.square.parade}
       second={replay.second}
@@ -63,8 +64,11 @@ view Picture() {
     />
     <SightLines/>
     <Landmarks/>
+    // The dots go behind the people only once their own sender is among them.
+    if is_shaded and not is_lost { <BrightDots area={play.area} color={color}/> }
     if is_over { <Trails/> }
     <People/>
+    if is_lost { <BrightDots area={play.area} color={color}/> }
     <Odds/>
     if is_over { <Fireworks/> } else { <Countdown/> }
   </Board>

@@ -21,7 +21,10 @@
   .stage { aspect-ratio: 1080 / 750 }
 }
 
-/* On a small picture the zoom buttons would cover a landmark, and fingers can pinch instead. */
+/* Over the rooftops, since the river is too narrow to keep them off the paving. */
+.frame :global(.zoomable-buttons) { inset: 6px 8px auto auto }
+
+/* On a small picture the zoom buttons would cover the paving, and fingers can pinch instead. */
 @container (max-width: 600px) {
   .frame :global(button) { display: none }
 }

@@ -11,6 +11,15 @@ pub view Shading(area: Shade, color: Literal) {
   >
     <path class="possible" d={dots(area.possible)}/>
     <path class="narrowed" d={dots(area.narrowed)}/>
-    <path class="sparkle" d={dots(area.narrowed)}/>
+  </Layer>
+}
+
+// These go over the landmarks and the parade, since a friend can be standing behind either.
+pub view BrightDots(area: Shade, color: Literal) {
+  bright = dots(area.narrowed)
+
+  <Layer aria-hidden="true" style.color={color}>
+    <path class="rim" d={bright}/>
+    <path class="sparkle" d={bright}/>
   </Layer>
 }
