@@ -39,7 +39,7 @@ PNG_FILTERS = [
 
 
 def read_png(path):
-    """Returns the rows, with three bytes for each pixel."""
+    """Yields the rows, with three bytes for each pixel."""
     data = path.read_bytes()
     width, height, *layout = struct.unpack(">IIBBBBB", data[16:29])
     assert layout == [8, 2, 0, 0, 0], "only plain 8-bit RGB is read"
@@ -52,28 +52,29 @@ def read_png(path):
 
     # Each row gets a black pixel in front, so that the first real one has a neighbor.
     filtered, stride = zlib.decompress(packed), 1 + 3 * width
-    rows, above = [], bytes(3 + 3 * width)
+    above = bytes(3 + 3 * width)
     for start in range(0, height * stride, stride):
         predict = PNG_FILTERS[filtered[start]]
         row = bytearray(3) + filtered[start + 1 : start + stride]
         for at in range(3, len(row)):
             row[at] = (row[at] + predict(row[at - 3], above[at], above[at - 3])) % 256
-        rows.append(row[3:])
+        yield row[3:]
         above = row
-    return rows
 
 
 class Screenshot:
     """What `tab.screenshot(name)` saved. `board` is the box of the square's picture."""
 
     def __init__(self, name, board, pixel_ratio=1.0):
-        self.rows = read_png(Path(f"tmp/screenshots/{name}.png"))
+        self.rows, self.unread_rows = [], read_png(Path(f"tmp/screenshots/{name}.png"))
         self.board = board
         self.pixel_ratio = pixel_ratio
 
     def color_at(self, x, y):
-        at = 3 * int(x * self.pixel_ratio)
-        return tuple(self.rows[int(y * self.pixel_ratio)][at : at + 3])
+        row, at = int(y * self.pixel_ratio), 3 * int(x * self.pixel_ratio)
+        while len(self.rows) <= row:
+            self.rows.append(next(self.unread_rows))
+        return tuple(self.rows[row][at : at + 3])
 
     def around(self, stone, radius):
         """The colors of a square patch in the middle of a stone, which is 20 units wide."""
