@@ -90,6 +90,16 @@ test "a phone fits all six friends, and a finger can reply" {
   for part in ["html", "header", ".friends"] { expect not tab.overflows_horizontally(css(part)) }
 }
 
+test "a window that's nearly square shows the newest message" {
+  set_time_limit(120s)
+  tab = start_game("Everyone came")
+  tab.resize(850, 860)
+  player.ask(tab, "clock")
+  wait(1s)
+  answer = tab.bounding_box(css(".received[aria-pressed=true]"))
+  expect answer.y + answer.height <= 860.0
+}
+
 test "clicking about at random breaks nothing" {
   set_time_limit(120s)
   tab = start_game()
