@@ -1,4 +1,4 @@
-import test_tabs { css, open_tab, wait }
+import test_tabs { BoundingBox, css, open_tab, wait }
 import ./player { ask, bars, open_thread, start_game }
 
 with test_tabs
@@ -98,6 +98,36 @@ test "a window that's nearly square shows the newest message" {
   wait(1s)
   answer = tab.bounding_box(css(".received[aria-pressed=true]"))
   expect answer.y + answer.height <= 860.0
+}
+
+fn is_inside(part: BoundingBox, whole: BoundingBox) -> Bool {
+  whole.x <= part.x + 1.0
+    and part.x + part.width <= whole.x + whole.width + 1.0
+    and whole.y <= part.y + 1.0
+    and part.y + part.height <= whole.y + whole.height + 1.0
+}
+
+test "a window of any shape shows the map, the friends, a whole message and the hint" {
+  set_time_limit(240s)
+  tab = start_game("Everyone came")
+  var cramped = List<(Int, Int)>()
+
+  // These are on both sides of each size at which the layout changes.
+  for width in [320, 480, 600, 601, 720, 900, 901] {
+    for height in [320, 480, 560, 561, 620, 720, 901] {
+      if width + height < 800 { continue }
+      tab.resize(width, height)
+      frame = BoundingBox { x: 0.0, y: 0.0, width: F64(width), height: F64(height) }
+      parts = tab.bounding_boxes(css(".board, .friends, .thread, .hint"))
+      has_room =
+        tab.bounding_box(css(".received")).height <= tab.bounding_box(css(".thread")).height
+      if not has_room or not parts.all(part => is_inside(part, frame)) {
+        cramped.push((width, height))
+      }
+    }
+  }
+
+  expect cramped == []
 }
 
 test "clicking about at random breaks nothing" {
