@@ -18,14 +18,24 @@ aside {
   background: var(--card);
 }
 
+/* The picture fills the width, unless that would leave too little room for the messages. */
 @media (max-width: 900px) and (orientation: portrait) {
   main {
-    grid-template: "bar" auto "stage" auto "side" minmax(0, 1fr) / minmax(0, 1fr);
+    --least-side: 20rem;
+
+    grid-template:
+      "bar" auto
+      "stage" minmax(0, calc(100vw * 750 / 1080))
+      "side" minmax(var(--least-side), 1fr) / minmax(0, 1fr);
     gap: 4px;
     padding: 4px 0 0;
   }
 
   aside { border-radius: 18px 18px 0 0 }
+}
+
+@media (max-width: 600px) and (orientation: portrait) {
+  main { --least-side: 15rem }
 }
 
 @media (max-height: 560px) and (orientation: landscape) {

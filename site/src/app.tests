@@ -1,4 +1,4 @@
-import test_tabs { BoundingBox, css, open_tab, wait }
+import test_tabs { BoundingBox, BrowserTab, css, open_tab, wait }
 import ./player { ask, bars, open_thread, start_game }
 
 with test_tabs
@@ -58,6 +58,7 @@ test "leaving the tab pauses the game, and drops a reply that was half made" {
 }
 
 test "a game that's given up leaves nothing behind" {
+  set_time_limit(120s)
   tab = start_game()
   wait(12s)
   open_thread(tab, "Otto")
@@ -107,6 +108,12 @@ fn is_inside(part: BoundingBox, whole: BoundingBox) -> Bool {
     and part.y + part.height <= whole.y + whole.height + 1.0
 }
 
+fn has_room_for_everything(tab: BrowserTab, frame: BoundingBox) -> Bool {
+  parts = tab.bounding_boxes(css(".board, .friends, .thread, .hint"))
+  parts.all(part => is_inside(part, frame) and parts.count(other => other.overlaps(part)) == 1)
+    and tab.bounding_box(css(".received")).height <= tab.bounding_box(css(".thread")).height
+}
+
 test "a window of any shape shows the map, the friends, a whole message and the hint" {
   set_time_limit(240s)
   tab = start_game("Everyone came")
@@ -118,12 +125,7 @@ test "a window of any shape shows the map, the friends, a whole message and the 
       if width + height < 800 { continue }
       tab.resize(width, height)
       frame = BoundingBox { x: 0.0, y: 0.0, width: F64(width), height: F64(height) }
-      parts = tab.bounding_boxes(css(".board, .friends, .thread, .hint"))
-      has_room =
-        tab.bounding_box(css(".received")).height <= tab.bounding_box(css(".thread")).height
-      if not has_room or not parts.all(part => is_inside(part, frame)) {
-        cramped.push((width, height))
-      }
+      if not has_room_for_everything(tab, frame) { cramped.push((width, height)) }
     }
   }
 

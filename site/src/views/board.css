@@ -11,14 +11,13 @@
   overflow: hidden;
 }
 
+/* What counts as a small picture goes by this, since the stage may be wider. */
+.frame { container-type: inline-size }
+
 .board {
   position: relative;
   aspect-ratio: 1080 / 750;
   user-select: none;
-}
-
-@media (max-width: 900px) and (orientation: portrait) {
-  .stage { aspect-ratio: 1080 / 750 }
 }
 
 /* Over the rooftops, since the river is too narrow to keep them off the paving. */

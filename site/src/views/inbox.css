@@ -100,6 +100,11 @@ i.full { opacity: 1 }
   padding: 0;
 }
 
+/* Under the picture, there's width to spare and little height. */
+@media (600px < width <= 900px) and (orientation: portrait) {
+  .friends { grid-template-columns: repeat(auto-fit, minmax(30%, 1fr)) }
+}
+
 /* With little room, the friends share one row. */
 @media (max-width: 600px), (max-height: 560px) {
   .friends {
