@@ -14,3 +14,20 @@ test "a number opens a friend's messages, once there are any, and P pauses" with
   tab.press("p")
   expect not tab.is_visible("Carry on")
 }
+
+test "holding P leaves the game paused" with test_tabs {
+  tab = start_game()
+  tab.key_down("p")
+  tab.key_repeat("p")
+  tab.key_up("p")
+  wait(5s)
+  expect tab.texts(css(".time")) == ["11:56:00"]
+}
+
+test "printing the rules leaves the game paused" with test_tabs {
+  tab = start_game()
+  tab.press("p")
+  tab.press("ctrl+p")
+  wait(5s)
+  expect tab.texts(css(".time")) == ["11:56:00"]
+}
