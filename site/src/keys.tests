@@ -1,4 +1,4 @@
-import test_tabs { css, wait }
+import test_tabs { BrowserTab, css, wait }
 import ./player { start_game }
 
 test "a number opens a friend's messages, once there are any, and P pauses" with test_tabs {
@@ -30,4 +30,48 @@ test "printing the rules leaves the game paused" with test_tabs {
   tab.press("ctrl+p")
   wait(5s)
   expect tab.texts(css(".time")) == ["11:56:00"]
+}
+
+// Whether the game is paused, hurried and muted, and whose messages are open.
+fn switches(tab: BrowserTab) -> (Int, Text?, Int, List<Text>) {
+  (
+    tab.count(css("dialog")),
+    tab.attribute(css("[aria-label=Hurry]"), "aria-pressed"),
+    tab.count(css("[aria-label=Unmute]")),
+    tab.texts(css("[aria-selected=true] b")),
+  )
+}
+
+test "each key that the pause screen lists acts once, however long it's held" with test_tabs {
+  set_time_limit(120s)
+  tab = start_game()
+  wait(4s)
+  if each(false, true) { tab.click("Pause") }
+  for key in ["h", "m", "2", "p"] {
+    before = switches(tab)
+    tab.key_down(key)
+    pressed = switches(tab)
+    expect pressed != before
+    for _ in 0..3 {
+      tab.key_repeat(key)
+      expect switches(tab) == pressed
+    }
+
+    tab.key_up(key)
+    expect switches(tab) == pressed
+  }
+}
+
+test "a key that's pressed with another is left to the browser, paused or not" with test_tabs {
+  set_time_limit(120s)
+  tab = start_game()
+  wait(4s)
+  if each(false, true) { tab.click("Pause") }
+  before = switches(tab)
+  for modifier in ["ctrl", "alt", "meta"] {
+    for key in ["h", "m", "2", "p"] {
+      tab.press("{modifier}+{key}")
+      expect switches(tab) == before
+    }
+  }
 }
