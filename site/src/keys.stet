@@ -24,10 +24,11 @@ fn list_commands() -> List<Command<Shortcut>> {
 pub fn press(event: KeyEvent) {
   if play.is_at_title { return }
   shortcut = @listener.press(event, @commands) else return
+  if event.repeat { return }
   match shortcut {
     :choose(index) => play.choose(index)
     :hurry => play.toggle_hurry()
-    :pause => play.pause()
+    :pause => if play.is_paused { play.resume() } else { play.pause() }
     :mute => sound.toggle()
   }
 }

@@ -8,12 +8,8 @@ import ../rules/square { Kind }
 import ./figures { Figure }
 
 pub view PauseDialog() {
-  <Dialog
-    class="pause"
-    aria-label="Paused"
-    on.close={play.resume()}
-    on.keydown={if event.key == "p" { play.resume() }}
-  >
+  // A key press never leaves a dialog, so the page's own handler won't hear it.
+  <Dialog class="pause" aria-label="Paused" on.close={play.resume()} on.keydown={keys.press(event)}>
     <header>
       <h2>"Paused"</h2>
       <button on.click={play.go_to_new_square()}>"Give up"</button>
