@@ -58,6 +58,17 @@ test "the verdict says who was found when, and how far off the others were" {
   expect news(tab)[1] == "Found at 11:56:29" and news(tab)[3] == "{steps.to_fixed(0)} steps away"
 }
 
+test "someone who's a step short of being found isn't said to be within two" {
+  set_time_limit(480s)
+  tab = test_tabs.open_tab("/?square=9")
+  tab.click(css(".night b", text: "A quiet one"))
+  wait(175s)
+  open_thread(tab, "Jonas")
+  send(tab, "fountain")
+  wait(5s)
+  expect news(tab)[1] == "3 steps away"
+}
+
 test "each message, when it's tapped, shows its sender standing on a bright dot" {
   set_time_limit(480s)
   tab = midnight_with_jonas()
