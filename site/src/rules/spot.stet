@@ -33,6 +33,13 @@ pub fn Spot.is_within(self, steps: Int, other: Spot) -> Bool {
   @squared_distance(other) <= steps * steps
 }
 
+// A distance to show to the player. It agrees with every rule that goes by a number of steps.
+pub fn Spot.steps_to(self, other: Spot) -> Int {
+  claim every limit: Size { (result <= limit) == @is_within(limit, other) }
+
+  F64(@squared_distance(other)).sqrt().round().to_int() else panic("the square is small")
+}
+
 // Whether the two are the same stone, or share an edge or a corner.
 pub fn Spot.touches(self, other: Spot) -> Bool {
   (@x - other.x).abs() <= 1 and (@y - other.y).abs() <= 1

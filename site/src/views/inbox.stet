@@ -63,7 +63,7 @@ fn fate_of(one: Friend) -> Text {
     return "Found at {wording.clock_time(play.game.midnight - second)}"
   }
 
-  "{F64(one.spot().squared_distance(one.square.home)).sqrt().to_fixed(0)} steps away"
+  "{one.spot().steps_to(one.square.home)} steps away"
 }
 
 view Battery(of: Phone) {
