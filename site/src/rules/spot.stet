@@ -35,9 +35,11 @@ pub fn Spot.is_within(self, steps: Int, other: Spot) -> Bool {
 
 // A distance to show to the player. It agrees with every rule that goes by a number of steps.
 pub fn Spot.steps_to(self, other: Spot) -> Int {
-  claim every limit: Size { (result <= limit) == @is_within(limit, other) }
+  claim every limit in 0..columns + rows { (result <= limit) == @is_within(limit, other) }
 
-  F64(@squared_distance(other)).sqrt().round().to_int() else panic("the square is small")
+  var steps = 0
+  while not @is_within(steps, other) { steps += 1 }
+  steps
 }
 
 // Whether the two are the same stone, or share an edge or a corner.

@@ -54,7 +54,7 @@ test "the verdict says who was found when, and how far off the others were" {
   tab = midnight_with_jonas()
   expect tab.texts(css(".verdict p"))
     == ["After 3 replies, Mia, Priya and Otto watched the fireworks from somewhere else."]
-  steps = F64(player.squared_gap(stone_under(tab, "Otto"), (28, 10))).sqrt()
+  steps = F64(player.squared_gap(stone_under(tab, "Otto"), (28, 10))).sqrt().ceil()
   expect news(tab)[1] == "Found at 11:56:29" and news(tab)[3] == "{steps.to_fixed(0)} steps away"
 }
 
