@@ -154,6 +154,8 @@ spec fn is_at(who: Person, spot: Spot, friends: [Friend]) -> Bool {
 
 pub fn Game.tick(edit self) {
   claim @second == min(old @second + 1, @midnight) and @friends.size == old @friends.size
+  claim @midnight == old @midnight and identical(@square, old @square)
+  claim if old @is_over() { identical(self, old self) }
   claim every index in 0..@friends.size { is_unharmed(@friends[index], (old @friends)[index]) }
   claim every index in 0..@friends.size {
     (after, before) = (@friends[index], (old @friends)[index])

@@ -51,6 +51,9 @@ pub fn outcomes(places: [Spot], kind: Kind, square: Square, second: Size) -> Lis
     outcome.starts == places.filter(place => pick(place, kind, square, second) == outcome.landmark)
   }
 
+  // The hint counts these as the landmarks that could be picked.
+  claim every outcome in result { not outcome.starts.is_empty() }
+
   // Nobody can end up at a landmark that's given no chance.
   claim every place in places {
     if pick(place, kind, square, second) is some(picked) {
@@ -77,6 +80,9 @@ pub fn outcomes(places: [Spot], kind: Kind, square: Square, second: Size) -> Lis
 pub fn percent(part: Size, whole: Size) -> Int {
   require part <= whole and whole > 0
   claim (result == 0) == (part == 0) and (result == 100) == (part == whole)
+
+  // It's less than one point from the exact share.
+  claim (result - 1) * whole < part * 100 < (result + 1) * whole
 
   if part == 0 { return 0 }
   if part == whole { return 100 }
