@@ -10,6 +10,17 @@ experimental, and this one has only been tried in Chromium.
     stet run --watch    # serves the page, and prints its address
     stet release        # writes the site to site/dist
 
+## Questions for the owner
+
+- **Should the bright dots leave out places where nobody can be?** They allow a walker a stone a
+  second in any direction, whatever is in the way, and about one in eight is on a landmark's own
+  stones. The odds count those too. Leaving them out would sharpen the odds, and ease the game.
+- **Are the nights meant to be this hard?** A simulated player who goes only by the bright dots, and
+  never asks a question, found everyone on 78% of quiet nights, 38% of usual ones and 20% of full
+  ones, in squares 1 to 200. More spare bars would raise that.
+- **Should a night outlast a reload?** Only the best results and the mute switch are saved, and a
+  best result is for a kind of night, whichever square it was in.
+
 ## How to play
 
 - **Select a message** to shade everywhere that it could have come from. The bright dots are the
@@ -18,31 +29,32 @@ experimental, and this one has only been tried in Chromium.
   that they can see, whichever you tapped. Each landmark of that kind shows the share of the bright
   dots from which it would be picked.
 - **Lead everyone to your fountain** before midnight. Each reply costs its reader a bar of battery,
-  anyone who's ignored wanders off, and the parade blocks the way, and the view of all but clocks.
+  someone who's ignored wanders off, and the parade blocks the way, and the view of all but clocks.
 - Friends who stop at the same landmark stay together, so one can fetch another whose phone is dead.
 - At midnight you see everyone and their paths. Replay the night, or tap a message to see where it
   really came from.
 
 The keys 1 to 6 choose a friend, H hurries the clock, M mutes, and P pauses and shows the rules.
-There are 9,999 squares, and a link such as `/?square=1` opens one. Your best results are kept in
-the browser.
+They do nothing while the reply menu is open. There are 9,999 squares, and a link such as
+`/?square=1` opens one. Your best results are kept in the browser.
 
 ## The rules that it keeps
 
 ### Proved, for any square and any replies
 
 - **Messages.** Each clue in each message is true of where its sender stood when it was sent. No
-  reply or passing second rewrites an earlier message or path.
+  reply or passing second rewrites an earlier message or path, or moves a landmark.
 - **Answers.** A reply is answered at once, with a clue about the kind of landmark that it named.
   Someone who says that they've made it is at their goal, on the same stone as anyone they name.
 - **The area to shade** is just the places where a message's clues would be true. It includes the
   sender's real position, and so do the bright dots.
 - **The bright dots** are within that area. For every earlier message, each can be reached from one
   of that message's bright dots, at a stone for each second that the sender has since spent on the
-  way somewhere. So for someone who's waiting, they only ever get fewer. When a walk ends at its
-  goal, just the places beside a landmark that could have been picked are kept.
+  way somewhere. So someone who's waiting never gains a dot. When a walk ends at its goal, just
+  the places beside a landmark that could have been picked are kept.
 - **The odds.** The places that are counted for a landmark are just those from which it would be
-  picked, and no landmark that could be picked is left out.
+  picked. A landmark gets odds just if it could be picked. A percentage is within one point of the
+  exact share, and is 0 or 100 only when that's exact.
 - **Goals.** Someone who's sent to a kind of landmark picks the nearest one that they can see. So
   does anyone with them, and so does a wanderer, of the kind that they named. If they can't see any,
   their goal doesn't change. Unless they're sent elsewhere, they keep a goal until they're at it or
@@ -57,6 +69,8 @@ the browser.
 - **Paths.** No friend's path jumps a stone, steps into the parade, or crosses the avenue while the
   parade fills it. The parade can still catch up with someone who's on the avenue. No passing second
   loses a friend who's been found.
+- **Distances.** The number of steps that's worked out for the verdict agrees with the rules, so
+  it's two or fewer only for someone who's near enough to be found.
 
 ### Where the proofs stop, and what's only tested
 
@@ -70,13 +84,16 @@ checked as the page runs, and none of the rules above relies on a check of its o
 - **Walks.** That a walk gets to its landmark, that someone who's caught on the avenue gets off it,
   that friends who have met stay together, and that anyone texts or wanders off when they should.
 - **Fairness.** That a square can be won by a player who knows where everyone is. That's tried on a
-  sample of squares. A real player has to guess, and can be unlucky.
+  sample of squares in the tests, and was once tried on all of them, for all three nights. A real
+  player has to guess, and can be unlucky.
 - **What the page handles.** Which events count as a tap or a choice, and that the page passes the
   rules the chosen friend, message and draft. The tests try hovering, double clicks and held keys.
 - **What the page draws.** The page tests read its markup. test/pictures.py reads screenshots of
   square 1: the shading, each landmark's telltale color and the batteries at a desktop's size and a
   phone's, and the parade and one friend's midnight path at a desktop's. It checks that every bright dot
-  shows, but skips the tint that's under a landmark or the YOU sign.
+  shows, but skips the tint that's under a landmark or the YOU sign. The odds' labels still cover
+  a few dots while they're up. The layout during play is tried in windows of 48 sizes. At the title
+  and after midnight, a small window has to scroll the panel.
 
 Nothing checks how the sounds sound, how the fireworks look, or that a drawing is a good likeness.
 
@@ -86,8 +103,9 @@ Nothing checks how the sounds sound, how the fireworks look, or that a drawing i
   still answered and obeyed, and after that the phone is silent.
 - Friends are reunited at your fountain. Someone who passes within two steps of it is found, even on
   the way to somewhere else.
-- The bright dots err on the side of too many. They allow a walker a stone a second in any
-  direction, whatever is in the way.
+- Someone who's ignored nags first, and then wanders off. Nobody does either if they have company or
+  a dead phone.
+- The parade hides a landmark when the line of sight crosses the middle of the avenue where it is.
 - Of two landmarks that are equally near, people pick the one toward the cathedral, and then the one
   toward the opera.
 - When there's nobody left to text, the clock rushes to the countdown. Leaving the tab pauses it.
