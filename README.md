@@ -90,10 +90,10 @@ checked as the page runs, and none of the rules above relies on a check of its o
   rules the chosen friend, message and draft. The tests try hovering, double clicks and held keys.
 - **What the page draws.** The page tests read its markup. test/pictures.py reads screenshots of
   square 1: the shading, each landmark's telltale color and the batteries at a desktop's size and a
-  phone's, and the parade and one friend's midnight path at a desktop's. It checks that every bright dot
-  shows, but skips the tint that's under a landmark or the YOU sign. The odds' labels still cover
-  a few dots while they're up. The layout during play is tried in windows of 48 sizes. At the title
-  and after midnight, a small window has to scroll the panel.
+  phone's, and the parade and one friend's midnight path at a desktop's. It checks that every bright
+  dot shows, but skips the tint that's under a landmark or the YOU sign. The odds' labels still
+  cover a few dots while they're up. The layout during play is tried in windows of 48 sizes. At the
+  title and after midnight, a small window has to scroll the panel.
 
 Nothing checks how the sounds sound, how the fireworks look, or that a drawing is a good likeness.
 
