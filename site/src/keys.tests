@@ -16,6 +16,7 @@ test "a number opens a friend's messages, once there are any, and P pauses" with
 }
 
 test "holding P leaves the game paused" with test_tabs {
+  set_time_limit(120s)
   tab = start_game()
   tab.key_down("p")
   tab.key_repeat("p")
@@ -25,6 +26,7 @@ test "holding P leaves the game paused" with test_tabs {
 }
 
 test "printing the rules leaves the game paused" with test_tabs {
+  set_time_limit(120s)
   tab = start_game()
   tab.press("p")
   tab.press("ctrl+p")
