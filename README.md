@@ -10,17 +10,6 @@ experimental, and this one has only been tried in Chromium.
     stet run --watch    # serves the page, and prints its address
     stet release        # writes the site to site/dist
 
-## Questions for the owner
-
-- **Should the bright dots leave out places where nobody can be?** They allow a walker a stone a
-  second in any direction, whatever is in the way, and about one in eight is on a landmark's own
-  stones. The odds count those too. Leaving them out would sharpen the odds, and ease the game.
-- **Are the nights meant to be this hard?** A simulated player who goes only by the bright dots, and
-  never asks a question, found everyone on 78% of quiet nights, 38% of usual ones and 20% of full
-  ones, in squares 1 to 200. More spare bars would raise that.
-- **Should a night outlast a reload?** Only the best results and the mute switch are saved, and a
-  best result is for a kind of night, whichever square it was in.
-
 ## How to play
 
 - **Select a message** to shade everywhere that it could have come from. The bright dots are the
@@ -36,7 +25,8 @@ experimental, and this one has only been tried in Chromium.
 
 The keys 1 to 6 choose a friend, H hurries the clock, M mutes, and P pauses and shows the rules.
 They do nothing while the reply menu is open. There are 9,999 squares, and a link such as
-`/?square=1` opens one. Your best results are kept in the browser.
+`/?square=1` opens one. The browser keeps your best result for each kind of night, whichever square
+it was in, and the mute switch. A reload ends the night in progress.
 
 ## The rules that it keeps
 
@@ -91,9 +81,8 @@ checked as the page runs, and none of the rules above relies on a check of its o
 - **What the page draws.** The page tests read its markup. test/pictures.py reads screenshots of
   square 1: the shading, each landmark's telltale color and the batteries at a desktop's size and a
   phone's, and the parade and one friend's midnight path at a desktop's. It checks that every bright
-  dot shows, but skips the tint that's under a landmark or the YOU sign. The odds' labels still
-  cover a few dots while they're up. The layout during play is tried in windows of 48 sizes. At the
-  title and after midnight, a small window has to scroll the panel.
+  dot shows, but skips the tint that's under a landmark or the YOU sign. The layout during
+  play is tried in windows of 48 sizes.
 
 Nothing checks how the sounds sound, how the fireworks look, or that a drawing is a good likeness.
 
@@ -109,6 +98,9 @@ Nothing checks how the sounds sound, how the fireworks look, or that a drawing i
 - Of two landmarks that are equally near, people pick the one toward the cathedral, and then the one
   toward the opera.
 - When there's nobody left to text, the clock rushes to the countdown. Leaving the tab pauses it.
+- The nights are meant to be hard. Their bars and times are as the owner wants them.
+- The odds' labels may cover dots while they're up.
+- At the title and after midnight, a small window may have to scroll the panel.
 
 ## The code
 
