@@ -39,6 +39,10 @@ pub fn is_near(stone: (Int, Int), steps: Int, landmarks: [(Int, Int)]) -> Bool {
   landmarks.any(landmark => squared_gap(stone, landmark) <= steps * steps)
 }
 
+pub fn odds_at(tab: BrowserTab, x: Int, y: Int) -> List<Text> {
+  tab.texts(css(".odds[transform='translate({x * 20 + 10} {y * 20 + 10})']"))
+}
+
 pub fn selected_clues(tab: BrowserTab) -> List<Text> {
   tab.texts(css(".received[aria-pressed=true] strong"))
 }

@@ -1,11 +1,7 @@
-import test_tabs { BrowserTab, css, wait }
-import ../player { is_near, send, squared_gap, start_game, stones }
+import test_tabs { css, wait }
+import ../player { is_near, odds_at, send, squared_gap, start_game, stones }
 
 with test_tabs
-
-fn odds_at(tab: BrowserTab, x: Int, y: Int) -> List<Text> {
-  tab.texts(css(".odds[transform='translate({x * 20 + 10} {y * 20 + 10})']"))
-}
 
 fn share(part: Int, whole: Int) -> Text { "{(F64(part) * 100.0 / F64(whole)).to_fixed(0)}%" }
 
