@@ -24,6 +24,17 @@ pub fn of_message(sender: Friend, index: Size) -> Shade {
 
   claim every spot in result.narrowed { result.possible.has(spot) }
 
+  // No dot is on a landmark's five stones, or at the player's fountain for someone who was lost.
+  claim every dot in result.narrowed {
+    every landmark in sender.square.landmarks {
+      (dot.x - landmark.spot.x).abs() + (dot.y - landmark.spot.y).abs() > 1
+    }
+  }
+
+  claim every dot in result.narrowed {
+    sender.square.is_home(dot) == sender.square.is_home(sender.trail[sent.second])
+  }
+
   // From a bright dot of any earlier message, there was time to walk to each of these. So if the
   // sender has been waiting since that message, it's true of these too.
   claim every position in 0..index {
