@@ -13,7 +13,8 @@ experimental, and this one has only been tried in Chromium.
 ## How to play
 
 - **Select a message** to shade everywhere that it could have come from. The bright dots are the
-  places that also fit the conversation before it.
+  places that also fit the conversation before it. They leave out each landmark's own stone and the
+  four next to it, and anywhere within two steps of your fountain until that friend has found you.
 - **Tap a landmark** to ask about it, or to send your friend toward it. They pick the nearest one
   that they can see, whichever you tapped. Each landmark of that kind shows the share of the bright
   dots from which it would be picked.
@@ -32,6 +33,9 @@ it was in, and the mute switch. A reload ends the night in progress.
 
 ### Proved, for any square and any replies
 
+No square has a landmark on the avenue or its curbs. That nobody starts on a landmark is checked as
+each night is set up.
+
 - **Messages.** Each clue in each message is true of where its sender stood when it was sent. No
   reply or passing second rewrites an earlier message or path, or moves a landmark.
 - **Answers.** A reply is answered at once, with a clue about the kind of landmark that it named.
@@ -41,7 +45,9 @@ it was in, and the mute switch. A reload ends the night in progress.
 - **The bright dots** are within that area. For every earlier message, each can be reached from one
   of that message's bright dots, at a stone for each second that the sender has since spent on the
   way somewhere. So someone who's waiting never gains a dot. When a walk ends at its goal, just
-  the places beside a landmark that could have been picked are kept.
+  the places beside a landmark that could have been picked are kept. No dot is on a landmark's five
+  stones, or at your fountain for someone who was still lost, and no such stone counts toward which
+  landmark could have been picked.
 - **The odds.** The places that are counted for a landmark are just those from which it would be
   picked. A landmark gets odds just if it could be picked. A percentage is within one point of the
   exact share, and is 0 or 100 only when that's exact.
@@ -56,9 +62,9 @@ it was in, and the mute switch. A reload ends the night in progress.
 - **One tap, one reply.** Tapping a landmark begins a draft, which allows one reply about that kind
   and is then used up. The compiler checks that only a landmark's handlers can begin a draft, that
   only a choice in the menu can send one, and that the page has no other way to reply.
-- **Paths.** No friend's path jumps a stone, steps into the parade, or crosses the avenue while the
-  parade fills it. The parade can still catch up with someone who's on the avenue. No passing second
-  loses a friend who's been found.
+- **Paths.** No friend's path jumps a stone, steps onto a landmark or into the parade, or crosses
+  the avenue while the parade fills it. The parade can still catch up with someone who's on the
+  avenue. No passing second loses a friend who's been found.
 - **Distances.** The number of steps that's worked out for the verdict agrees with the rules, so
   it's two or fewer only for someone who's near enough to be found.
 
@@ -94,6 +100,7 @@ Nothing checks how the sounds sound, how the fireworks look, or that a drawing i
   the way to somewhere else.
 - Someone who's ignored nags first, and then wanders off. Nobody does either if they have company or
   a dead phone.
+- Between messages, the bright dots allow a walker a stone a second, whatever is in the way.
 - The parade hides a landmark when the line of sight crosses the middle of the avenue where it is.
 - Of two landmarks that are equally near, people pick the one toward the cathedral, and then the one
   toward the opera.

@@ -67,7 +67,8 @@ def shading_for_mia(stone):
     if not can_see(stone, "clock", 13):
         return "none"
     fits_both = can_see(stone, "fountain", 10) and can_see(stone, "pretzel stand", 8)
-    return "bright" if fits_both else "pale"
+    is_open = all(math.dist(stone, spot) > 1 for _, spot in LANDMARKS)
+    return "bright" if fits_both and is_open and math.dist(stone, HOME) > 2 else "pale"
 
 
 class OnADesktop(unittest.TestCase):

@@ -6,7 +6,7 @@ import ./person { Person }
 import ./phone { Message, Occasion, Phone, Reply }
 import ./spot { Spot, rows }
 import ./square { Kind, Landmark, Square, reach }
-import ./walk { step_toward }
+import ./walk { is_open, step_toward }
 import ./whereabouts { Whereabouts }
 
 // `trail` has where they were at each second so far, and `goal` is where they're going. `known` and
@@ -37,6 +37,12 @@ pub type Friend {
   claim every message in @phone.messages {
     every spot in message.narrowed { all_true(message.clues, @square, spot, message.second) }
   }
+  // Nor one that's on a landmark, or at the player's fountain for someone who was still lost.
+  claim every message in @phone.messages {
+    every spot in message.narrowed {
+      is_open(spot, @square) and @square.is_home(spot) == @square.is_home(@trail[message.second])
+    }
+  }
   // Nor one that they had no time to walk to, from the places that any earlier message left.
   claim every later in 0..@phone.messages.size {
     every earlier in 0..later {
@@ -48,7 +54,8 @@ pub type Friend {
   }
   // The path that's shown at midnight has no jumps in it.
   claim every second in 1..@trail.size { @trail[second - 1].touches(@trail[second]) }
-  // Nor does it go through the parade.
+  // Nor does it go through a landmark, or the parade.
+  claim every spot in @trail { is_open(spot, @square) }
   claim every second in 1..@trail.size {
     @square.parade.allows_step(@trail[second - 1], @trail[second], second)
   }
@@ -64,6 +71,8 @@ pub spec fn Friend.seconds_walked(self, from: Size, until: Size) -> Int {
 }
 
 pub fn Friend.new(person: Person, square: Square, start: Spot, bars: Size) -> Friend {
+  require is_open(start, square)
+
   Friend { person, square, trail: [start], phone: Phone(bars), known: whereabouts.anywhere() }
 }
 
@@ -96,11 +105,12 @@ pub fn Friend.say(edit self, occasion: Occasion, clues: List<Clue>) {
   claim if @phone.messages.get(old @phone.messages.size) is some(sent) {
     every spot: Spot {
       sent.narrowed.has(spot)
-        == ((old @known).includes(spot) and all_true(clues, @square, spot, @now()))
+        == ((old @known).allows(spot, @square, @is_home())
+          and all_true(clues, @square, spot, @now()))
     }
   }
 
-  narrowed = @known.given(clues, @square, @now())
+  narrowed = @known.given(clues, @square, @now(), @is_home())
   @known = Whereabouts { places: narrowed }
   @phone.send(Message { second: @now(), occasion, clues, narrowed })
 }
@@ -108,14 +118,14 @@ pub fn Friend.say(edit self, occasion: Occasion, clues: List<Clue>) {
 // Someone who can't see any carries on as they were.
 pub fn Friend.head_for(edit self, kind: Kind) {
   claim if @square.can_see_any(@spot(), kind, @now()) {
-    @possible_goals == (old @known).destinations(kind, @square, @now())
+    @possible_goals == (old @known).destinations(kind, @square, @now(), @is_home())
   } else {
     identical(self, old self)
   }
 
   now = @now()
   nearest = @square.nearest_seen(@spot(), kind, now) else return
-  @possible_goals = @known.destinations(kind, @square, now)
+  @possible_goals = @known.destinations(kind, @square, now, @is_home())
   @goal = nearest
 }
 
@@ -192,7 +202,10 @@ pub fn Friend.advance(edit self, waiting: [Spot]) {
     next = step_toward(companion else goal.spot, here, @square, @trail.size)
     has_arrived = if companion is some(other) { next == other } else { goal.is_beside(next) }
     @known.allow_a_step()
-    if has_arrived { @known = @known.beside_one_of(@possible_goals) }
+    if has_arrived {
+      @known = @known.beside_one_of(@possible_goals, @square, @square.is_home(next))
+    }
+
     if has_arrived or @square.is_home(next) { @goal = none }
     @walked.push(walked_so_far + 1)
     @trail.push(next)

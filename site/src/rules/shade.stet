@@ -6,7 +6,7 @@ import ./square { Kind, Square }
 import ./whereabouts { can_reach }
 
 // `possible` is everywhere that the message could have come from. `narrowed` is the part of that
-// which also fits the conversation before it.
+// which also fits the conversation before it, and where its sender could have been standing.
 pub data Shade { possible: List<Spot>, narrowed: List<Spot> }
 
 pub fn of_message(sender: Friend, index: Size) -> Shade {

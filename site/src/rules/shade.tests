@@ -14,7 +14,9 @@ test "what was said from the same spot narrows the area" {
 
   // Of the stones at the western clock, only one is out of sight of both fountains.
   expect area.narrowed.filter(spot => spot.x < 24) == [at(14, 10)]
-  expect area.narrowed.count(spot => spot.x > 24) == 13
+
+  // Of the 13 at the eastern one, the clock itself takes up five.
+  expect area.narrowed.count(spot => spot.x > 24) == 8
 }
 
 test "it counts for less with each step that's taken" {
@@ -37,7 +39,7 @@ test "after a walk, only the landmarks that could have been picked stay bright" 
   expect area.possible.size == 26
 
   // Her three steps from the stand at (28, 15) can't have taken her to the clock's far side.
-  expect area.narrowed == area.possible.filter(spot => 24 < spot.x < 32 and spot.y >= 10)
+  expect area.narrowed == [at(28, 10), at(29, 11), at(31, 11), at(30, 12)]
 }
 
 test "after a walk, no dot is further away than there was time to go" {
@@ -56,7 +58,9 @@ test "after a walk, no dot is further away than there was time to go" {
 
 test "what was said later doesn't narrow it" {
   area = of_message(mia_asked_twice(), 0)
-  expect area.narrowed == area.possible
+  landmarks = small_square().landmarks
+  expect area.narrowed
+    == area.possible.filter(spot => landmarks.all(one => spot.squared_distance(one.spot) > 1))
 }
 
 test "each place goes with the clock that would be picked from it, if there's one in sight" {

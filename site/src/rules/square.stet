@@ -1,5 +1,5 @@
 // The square's landmarks, and which of them can be seen from where.
-import ./parade { Parade }
+import ./parade { Parade, avenue }
 import ./spot { Spot }
 
 // `sight` is how many steps away one can be made out over the crowd.
@@ -13,7 +13,8 @@ pub table Kind | noun: Str       | sight: Int {
   balloons     | "balloon cart"  | 12
 }
 
-pub data Landmark { kind: Kind, spot: Spot }
+// Its stones are clear of the avenue and both curbs, where people jump to get out of the parade.
+pub data Landmark { kind: Kind, spot: Spot } where (spot.x - avenue).abs() > 3
 
 // `home` is the spot of the fountain where the player waits.
 pub data Square { landmarks: List<Landmark>, home: Spot, parade: Parade }

@@ -7,6 +7,7 @@ import ./square { Square }
 pub fn step_toward(target: Spot, from: Spot, square: Square, second: Size) -> Spot {
   claim from.touches(result)
   claim square.parade.allows_step(from, result, second)
+  claim if is_open(from, square) { is_open(result, square) }
 
   if square.parade.occupies(from, second) { return toward_curb(from, target) }
   wanted = way_through_crowd(target, from, square, second)

@@ -1,14 +1,20 @@
 // What a player with a good memory could work out about where a friend is. Nothing in this file is
-// ever told the friend's real position.
+// ever told the friend's real position, but only whether they're found, which the player can see.
 import ./clue { Clue, all_true, places_that_fit }
 import ./spot { Spot, columns, every_spot }
 import ./square { Kind, Landmark, Square, reach }
+import ./walk
 
 // The friend is no more than `steps` from one of `places`.
 pub data Whereabouts { places: List<Spot>, steps: Size = 0 }
 
 pub fn Whereabouts.includes(self, spot: Spot) -> Bool {
   @places.any(place => (place.x - spot.x).abs() <= @steps and (place.y - spot.y).abs() <= @steps)
+}
+
+// Nobody stands on a landmark, and anyone who's at the player's fountain has been found.
+pub fn Whereabouts.allows(self, spot: Spot, square: Square, is_found: Bool) -> Bool {
+  @includes(spot) and square.is_home(spot) == is_found and walk.is_open(spot, square)
 }
 
 // Whether someone on one of `starts` could get to `spot` in this many steps.
@@ -30,15 +36,22 @@ pub fn anywhere() -> Whereabouts {
 }
 
 // What's left, once the friend is known to be at one of these landmarks.
-pub fn Whereabouts.beside_one_of(self, landmarks: [Spot]) -> Whereabouts {
+pub fn Whereabouts.beside_one_of(
+  self,
+  landmarks: [Spot],
+  square: Square,
+  is_found: Bool,
+) -> Whereabouts {
   claim result.steps == 0
   claim every spot: Spot {
     result.places.has(spot)
-      == (@includes(spot) and any landmark in landmarks { spot.is_within(reach, landmark) })
+      == (@allows(spot, square, is_found)
+        and any landmark in landmarks { spot.is_within(reach, landmark) })
   }
 
   places = every_spot()
-    .filter(spot => landmarks.any(landmark => spot.is_within(reach, landmark)) and @includes(spot))
+    .filter(spot => landmarks.any(landmark => spot.is_within(reach, landmark)))
+    .filter(spot => @allows(spot, square, is_found))
   Whereabouts { places }
 }
 
@@ -53,30 +66,42 @@ pub fn Whereabouts.allow_a_step(edit self) {
   @steps = min(@steps + 1, columns)
 }
 
-pub fn Whereabouts.given(self, clues: [Clue], square: Square, second: Size) -> List<Spot> {
+pub fn Whereabouts.given(
+  self,
+  clues: [Clue],
+  square: Square,
+  second: Size,
+  is_found: Bool,
+) -> List<Spot> {
   claim every spot: Spot {
-    result.has(spot) == (@includes(spot) and all_true(clues, square, spot, second))
+    result.has(spot) == (@allows(spot, square, is_found) and all_true(clues, square, spot, second))
   }
 
-  places_that_fit(clues, square, second).filter(spot => @includes(spot))
+  places_that_fit(clues, square, second).filter(spot => @allows(spot, square, is_found))
 }
 
 // The spots of the landmarks that the friend might pick, if they were sent to this kind.
-pub fn Whereabouts.destinations(self, kind: Kind, square: Square, second: Size) -> List<Spot> {
+pub fn Whereabouts.destinations(
+  self,
+  kind: Kind,
+  square: Square,
+  second: Size,
+  is_found: Bool,
+) -> List<Spot> {
   claim every spot: Spot {
-    if @includes(spot) and square.nearest_seen(spot, kind, second) is some(picked) {
+    if @allows(spot, square, is_found) and square.nearest_seen(spot, kind, second) is some(picked) {
       result.has(picked.spot)
     }
   }
 
   claim every place in result {
     any spot: Spot {
-      @includes(spot) and square.nearest_seen(spot, kind, second)?.spot == place
+      @allows(spot, square, is_found) and square.nearest_seen(spot, kind, second)?.spot == place
     }
   }
 
   picks = every_spot()
-    .filter(spot => @includes(spot))
+    .filter(spot => @allows(spot, square, is_found))
     .map(spot => square.nearest_seen(spot, kind, second))
   square.landmarks.filter(landmark => picks.has(some(landmark))).map(landmark => landmark.spot)
 }

@@ -1,5 +1,6 @@
 import test_tabs { css, wait }
 import ../player { is_near, news, open_thread, selected_clues, start_game, stones, stones_where }
+import ../rules/night { Night }
 
 with test_tabs
 
@@ -7,11 +8,17 @@ fn sees_fountain_and_pretzels(stone: (Int, Int)) -> Bool {
   is_near(stone, 10, player.fountains) and is_near(stone, 8, player.pretzel_stands)
 }
 
+// The stones on which someone who's lost could be standing.
+fn standing_room() -> List<(Int, Int)> {
+  taken = Night.busy.new_game(1).square.landmarks.map(one => (Int(one.spot.x), Int(one.spot.y)))
+  stones_where(stone => not is_near(stone, 1, taken) and not is_near(stone, 2, [(28, 10)]))
+}
+
 test "a message shades just the places from which it's true" {
   tab = start_game()
   expect selected_clues(tab) == ["I can see a fountain and a pretzel stand."]
   expect stones(tab, "path.possible") == stones_where(sees_fountain_and_pretzels)
-  expect stones(tab, "path.narrowed") == stones_where(sees_fountain_and_pretzels)
+  expect stones(tab, "path.narrowed") == standing_room().filter(sees_fountain_and_pretzels)
 }
 
 test "a new message is selected, and the one before it narrows its area" {
@@ -21,7 +28,8 @@ test "a new message is selected, and the one before it narrows its area" {
   expect tab.texts(css(".received time")) == ["11:56:00", "11:56:34"]
   sees_clock = stones_where(stone => is_near(stone, 13, player.clocks))
   expect stones(tab, "path.possible") == sees_clock
-  expect stones(tab, "path.narrowed") == sees_clock.filter(sees_fountain_and_pretzels)
+  expect stones(tab, "path.narrowed")
+    == standing_room().filter(stone => sees_clock.has(stone) and sees_fountain_and_pretzels(stone))
 }
 
 test "an older message stays selected while others come, until the player moves on" {

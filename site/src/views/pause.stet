@@ -4,7 +4,7 @@ import widgets/shortcuts
 import ../keys
 import ../play
 import ../rules/clue { close_steps }
-import ../rules/square { Kind }
+import ../rules/square { Kind, reach }
 import ./figures { Figure }
 
 pub view PauseDialog() {
@@ -19,7 +19,9 @@ pub view PauseDialog() {
       <li>
         <b>"Nobody lies. "</b>
         "The pale shading is everywhere that the selected message could have come from. "
-        "The bright dots also fit the conversation before it."
+        "The bright dots also fit the conversation before it. "
+        "They leave out each landmark's five stones, "
+        "and anywhere within {reach} steps of your fountain until that friend has found you."
       </li>
       <li>
         <b>"People pick the nearest one they can see, "</b>
