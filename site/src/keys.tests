@@ -1,5 +1,5 @@
 import test_tabs { BrowserTab, css, wait }
-import ./player { start_game }
+import ./player { bars, start_game }
 
 test "a number opens a friend's messages, once there are any, and P pauses" with test_tabs {
   tab = start_game()
@@ -76,4 +76,32 @@ test "a key that's pressed with another is left to the browser, paused or not" w
       expect switches(tab) == before
     }
   }
+}
+
+fn is_menu_open(tab: BrowserTab) -> Bool { tab.count(css("[role=menu]")) > 0 }
+
+test "P closes the reply menu, and pauses" with test_tabs {
+  set_time_limit(120s)
+  tab = start_game()
+  tab.click("clock 1")
+  tab.press("p")
+  wait(10s)
+  expect tab.is_visible("Carry on") and tab.texts(css(".time")) == ["11:56:00"]
+  tab.click("Carry on")
+  expect not is_menu_open(tab) and bars(tab)[0] == 6
+}
+
+test "H leaves the reply menu open, and only someone who has written closes it" with test_tabs {
+  set_time_limit(120s)
+  tab = start_game()
+  wait(4s)
+  tab.click("clock 1")
+  tab.press("h")
+  wait(1500ms)
+  expect tab.texts(css(".time")) == ["11:56:07"] and is_menu_open(tab)
+  tab.press("4")
+  expect tab.texts(css("[aria-selected=true] b")) == ["Mia"] and is_menu_open(tab)
+  tab.press("2")
+  expect tab.texts(css("[aria-selected=true] b")) == ["Jonas"] and not is_menu_open(tab)
+  expect bars(tab) == [6, 6, 6, 6]
 }
