@@ -105,3 +105,47 @@ test "H leaves the reply menu open, and only someone who has written closes it" 
   expect tab.texts(css("[aria-selected=true] b")) == ["Jonas"] and not is_menu_open(tab)
   expect bars(tab) == [6, 6, 6, 6]
 }
+
+// Each way of opening the menu leaves the focus on a different part of it.
+type MenuFocus = itself | first_choice | hovered_choice | no_usable_choice
+
+fn open_menu(tab: BrowserTab, focus: MenuFocus) {
+  if focus is :first_choice { tab.press_in("clock 1", "enter") } else { tab.click("clock 1") }
+  if focus is :hovered_choice { tab.hover("Go to the clock!") }
+}
+
+test "in the reply menu, each key does just what it does outside, once, and sends nothing"
+    with test_tabs {
+  set_time_limit(240s)
+  focus = each(MenuFocus.all)
+  (tab, without_menu) = (start_game(), start_game(browser: "other"))
+  wait(4s)
+  if focus is :no_usable_choice {
+    for _ in 0..6 {
+      for one in [tab, without_menu] { player.ask(one, "statue") }
+    }
+  }
+
+  before = bars(tab)
+  for key in ["h", "m", "ctrl+p", "alt+2", "meta+h", "0", "3", "4", "5", "9", "1", "2", "p"] {
+    if not is_menu_open(tab) { open_menu(tab, focus) }
+    without_menu.press(key)
+    if key.size > 1 { tab.press(key) } else { player.hold(tab, key) }
+    expect switches(tab) == switches(without_menu)
+    expect is_menu_open(tab) == not ["1", "2", "p"].has(key)
+    expect bars(tab) == before
+  }
+}
+
+test "after a number, the keys that pick a reply text nobody until a menu is opened"
+    with test_tabs {
+  set_time_limit(120s)
+  tab = start_game()
+  wait(4s)
+  open_menu(tab, each(MenuFocus.itself, :first_choice, :hovered_choice))
+  tab.press("2")
+  tab.press(each("enter", "space"))
+  expect bars(tab) == [6, 6, 6, 6] and tab.is_visible("Text Jonas, for 1 of 6 bars")
+  tab.click("Can you see a clock?")
+  expect bars(tab) == [6, 5, 6, 6]
+}

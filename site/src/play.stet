@@ -101,7 +101,7 @@ pub fn unread_count(index: Size) -> Int {
   @game.friends[index].phone.messages.size - (@read_counts.get(index) else 0)
 }
 
-pub fn begin_reply(kind: Kind) { @next_reply.begin(kind) }
+pub fn begin_reply(kind: Kind) { @next_reply.begin(kind, @chosen) }
 
 pub fn reply(words: Reply) {
   if @is_running and @next_reply.send(words, @chosen, edit @game) { @older_message = none }

@@ -6,8 +6,8 @@ pub const clocks: List<(Int, Int)> = [(20, 8), (20, 21), (28, 27), (37, 17)]
 pub const pretzel_stands: List<(Int, Int)> = [(5, 2), (10, 19), (28, 3), (35, 12)]
 pub const fountains: List<(Int, Int)> = [(4, 20), (19, 27), (28, 10), (43, 26)]
 
-pub fn start_game(title: Str = "The usual crowd") -> BrowserTab {
-  tab = open_tab("/?square=1")
+pub fn start_game(title: Str = "The usual crowd", browser: Str = "tab") -> BrowserTab {
+  tab = open_tab("/?square=1", browser: browser)
   tab.click(css(".night b", text: title))
   tab
 }
@@ -59,6 +59,12 @@ pub fn send(tab: BrowserTab, noun: Str) {
 pub fn ask(tab: BrowserTab, noun: Str) {
   tab.click("{noun} 1")
   tab.click("Can you see a {noun}?")
+}
+
+pub fn hold(tab: BrowserTab, key: Str) {
+  tab.key_down(key)
+  for _ in 0..3 { tab.key_repeat(key) }
+  tab.key_up(key)
 }
 
 // This takes 34 seconds, and he arrives at second 29.

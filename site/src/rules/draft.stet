@@ -4,7 +4,7 @@ import ./game { Game }
 import ./phone { Reply }
 import ./square { Kind }
 
-pub type Draft { subject: Kind? = none }
+pub type Draft { subject: Kind? = none, reader: Size = 0 }
 
 pub fn Draft.new() -> Draft {
   claim result.subject is none
@@ -12,10 +12,11 @@ pub fn Draft.new() -> Draft {
   Draft {}
 }
 
-pub fn Draft.begin(edit self, kind: Kind) {
-  claim @subject == kind
+pub fn Draft.begin(edit self, kind: Kind, reader: Size) {
+  claim @subject == kind and @reader == reader
 
   @subject = kind
+  @reader = reader
 }
 
 // Returns false if the reply couldn't be sent.
@@ -24,6 +25,9 @@ pub fn Draft.send(edit self, reply: Reply, to: Size, edit played: Game) -> Bool 
   claim @subject is none
   claim Game.reply.calls.size == if old @subject == reply.subject() { 1 } else { 0 }
   claim before Game.reply(_, reader, sent) { reader == to and sent == reply }
+
+  // A menu that was opened for one friend never texts another.
+  claim before Game.reply(_, reader, _) { reader == old @reader }
 
   @subject.take() == reply.subject() and played.reply(to, reply)
 }

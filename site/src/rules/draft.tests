@@ -5,9 +5,9 @@ test "a tap allows one reply, about the kind that was tapped" {
   var played = Game(small_square(), [Start { person: :mia, spot: at(18, 10), bars: 3 }], 200)
   var draft = Draft()
   expect not draft.send(:ask(:clock), 0, edit played)
-  draft.begin(:fountain)
+  draft.begin(:fountain, 0)
   expect not draft.send(:ask(:clock), 0, edit played)
-  draft.begin(:clock)
+  draft.begin(:clock, 0)
   expect draft.send(:ask(:clock), 0, edit played)
   expect not draft.send(:send(:clock), 0, edit played)
   expect played.friends[0].phone.bars == 2

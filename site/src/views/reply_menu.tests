@@ -1,5 +1,5 @@
 import test_tabs { BrowserTab, css, wait }
-import ../player { ask, bars, is_near, news, open_thread, selected_clues, send, start_game, stones }
+import ../player { ask, bars, hold, is_near, news, open_thread, selected_clues, send, start_game, stones }
 
 with test_tabs
 
@@ -78,12 +78,6 @@ test "a reply that was dropped doesn't get in the way of the next" {
   tab.press("escape")
   ask(tab, "statue")
   expect tab.texts(css(".sent")) == ["Can you see a statue?"] and bars(tab)[0] == 5
-}
-
-fn hold(tab: BrowserTab, key: Str) {
-  tab.key_down(key)
-  for _ in 0..3 { tab.key_repeat(key) }
-  tab.key_up(key)
 }
 
 test "a key that's held down opens the menu or sends one reply, and never does both" {
