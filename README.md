@@ -25,9 +25,11 @@ experimental, and this one has only been tried in Chromium.
   really came from.
 
 The keys 1 to 6 choose a friend, H hurries the clock, M mutes, and P pauses and shows the rules.
-They do nothing while the reply menu is open. There are 9,999 squares, and a link such as
-`/?square=1` opens one. The browser keeps your best result for each kind of night, whichever square
-it was in, and the mute switch. A reload ends the night in progress.
+They work in the reply menu too, where P, or the number of a friend who has written, closes it.
+
+There are 9,999 squares, and a link such as `/?square=1` opens one. The browser keeps the mute
+switch, and your best result for each kind of night, whichever square it was in. A reload ends the
+night in progress.
 
 ## The rules that it keeps
 
@@ -59,9 +61,10 @@ each night is set up.
   changes nothing about a friend who isn't with its reader, and a question changes nobody's goal.
   The game refuses a reply, and changes nothing, just when that phone is dead, that friend has been
   found, or it's midnight.
-- **One tap, one reply.** Tapping a landmark begins a draft, which allows one reply about that kind
-  and is then used up. The compiler checks that only a landmark's handlers can begin a draft, that
-  only a choice in the menu can send one, and that the page has no other way to reply.
+- **One tap, one reply.** Tapping a landmark begins a draft, which allows one reply about that kind,
+  only to the friend that it was begun for, and is then used up. The compiler checks that only a
+  landmark's handlers can begin a draft, that only a choice in the menu can send one, and that the
+  page has no other way to reply. So no shortcut sends one.
 - **Paths.** No friend's path jumps a stone, steps onto a landmark or into the parade, or crosses
   the avenue while the parade fills it. The parade can still catch up with someone who's on the
   avenue. No passing second loses a friend who's been found.

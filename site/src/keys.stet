@@ -1,7 +1,9 @@
 // The keyboard's shortcuts.
+import browser
 import widgets/shortcuts { Command, Listener }
 import ./play
 import ./sound
+import ./views/landmarks
 
 pub type Shortcut = choose(index: Size) | hurry | pause | mute
 
@@ -24,9 +26,33 @@ fn list_commands() -> List<Command<Shortcut>> {
 pub fn press(event: KeyEvent) {
   if play.is_at_title { return }
   shortcut = @listener.press(event, @commands) else return
-  if event.repeat { return }
+  if not event.repeat { carry_out(shortcut) }
+}
+
+// A menu keeps every letter and digit to itself, so its shortcuts are taken on their way to it.
+pub fn intercept(raw: KeyboardEvent) {
+  event = KeyEvent {
+    key: raw.key,
+    code: raw.code,
+    shift: raw.shift_key,
+    ctrl: raw.ctrl_key,
+    alt: raw.alt_key,
+    meta: raw.meta_key,
+    time_stamp: raw.time_stamp,
+  }
+
+  shortcut = @listener.press(event, @commands) else return
+  raw.prevent_default()
+  raw.stop_propagation()
+  if not raw.repeat { carry_out(shortcut) }
+}
+
+fn carry_out(shortcut: Shortcut) {
   match shortcut {
-    :choose(index) => play.choose(index)
+    :choose(index) => if play.has_written(index) {
+      landmarks.close_menu()
+      play.choose(index)
+    }
     :hurry => play.toggle_hurry()
     :pause => if play.is_paused { play.resume() } else { play.pause() }
     :mute => sound.toggle()

@@ -127,7 +127,7 @@ test "in the reply menu, each key does just what it does outside, once, and send
   }
 
   before = bars(tab)
-  for key in ["h", "m", "ctrl+p", "alt+2", "meta+h", "0", "3", "4", "5", "9", "1", "2", "p"] {
+  for key in ["h", "m", "ctrl+p", "alt+2", "meta+h", "0", "3", "4", "5", "9", "1", "h", "2", "p"] {
     if not is_menu_open(tab) { open_menu(tab, focus) }
     without_menu.press(key)
     if key.size > 1 { tab.press(key) } else { player.hold(tab, key) }
@@ -148,4 +148,16 @@ test "after a number, the keys that pick a reply text nobody until a menu is ope
   expect bars(tab) == [6, 6, 6, 6] and tab.is_visible("Text Jonas, for 1 of 6 bars")
   tab.click("Can you see a clock?")
   expect bars(tab) == [6, 5, 6, 6]
+}
+
+test "no other part of the page keeps a shortcut to itself" with test_tabs {
+  set_time_limit(120s)
+  tab = start_game()
+  wait(4s)
+  part = each("[aria-selected=true]", ".received", ".zoomable-frame", "#landmark-0")
+  for key in ["h", "m", "2", "p"] {
+    before = switches(tab)
+    tab.press_in(css(part), key)
+    expect switches(tab) != before
+  }
 }

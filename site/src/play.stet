@@ -85,8 +85,10 @@ pub fn pause() {
 pub fn resume() { @stage = :playing }
 pub fn toggle_hurry() { @is_hurrying = not @is_hurrying }
 
+pub fn has_written(index: Size) -> Bool { not @game.friends[index].phone.messages.is_empty() }
+
 pub fn choose(index: Size) {
-  if @game.friends[index].phone.messages.is_empty() { return }
+  if not has_written(index) { return }
   @read_counts[@chosen] = @friend.phone.messages.size
   @chosen = index
   @older_message = none

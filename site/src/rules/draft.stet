@@ -23,11 +23,12 @@ pub fn Draft.begin(edit self, kind: Kind, reader: Size) {
 pub fn Draft.send(edit self, reply: Reply, to: Size, edit played: Game) -> Bool {
   require to < played.friends.size
   claim @subject is none
-  claim Game.reply.calls.size == if old @subject == reply.subject() { 1 } else { 0 }
+  claim Game.reply.calls.size
+    == if old @subject == reply.subject() and old @reader == to { 1 } else { 0 }
   claim before Game.reply(_, reader, sent) { reader == to and sent == reply }
 
   // A menu that was opened for one friend never texts another.
   claim before Game.reply(_, reader, _) { reader == old @reader }
 
-  @subject.take() == reply.subject() and played.reply(to, reply)
+  @subject.take() == reply.subject() and @reader == to and played.reply(to, reply)
 }

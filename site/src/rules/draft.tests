@@ -12,3 +12,14 @@ test "a tap allows one reply, about the kind that was tapped" {
   expect not draft.send(:send(:clock), 0, edit played)
   expect played.friends[0].phone.bars == 2
 }
+
+test "a draft that was begun for one friend isn't sent to another" {
+  starts = [
+    Start { person: :mia, spot: at(18, 10), bars: 3 },
+    Start { person: :jonas, spot: at(8, 8), bars: 3 },
+  ]
+  var played = Game(small_square(), starts, 200), draft = Draft()
+  draft.begin(:clock, 0)
+  expect not draft.send(:ask(:clock), 1, edit played)
+  expect played.reply_count() == 0
+}

@@ -1,7 +1,9 @@
 // The two things that can be said about the landmark that was tapped.
+import browser
 import icons { Icon }
 import widgets/floating { Placement }
 import widgets/menus { ContextMenu, MenuItem }
+import ../keys
 import ../play
 import ../rules/friend { Friend }
 import ../rules/phone { Reply }
@@ -14,6 +16,10 @@ const above_hint = Placement { side: :top, align: :center, window_padding: 0 }
 // `index` is the landmark's place in the square's list.
 pub view ReplyMenu(index: Size) {
   var is_phone = min(Window.size().0, Window.size().1) <= 500
+
+  task hear_shortcuts {
+    document.on_keydown(event => keys.intercept(event), capture: true)
+  }
 
   kind = play.game.square.landmarks[index].kind
 

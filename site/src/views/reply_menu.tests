@@ -1,5 +1,7 @@
 import test_tabs { BrowserTab, css, wait }
-import ../player { ask, bars, hold, is_near, news, open_thread, selected_clues, send, start_game, stones }
+import ../player {
+  ask, bars, hold, is_near, news, open_thread, selected_clues, send, start_game, stones,
+}
 
 with test_tabs
 
