@@ -1,5 +1,5 @@
 import test_tabs { BoundingBox, BrowserTab, css, open_tab, wait }
-import ./player { ask, bars, open_thread, start_game }
+import ./player { ask, bars, is_inside, open_thread, start_game }
 
 with test_tabs
 
@@ -99,13 +99,6 @@ test "a window that's nearly square shows the newest message" {
   wait(1s)
   answer = tab.bounding_box(css(".received[aria-pressed=true]"))
   expect answer.y + answer.height <= 860.0
-}
-
-fn is_inside(part: BoundingBox, whole: BoundingBox) -> Bool {
-  whole.x <= part.x + 1.0
-    and part.x + part.width <= whole.x + whole.width + 1.0
-    and whole.y <= part.y + 1.0
-    and part.y + part.height <= whole.y + whole.height + 1.0
 }
 
 fn has_room_for_everything(tab: BrowserTab, frame: BoundingBox) -> Bool {

@@ -1,5 +1,5 @@
 // Helpers for page tests, which read the drawing back as rows and columns.
-import test_tabs { BrowserTab, css, open_tab, wait }
+import test_tabs { BoundingBox, BrowserTab, css, open_tab, wait }
 
 // In square 1, the player's fountain is at (28, 10). Mia starts at (9, 15) and Jonas at (40, 1).
 pub const clocks: List<(Int, Int)> = [(20, 8), (20, 21), (28, 27), (37, 17)]
@@ -41,6 +41,13 @@ pub fn is_near(stone: (Int, Int), steps: Int, landmarks: [(Int, Int)]) -> Bool {
 
 pub fn odds_at(tab: BrowserTab, x: Int, y: Int) -> List<Text> {
   tab.texts(css(".odds[transform='translate({x * 20 + 10} {y * 20 + 10})']"))
+}
+
+pub fn is_inside(part: BoundingBox, whole: BoundingBox) -> Bool {
+  whole.x <= part.x + 1.0
+    and part.x + part.width <= whole.x + whole.width + 1.0
+    and whole.y <= part.y + 1.0
+    and part.y + part.height <= whole.y + whole.height + 1.0
 }
 
 pub fn selected_clues(tab: BrowserTab) -> List<Text> {
