@@ -1,3 +1,4 @@
+import random
 import test_tabs { BoundingBox, BrowserTab, css, wait }
 import ../player { is_inside, start_game }
 
@@ -38,5 +39,70 @@ test "Tab shows each landmark at the same zoom, and never moves the whole square
     expect is_in_view(tab.bounding_box(css("#landmark-{index} .figure")), tab)
     expect (map_box(tab).width - first.width).abs() < 0.01
     expect zooms > 0 or map_box(tab) == first
+  }
+}
+
+// Where a figure was drawn before the map moved, with `margin` all round it.
+fn before_the_move(
+  figure: BoundingBox,
+  from: BoundingBox,
+  to: BoundingBox,
+  margin: F64,
+) -> BoundingBox {
+  BoundingBox {
+    x: figure.x + from.x - to.x - margin,
+    y: figure.y + from.y - to.y - margin,
+    width: figure.width + 2.0 * margin,
+    height: figure.height + 2.0 * margin,
+  }
+}
+
+test "from any view, Tab moves the map just when the figure isn't wholly in it" with test_tabs {
+  set_time_limit(240s)
+  (width, height, zooms) = each((1280, 800, 1), (1280, 800, 3), (360, 640, 2))
+  var dice = random.new(width + zooms), moves = 0
+  tab = start_game()
+  tab.resize(width, height)
+  for _ in 0..zooms { tab.press_in(css(".zoomable-frame"), "+") }
+  for _ in 0..20 {
+    tab.press_in(css(".zoomable-frame"), ["left", "right", "up", "down"][dice.below(4)])
+    (index, is_backward) = (1 + dice.below(26), dice.chance(0.5))
+    tab.focus(css("#landmark-{if is_backward { index + 1 } else { index - 1 }}"))
+    before = map_box(tab)
+
+    // A Tab that's held passes over landmarks without being let go.
+    if is_backward { tab.press("shift+tab") } else { tab.key_down("tab") }
+    wait(50ms)
+    after = map_box(tab)
+    if not is_backward { tab.key_up("tab") }
+    wait(200ms)
+    figure = tab.bounding_box(css("#landmark-{index} .figure"))
+    expect is_in_view(figure, tab) and map_box(tab) == after
+    expect (after.width - before.width).abs() < 0.01
+
+    // A box leaves out the thickness of its figure's lines, which is under a fifth of a stone.
+    if after != before {
+      expect not is_in_view(before_the_move(figure, before, after, after.width / 270.0 + 1.0), tab)
+      moves += 1
+    }
+  }
+
+  expect 0 < moves < 20
+}
+
+test "pointing or tapping never moves the map, however the menu is then closed" with test_tabs {
+  set_time_limit(240s)
+  tab = start_game()
+  tab.click("Zoom in")
+  before = map_box(tab)
+  expect not is_in_view(tab.bounding_box(css("[aria-label='statue 1'] .figure")), tab)
+  tab.hover("statue 1")
+  is_finger = each(false, true)
+  for keys in [List.filled(1, "escape"), ["1"], ["p", "p"], ["down", "enter"]] {
+    wait(1s)
+    if is_finger { tab.tap("statue 1") } else { tab.click("statue 1") }
+    for key in keys { tab.press(key) }
+    wait(200ms)
+    expect tab.is_focused("statue 1") and map_box(tab) == before
   }
 }
