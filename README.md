@@ -25,7 +25,9 @@ experimental, and this one has only been tried in Chromium.
   really came from.
 
 The keys 1 to 6 choose a friend, H hurries the clock, M mutes, and P pauses and shows the rules.
-They work in the reply menu too, where P, or the number of a friend who has written, closes it.
+They work in the reply menu too, where P, or the number of a friend who has written, closes it. Tab
+goes from landmark to landmark. If a figure is cut off or under the zoom buttons, the map moves to
+put it in the middle, or as near as the edges allow. Pointing and tapping never move the map.
 
 There are 9,999 squares, and a link such as `/?square=1` opens one. The browser keeps the mute
 switch, and your best result for each kind of night, whichever square it was in. A reload ends the

@@ -60,13 +60,16 @@ fn before_the_move(
 test "from any view, Tab moves the map just when the figure isn't wholly in it" with test_tabs {
   set_time_limit(240s)
   (width, height, zooms) = each((1280, 800, 1), (1280, 800, 3), (360, 640, 2))
-  var dice = random.new(width + zooms), moves = 0
+  var dice = random.new(width + zooms), moves = 0, index = 1
   tab = start_game()
   tab.resize(width, height)
   for _ in 0..zooms { tab.press_in(css(".zoomable-frame"), "+") }
   for _ in 0..20 {
     tab.press_in(css(".zoomable-frame"), ["left", "right", "up", "down"][dice.below(4)])
-    (index, is_backward) = (1 + dice.below(26), dice.chance(0.5))
+
+    // Going back to the same landmark, as the map drifts, tries it near the frame's edges.
+    if dice.chance(0.25) { index = 1 + dice.below(26) }
+    is_backward = dice.chance(0.5)
     tab.focus(css("#landmark-{if is_backward { index + 1 } else { index - 1 }}"))
     before = map_box(tab)
 

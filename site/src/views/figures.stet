@@ -90,5 +90,6 @@ view BalloonCart() {
   <ellipse cx="16" cy="-13" rx="8.5" ry="10" fill="#ff74c0"/>
   <ellipse cy="-14" rx="8.5" ry="10" fill="#ffe066"/>
   <rect x="-14" y="9" width="28" height="12" rx="2" fill="#8d63e6"/>
-  <path d="M-8 23h0M8 23h0" stroke="#e6e0ff" stroke-width="8"/>
+  <circle cx="-8" cy="23" r="4" fill="#e6e0ff"/>
+  <circle cx="8" cy="23" r="4" fill="#e6e0ff"/>
 }

@@ -7,8 +7,11 @@
 
 .landmark:focus-visible > circle { stroke: white; stroke-width: 3 }
 .figure { transition: scale 0.15s, opacity 0.15s }
-.twin .figure { scale: 1.15 }
+.twin .figure, .landmark:focus-visible .figure { scale: 1.15 }
 .faded .figure { opacity: 0.6 }
+
+/* It has to be at its full size by the time that the board measures it. */
+.landmark:focus-visible .figure { transition: none }
 
 .you circle {
   fill: none;
@@ -22,5 +25,5 @@
 
 @container (max-width: 600px) {
   .figure, .you > * { scale: 1.2 }
-  .twin .figure { scale: 1.35 }
+  .twin .figure, .landmark:focus-visible .figure { scale: 1.35 }
 }
