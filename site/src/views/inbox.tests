@@ -1,4 +1,4 @@
-import test_tabs { css, wait }
+import test_tabs { BrowserTab, css, wait }
 import ../player { is_near, news, open_thread, selected_clues, start_game, stones, stones_where }
 import ../rules/night { Night }
 
@@ -66,4 +66,30 @@ test "a thread shows each message whole, in its own sender's words" {
     "Go where? I can't see any clock.",
     "On my way! I can see a statue.",
   ]
+}
+
+fn is_anything_under_a_badge(tab: BrowserTab) -> Bool {
+  labels = tab.bounding_boxes(css(".contact b, .battery"))
+  tab.bounding_boxes(css(".unread")).any(badge => labels.any(label => badge.overlaps(label)))
+}
+
+test "on a phone, a badge of two digits covers no name and no battery" {
+  set_time_limit(480s)
+  tab = start_game("Everyone came")
+  tab.resize(360, 640)
+  wait(290s)
+  expect tab.is_visible("11:59:50") and tab.texts(css(".unread")) == ["10", "10", "8", "15", "10"]
+  expect not is_anything_under_a_badge(tab)
+}
+
+test "there are no badges after midnight, even in the replay" {
+  set_time_limit(480s)
+  tab = start_game("Everyone came")
+  tab.resize(360, 640)
+  wait(299s)
+  expect tab.count(css(".unread")) == 5
+  wait(1s)
+  expect tab.is_visible("12:00:00") and tab.count(css(".unread")) == 0
+  tab.type("Time", "100")
+  expect tab.count(css(".unread")) == 0
 }
