@@ -93,3 +93,40 @@ test "there are no badges after midnight, even in the replay" {
   tab.type("Time", "100")
   expect tab.count(css(".unread")) == 0
 }
+
+test "in a window of any shape, each badge shows whole and covers no name or battery" {
+  set_time_limit(480s)
+  (title, seconds) = each(("Everyone came", 290), ("The usual crowd", 20), ("A quiet one", 20))
+  tab = start_game(title)
+  wait(1s * seconds)
+  var crowded = List<(Int, Int)>()
+
+  // These are on both sides of each size at which the list of friends changes.
+  for width in [320, 360, 600, 601, 900, 901] {
+    for height in [480, 560, 561, 901] {
+      tab.resize(width, height)
+      panel = tab.bounding_box(css("aside"))
+      is_whole = tab.bounding_boxes(css(".unread")).all(badge => player.is_inside(badge, panel))
+      if is_anything_under_a_badge(tab) or not is_whole { crowded.push((width, height)) }
+    }
+  }
+
+  expect crowded == []
+}
+
+test "nor does a badge cover one while it buzzes" {
+  set_time_limit(120s)
+  (width, height) = each((360, 640), (1280, 800))
+  tab = start_game("Everyone came")
+  tab.resize(width, height)
+  wait(4s)
+  var widest = 0.0
+  for _ in 0..12 {
+    wait(20ms)
+    widest = max(widest, tab.bounding_box(css(".unread")).width)
+    expect not is_anything_under_a_badge(tab)
+  }
+
+  wait(1s)
+  expect widest > 1.4 * tab.bounding_box(css(".unread")).width
+}
