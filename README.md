@@ -21,6 +21,7 @@ experimental, and this one has only been tried in Chromium.
 - **Lead everyone to your fountain** before midnight. Each reply costs its reader a bar of battery,
   someone who's ignored wanders off, and the parade blocks the way, and the view of all but clocks.
 - Friends who stop at the same landmark stay together, so one can fetch another whose phone is dead.
+- Until midnight, a badge on each friend counts their unread messages.
 - At midnight you see everyone and their paths. Replay the night, or tap a message to see where it
   really came from.
 

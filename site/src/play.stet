@@ -99,7 +99,7 @@ pub fn select_message(index: Size) {
 }
 
 pub fn unread_count(index: Size) -> Int {
-  if index == @chosen { return 0 }
+  if index == @chosen or @game.is_over() { return 0 }
   @game.friends[index].phone.messages.size - (@read_counts.get(index) else 0)
 }
 

@@ -52,10 +52,11 @@ b { grid-area: name }
 small { grid-area: news; color: var(--muted-foreground); font-weight: 400 }
 .home small { color: var(--gold); font-weight: 700 }
 
+/* It's pinned by the corner that's nearest the name, so it widens and swells away from that. */
 .unread {
   position: absolute;
-  top: -1px;
-  left: 27px;
+  inset: -1px calc(100% - 41px) auto auto;
+  transform-origin: bottom right;
   min-width: 17px;
   border-radius: 9px;
   background: #e0294b;
@@ -112,7 +113,7 @@ i.full { opacity: 1 }
     grid-auto-flow: column;
     grid-template-columns: none;
     gap: 3px;
-    padding: 8px 6px 6px;
+    padding: 14px 6px 6px;
   }
 
   .friends :global([role="tab"]) { min-width: 0 }
@@ -129,5 +130,5 @@ i.full { opacity: 1 }
   .face { display: none }
   b { color: var(--friend); font-size: 0.82rem }
   small { font-size: 0.66rem; white-space: normal }
-  .unread { inset: -7px -3px auto auto }
+  .unread { inset: auto 0 calc(100% - 2px) auto }
 }

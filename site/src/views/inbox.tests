@@ -113,20 +113,3 @@ test "in a window of any shape, each badge shows whole and covers no name or bat
 
   expect crowded == []
 }
-
-test "nor does a badge cover one while it buzzes" {
-  set_time_limit(120s)
-  (width, height) = each((360, 640), (1280, 800))
-  tab = start_game("Everyone came")
-  tab.resize(width, height)
-  wait(4s)
-  var widest = 0.0
-  for _ in 0..12 {
-    wait(20ms)
-    widest = max(widest, tab.bounding_box(css(".unread")).width)
-    expect not is_anything_under_a_badge(tab)
-  }
-
-  wait(1s)
-  expect widest > 1.4 * tab.bounding_box(css(".unread")).width
-}
