@@ -67,7 +67,7 @@ each night is set up.
 - **One tap, one reply.** Tapping a landmark begins a draft, which allows one reply about that kind,
   only to the friend that it was begun for, and is then used up. The compiler checks that only a
   landmark's handlers can begin a draft, that only a choice in the menu can send one, and that the
-  page has no other way to reply. So no shortcut sends one.
+  page has no other way to reply. So a shortcut's code can't send one.
 - **Paths.** No friend's path jumps a stone, steps onto a landmark or into the parade, or crosses
   the avenue while the parade fills it. The parade can still catch up with someone who's on the
   avenue. No passing second loses a friend who's been found.
@@ -89,12 +89,16 @@ checked as the page runs, and none of the rules above relies on a check of its o
   sample of squares in the tests, and was once tried on all of them, for all three nights. A real
   player has to guess, and can be unlucky.
 - **What the page handles.** Which events count as a tap or a choice, and that the page passes the
-  rules the chosen friend, message and draft. The tests try hovering, double clicks and held keys.
+  rules the chosen friend, message and draft. The tests try hovering, double clicks and held keys,
+  each shortcut in the reply menu, and Tab and taps on a zoomed map.
+- **Who's at your fountain.** That a message with dots there says that its sender has found you. The
+  rules allow one exception, a first message from someone who was led home before writing it. The
+  page offers no way to text anyone who hasn't written.
 - **What the page draws.** The page tests read its markup. test/pictures.py reads screenshots of
   square 1: the shading, each landmark's telltale color and the batteries at a desktop's size and a
   phone's, and the parade and one friend's midnight path at a desktop's. It checks that every bright
-  dot shows, but skips the tint that's under a landmark or the YOU sign. The layout during
-  play is tried in windows of 48 sizes.
+  dot shows, but skips the tint that's under a landmark or the YOU sign. The layout during play is
+  tried in windows of 48 sizes, and the badges in 24. A new badge's buzz was checked only by hand.
 
 Nothing checks how the sounds sound, how the fireworks look, or that a drawing is a good likeness.
 
