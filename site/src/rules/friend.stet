@@ -111,6 +111,9 @@ pub fn Friend.say(edit self, occasion: Occasion, clues: List<Clue>) {
   }
 
   narrowed = @known.given(clues, @square, @now(), @is_home())
+
+  // Without this, the prover needs a long search to see that the dots follow from earlier ones.
+  prove every dot in narrowed { @known.includes(dot) }
   @known = Whereabouts { places: narrowed }
   @phone.send(Message { second: @now(), occasion, clues, narrowed })
 }

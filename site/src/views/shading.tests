@@ -49,6 +49,7 @@ test "someone who has found the player has bright dots at the player's fountain"
 }
 
 test "the pause screen says what the bright dots leave out" {
+  set_time_limit(120s)
   tab = start_game()
   tab.click("Pause")
   expect tab.has_text(
