@@ -10,6 +10,13 @@ experimental, and this one has only been tried in Chromium.
     stet run --watch    # serves the page, and prints its address
     stet release        # writes the site to site/dist
 
+## A question for the owner
+
+Two friends who are walking to the same landmark can fall in step on the way, as when the parade
+holds both up. One reply then moves both, so they're together, but nobody texts of it. Should
+somebody? For now they pool at once if either has a working phone. So that their marks give away
+nothing more than the page says, the hint in "Where's everyone?" names whoever a walker is with.
+
 ## How to play
 
 - **Select a message** to shade everywhere that it could have come from. The bright dots are the
@@ -21,18 +28,40 @@ experimental, and this one has only been tried in Chromium.
 - **Lead everyone to your fountain** before midnight. Each reply costs its reader a bar of battery,
   someone who's ignored wanders off, and the parade blocks the way, and the view of all but clocks.
 - Friends who stop at the same landmark stay together, so one can fetch another whose phone is dead.
+  A friend who's waiting there texts "Mia is here!", for no bar, if none of those who came can text.
 - Until midnight, a badge on each friend counts their unread messages.
 - At midnight you see everyone and their paths. Replay the night, or tap a message to see where it
   really came from.
 
-The keys 1 to 6 choose a friend, H hurries the clock, M mutes, and P pauses and shows the rules.
-They work in the reply menu too, where P, or the number of a friend who has written, closes it. Tab
-goes from landmark to landmark. If a figure is cut off or under the zoom buttons, the map moves to
-put it in the middle, or as near as the edges allow. Pointing and tapping never move the map.
+The keys 1 to 6 choose a friend, E shows where everyone is, H hurries the clock, M mutes, and P
+pauses and shows the rules. They work in the reply menu too, where P, or the number of a friend who
+has written, closes it. Tab goes from landmark to landmark. If a figure is cut off or under the zoom
+buttons, the map moves to put it in the middle, or as near as the edges allow. Pointing and tapping
+never move the map.
 
 There are 9,999 squares, and a link such as `/?square=1` opens one. The browser keeps the mute
 switch, and your best result for each kind of night, whichever square it was in. A reload ends the
 night in progress.
+
+### Where's everyone?
+
+This switch puts marks in place of the shading and the bright dots, for each friend who has written
+and is still lost. The chosen friend's are the large ones. It's off when a night begins, tapping a
+message turns it off, and it's gone at midnight.
+
+- **Solid marks** are where someone who's waiting could be standing, by the rules of the bright dots.
+- **Hollow marks** are where someone on the way could stop: within two steps of each landmark that
+  they could have picked when they set off. No mark is on a landmark's five stones or at your
+  fountain, so someone who can only be coming to you has none.
+- **A dead phone** keeps the marks that its last answer left, until its owner is found or has
+  company with a working phone. So they don't show whether or when that friend has arrived.
+- **Friends who are together** pool their clues, if one of them has a working phone. They share the
+  marks that all of them had, and what one says narrows them all. In either view, a new message's
+  bright dots keep only what fits the whole group, to which a dead phone adds nothing but its marks.
+  Earlier messages keep their dots, and failing to meet someone rules nothing out.
+- **The odds,** the sight lines and the hint go by the chosen friend's marks, when that friend is
+  waiting and can be texted. "Priya could fetch Mia" means that Mia's phone is dead, and that she
+  has a mark at a landmark that Priya could pick.
 
 ## The rules that it keeps
 
