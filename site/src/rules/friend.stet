@@ -1,6 +1,7 @@
 // One lost friend. Only this file can move a friend or send from their phone, so the claims here
 // cover everything that they ever do.
 import ./clue { Clue, all_true }
+import ./marks { Marks }
 import ./parade { avenue }
 import ./person { Person }
 import ./phone { Message, Occasion, Phone, Reply }
@@ -10,14 +11,16 @@ import ./walk { is_open, step_toward }
 import ./whereabouts { Whereabouts }
 
 // `trail` has where they were at each second so far, and `goal` is where they're going. `known` and
-// `possible_goals` are as much of that as their messages have given away. `walked` has, for each
-// second, how many seconds they had spent on the way to a goal by then.
+// `possible_goals` are as much of that as their messages have given away, and `marks` is what the
+// map shows of it. `walked` has, for each second, how many seconds they had spent on the way to a
+// goal by then.
 pub type Friend {
   pub readonly person: Person,
   pub readonly square: Square,
   pub readonly trail: List<Spot>,
   pub readonly goal: Landmark? = none,
   pub readonly phone: Phone,
+  pub readonly marks: Marks,
   known: Whereabouts,
   possible_goals: List<Spot> = [],
   walked: List<Int> = [0],
@@ -52,6 +55,14 @@ pub type Friend {
   claim every message in @phone.messages {
     @known.follows_from(message.narrowed, @walked[@trail.size - 1] - @walked[message.second])
   }
+  // Someone who's lost is on one of their marks, unless they're on the way. Then the marks are
+  // hollow, and include every stone on which that walk could end.
+  claim @square.is_home(@trail[@trail.size - 1]) or match @goal {
+    none => @marks.stones.has(@trail[@trail.size - 1])
+    some(goal) => @marks.are_hollow and is_marked_all_round(goal.spot, @marks, @square)
+  }
+  // No mark is on a landmark, or at the player's fountain.
+  claim every spot in @marks.stones { is_open(spot, @square) and not @square.is_home(spot) }
   // The path that's shown at midnight has no jumps in it.
   claim every second in 1..@trail.size { @trail[second - 1].touches(@trail[second]) }
   // Nor does it go through a landmark, or the parade.
@@ -65,6 +76,14 @@ spec fn follows(later: Message, earlier: Message, walked: [Int]) -> Bool {
   every dot in later.narrowed { whereabouts.can_reach(dot, earlier.narrowed, steps) }
 }
 
+spec fn is_marked_all_round(landmark: Spot, shown: Marks, square: Square) -> Bool {
+  every spot: Spot {
+    if spot.is_within(reach, landmark) and is_open(spot, square) and not square.is_home(spot) {
+      shown.stones.has(spot)
+    }
+  }
+}
+
 // How many of the seconds between these two they spent on the way to a goal.
 pub spec fn Friend.seconds_walked(self, from: Size, until: Size) -> Int {
   @walked[until] - @walked[from]
@@ -73,7 +92,15 @@ pub spec fn Friend.seconds_walked(self, from: Size, until: Size) -> Int {
 pub fn Friend.new(person: Person, square: Square, start: Spot, bars: Size) -> Friend {
   require is_open(start, square)
 
-  Friend { person, square, trail: [start], phone: Phone(bars), known: whereabouts.anywhere() }
+  known = whereabouts.anywhere()
+  Friend {
+    person,
+    square,
+    trail: [start],
+    phone: Phone(bars),
+    marks: marks.solid(known, square),
+    known,
+  }
 }
 
 pub fn Friend.now(self) -> Size { @trail.size - 1 }
@@ -110,11 +137,14 @@ pub fn Friend.say(edit self, occasion: Occasion, clues: List<Clue>) {
     }
   }
 
+  // What nobody hears narrows nothing.
+  if @phone.is_dead() { return }
   narrowed = @known.given(clues, @square, @now(), @is_home())
 
   // Without this, the prover needs a long search to see that the dots follow from earlier ones.
   prove every dot in narrowed { @known.includes(dot) }
   @known = Whereabouts { places: narrowed }
+  if @goal is none { @marks = marks.solid(@known, @square) }
   @phone.send(Message { second: @now(), occasion, clues, narrowed })
 }
 
@@ -129,6 +159,7 @@ pub fn Friend.head_for(edit self, kind: Kind) {
   now = @now()
   nearest = @square.nearest_seen(@spot(), kind, now) else return
   @possible_goals = @known.destinations(kind, @square, now, @is_home())
+  @marks = marks.hollow(@possible_goals, @square)
   @goal = nearest
 }
 

@@ -12,6 +12,12 @@ pub fn Whereabouts.includes(self, spot: Spot) -> Bool {
   @places.any(place => (place.x - spot.x).abs() <= @steps and (place.y - spot.y).abs() <= @steps)
 }
 
+pub fn Whereabouts.spots(self) -> List<Spot> {
+  claim every spot: Spot { result.has(spot) == @includes(spot) }
+
+  if @steps == 0 { @places } else { every_spot().filter(spot => @includes(spot)) }
+}
+
 // Nobody stands on a landmark, and anyone who's at the player's fountain has been found.
 pub fn Whereabouts.allows(self, spot: Spot, square: Square, is_found: Bool) -> Bool {
   @includes(spot) and square.is_home(spot) == is_found and walk.is_open(spot, square)
