@@ -50,7 +50,7 @@ pub fn speak_up(edit sender: Friend, company: List<Person>) {
   }
 
   last = copy sender.phone.messages.last() else return
-  has_moved = sender.now() > 0 and sender.trail[sender.now() - 1] != sender.spot()
+  has_moved = sender.has_just_moved()
   is_restless = sender.now() - last.second >= sender.person.patience
 
   if sender.is_home() {
@@ -76,6 +76,16 @@ pub fn say_hello(edit sender: Friend) {
   } else {
     sender.say(:hello, look_around(sender) + [:cannot_see(:fountain)])
   }
+}
+
+// Someone who's waiting speaks for those who have come to them with dead phones.
+pub fn welcome(edit sender: Friend, newcomers: List<Person>) {
+  claim has_only_texted(sender, old sender)
+  claim has_kept_the_record(sender, old sender) and sender.goal == (old sender).goal
+  claim if new_message(sender, old sender) is some(sent) { sent.occasion == :joined(newcomers) }
+
+  landmark = sender.square.landmark_beside(sender.spot()) else panic("a walk ends at a landmark")
+  sender.say(:joined(newcomers), [:beside(landmark.kind)])
 }
 
 // Two things: the landmark that they're at and one in sight, or else two in sight.

@@ -107,6 +107,7 @@ pub fn Friend.now(self) -> Size { @trail.size - 1 }
 pub fn Friend.spot(self) -> Spot { @trail[@now()] }
 pub fn Friend.is_home(self) -> Bool { @square.is_home(@spot()) }
 pub fn Friend.can_be_reached(self) -> Bool { not @phone.is_dead() and not @is_home() }
+pub fn Friend.has_just_moved(self) -> Bool { @now() > 0 and @trail[@now() - 1] != @spot() }
 
 // All that they've said since they last moved.
 pub fn Friend.clues_from_here(self) -> List<Clue> {
@@ -164,7 +165,7 @@ pub fn Friend.head_for(edit self, kind: Kind) {
 }
 
 pub spec fn Friend.has_just_stopped(self) -> Bool {
-  @goal is none and not @is_home() and @now() > 0 and @trail[@now() - 1] != @spot()
+  @goal is none and not @is_home() and @has_just_moved()
 }
 
 pub spec fn Friend.is_heading_for_nearest(self, kind: Kind) -> Bool {

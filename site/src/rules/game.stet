@@ -58,6 +58,19 @@ pub fn Game.company_of(self, one: Friend) -> List<Person> {
     .map(other => other.person)
 }
 
+// Those who have just joined someone who was waiting, unless one of them can text it themselves.
+fn Game.unheard_newcomers(self, host: Friend) -> List<Person> {
+  claim every who in result { is_at(who, host.spot(), @friends) }
+
+  if host.goal is not none or host.is_home() or host.has_just_moved() { return [] }
+  newcomers = @friends.filter(other => are_together(host, other) and other.has_just_moved())
+  if newcomers.all(other => other.phone.is_dead()) {
+    newcomers.map(other => other.person)
+  } else {
+    []
+  }
+}
+
 // Returns false if the reply couldn't be sent.
 pub fn Game.reply(edit self, to: Size, reply: Reply) -> Bool {
   require to < @friends.size
@@ -174,6 +187,14 @@ pub fn Game.tick(edit self) {
     }
   }
 
+  // Whoever says that someone "is here" is on the same stone as them.
+  claim every index in 0..@friends.size {
+    (after, before) = (@friends[index], (old @friends)[index])
+    if chatter.new_message(after, before) is some(sent) and sent.occasion is :joined(newcomers) {
+      every who in newcomers { is_at(who, after.spot(), @friends) }
+    }
+  }
+
   if @is_over() { return }
   @move_everyone()
   @let_everyone_speak()
@@ -188,8 +209,11 @@ fn Game.let_everyone_speak(edit self) {
     invariant every done in 0..index { has_spoken_truly(@friends[done], moved[done], moved) }
     invariant every rest in index..moved.size { identical(@friends[rest], moved[rest]) }
 
+    newcomers = @unheard_newcomers(@friends[index])
     if @second == index * seconds_between_hellos {
       chatter.say_hello(edit @friends[index])
+    } else if not newcomers.is_empty() {
+      chatter.welcome(edit @friends[index], newcomers)
     } else {
       company = @company_of(@friends[index])
       prove every who in company { is_at(who, moved[index].spot(), moved) }
@@ -206,10 +230,11 @@ spec fn has_spoken_truly(after: Friend, before: Friend, everyone: [Friend]) -> B
       some(kind) => after.is_heading_for_nearest(kind)
       none => after.goal == before.goal
     }
-    and if chatter.new_message(after, before) is some(sent) and sent.occasion is :arrived(company) {
-      before.has_just_stopped() and every who in company { is_at(who, before.spot(), everyone) }
-    } else {
-      true
+    and match chatter.new_message(after, before)?.occasion {
+      some(:arrived(company)) => before.has_just_stopped()
+        and every who in company { is_at(who, before.spot(), everyone) }
+      some(:joined(newcomers)) => every who in newcomers { is_at(who, before.spot(), everyone) }
+      else => true
     }
 }
 

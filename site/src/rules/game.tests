@@ -1,3 +1,4 @@
+import ./phone { Occasion }
 import ./samples { at, small_square }
 
 fn game_of(mia: Spot, jonas: Spot, mias_bars: Size = 3) -> Game {
@@ -86,4 +87,41 @@ test "a pair isn't split up when someone else reaches their landmark first" {
   }
 
   expect night.company_of(night.friends[0]) == [:jonas, :priya]
+}
+
+// Mia and Jonas wait at a clock, and from second 20 Priya and Otto walk there together.
+fn news_of_a_meeting(bars: [Size]) -> List<List<Occasion>> {
+  spots = [at(8, 8), at(8, 8), at(20, 10), at(20, 10)]
+  starts =
+    List.filled_by(4, who => Start { person: Person.all[who], spot: spots[who], bars: bars[who] })
+  var night = Game(small_square(), starts, 200)
+  expect night.reply(0, :send(:clock))
+  pass(edit night, 20)
+  expect night.reply(2, :send(:clock)) and night.reply(3, :ask(:clock))
+  left = night.friends.map(one => one.phone.bars)
+  while night.friends[2].goal is not none { night.tick() }
+  met = night.second
+  pass(edit night, 60)
+  expect night.friends.map(one => one.phone.bars) == left
+  expect night.friends.all(one => one.phone.messages.all(sent => sent.second <= met))
+  night.friends.map(
+    one => one.phone.messages.filter(sent => sent.second > 20).map(sent => sent.occasion)
+  )
+}
+
+test "each waiting friend whose phone works texts once, for no bar, of dead phones that join them" {
+  here = Occasion.joined([:priya, :otto])
+  expect news_of_a_meeting([3, 3, 1, 1]) == [[here], [here], [], []]
+  expect news_of_a_meeting([1, 3, 1, 1]) == [[], [here], [], []]
+}
+
+test "nobody does if one of those who came can text" {
+  expect news_of_a_meeting([3, 3, 1, 2]) == [[], [], [], [:arrived([:mia, :jonas, :priya])]]
+}
+
+test "nor does someone who's been found, when a dead phone stops on their stone" {
+  var night = game_of(at(5, 12), at(5, 7), mias_bars: 1)
+  expect night.reply(0, :send(:fountain))
+  pass(edit night, 20)
+  expect night.friends[0].spot() == at(5, 7) and night.friends[1].phone.messages.size == 1
 }

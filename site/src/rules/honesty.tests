@@ -101,6 +101,7 @@ fn true_news(sender: Friend, old_goal: Landmark?, played: Game) -> Text? {
       "Off to the {goal.kind.noun}"
     (some(_), some(_)) if sender.trail[second - 1] == here => "I can't get through"
     (some(goal), none) if distance(here, goal.spot) <= 2.0 => true_arrival(sender, played)
+    (none, none) => true_welcome(sender, played)
     else => none
   }
 }
@@ -112,6 +113,15 @@ fn true_arrival(sender: Friend, played: Game) -> Text {
   final = names.pop() else return "Made it"
   if names.is_empty() { return "Made it, and I'm with {final}" }
   "Made it, and I'm with {names.join(", ")} and {final}"
+}
+
+fn true_welcome(sender: Friend, played: Game) -> Text? {
+  var names = played.friends
+    .filter(one => one.spot() == sender.spot() and one.goal is none)
+    .filter(one => one.trail[played.second - 1] != one.spot())
+    .map(one => one.person.title)
+  final = try names.pop()
+  if names.is_empty() { "{final} is here" } else { "{names.join(", ")} and {final} are here" }
 }
 
 fn sentences_of(words: Str) -> List<Text> {
@@ -180,7 +190,11 @@ fn check_the_record(played: Game) {
       words = wording.of_clues(message.clues)
       for sentence in words.split('.') { expect sentence.is_blank() or truths.has(sentence.trim()) }
 
-      :arrived(company) = message.occasion else continue
+      company = match message.occasion {
+        :arrived(named) | :joined(named) => named
+        else => continue
+      }
+
       for other in played.friends {
         expect not company.has(other.person) or other.trail[message.second] == here
       }
@@ -215,6 +229,7 @@ test "those games include every kind of opening" {
   var missing: List<Text> = [
     "Yes", "No", "Go where", "Easy", "On my way", "Off to the clock", "I can't get through",
     "Made it", "Made it, and I'm with Mia", "So I followed a dog", "Any news", "Found you",
+    "Jonas is here",
   ]
   for seed in 1..=30 {
     if missing.is_empty() { break }

@@ -18,6 +18,7 @@ pub type Occasion =
   | hello
   | answer(reply: Reply)
   | arrived(company: List<Person>)
+  | joined(newcomers: List<Person>)
   | held_up
   | nag
   | wandering(kind: Kind)
@@ -30,6 +31,7 @@ pub spec fn Occasion.is_backed_by(self, clues: [Clue]) -> Bool {
     :answer(:ask(kind)) => clues is [said] and said.subject() == kind and said is not :sees(_)
     :answer(:send(kind)) => clues is [said] and said.subject() == kind
     :wandering(kind) => clues == [:sees(kind)]
+    :joined(_) => clues is [:beside(_)]
     :held_up => clues == [:by_parade]
     :found_you => clues == [:with_you]
     :hello | :arrived(_) | :nag => true

@@ -24,6 +24,8 @@ pub fn opening(message: Message, sender: Person) -> Text {
     :answer(:send(_)) => if message.clues is [:beside(_)] { "Easy!" } else { "On my way!" }
     :arrived([]) => "Made it. Where are you?"
     :arrived(company) => "Made it, and I'm with {names(company)}!"
+    :joined([newcomer]) => "{newcomer.title} is here!"
+    :joined(newcomers) => "{names(newcomers)} are here!"
     :held_up => "I can't get through!"
     :nag => nag(sender)
     :wandering(kind) => "I can't stand here all night. Off to the {kind.noun}!"

@@ -33,6 +33,9 @@ test "news of a walk names where it's to, or who was there" {
     == "I can't stand here all night. Off to the fir tree! I can see a fir tree."
   expect mia_says(:arrived([:otto, :zoe]), [:beside(:clock)])
     == "Made it, and I'm with Otto and Zoe! I'm at a clock."
+  expect mia_says(:joined([:otto]), [:beside(:clock)]) == "Otto is here! I'm at a clock."
+  expect mia_says(:joined([:otto, :zoe]), [:beside(:clock)])
+    == "Otto and Zoe are here! I'm at a clock."
 }
 
 expect names([:mia]) == "Mia" and names([:mia, :otto, :zoe]) == "Mia, Otto and Zoe"
