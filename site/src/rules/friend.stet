@@ -8,12 +8,12 @@ import ./phone { Message, Occasion, Phone, Reply }
 import ./spot { Spot, rows }
 import ./square { Kind, Landmark, Square, reach }
 import ./walk { is_open, step_toward }
-import ./whereabouts { Whereabouts }
+import ./whereabouts { Knowledge, Whereabouts }
 
 // `trail` has where they were at each second so far, and `goal` is where they're going. `known` and
-// `possible_goals` are as much of that as their messages have given away, and `marks` is what the
-// map shows of it. `walked` has, for each second, how many seconds they had spent on the way to a
-// goal by then.
+// `possible_goals` are as much of that as their messages and their companions' have given away, and
+// `marks` is what the map shows of it. `walked` has, for each second, how many seconds they had
+// spent on the way to a goal by then.
 pub type Friend {
   pub readonly person: Person,
   pub readonly square: Square,
@@ -53,7 +53,8 @@ pub type Friend {
     }
   }
   claim every message in @phone.messages {
-    @known.follows_from(message.narrowed, @walked[@trail.size - 1] - @walked[message.second])
+    @phone.is_dead()
+      or @known.follows_from(message.narrowed, @walked[@trail.size - 1] - @walked[message.second])
   }
   // Someone who's lost is on one of their marks, unless they're on the way. Then the marks are
   // hollow, and include every stone on which that walk could end.
@@ -164,6 +165,44 @@ pub fn Friend.head_for(edit self, kind: Kind) {
   @goal = nearest
 }
 
+// What they bring to a group. A dead phone brings only its marks, since `known` goes by how long
+// its owner walked, which nobody was told. Hollow marks don't say how far along the way anyone is.
+pub fn Friend.knowledge(self) -> Knowledge {
+  claim result.fits(@spot(), @goal)
+
+  told = if not @phone.is_dead() or @is_home() {
+    @known
+  } else if @goal is none {
+    Whereabouts { places: @marks.stones }
+  } else {
+    whereabouts.anywhere()
+  }
+
+  Knowledge { whereabouts: told, goals: @possible_goals }
+}
+
+// What they've just told those who are with them, even if it took their last bar.
+pub fn Friend.latest_word(self) -> Knowledge {
+  require @phone.messages.last()?.second == @now()
+  claim result.fits(@spot(), @goal)
+
+  dots = @phone.messages[@phone.messages.size - 1].narrowed
+  Knowledge { whereabouts: Whereabouts { places: dots }, goals: @possible_goals }
+}
+
+// Takes in what's known of those who are with them.
+pub fn Friend.learn(edit self, shared: Knowledge) {
+  proved require shared.fits(@spot(), @goal)
+
+  pooled = @knowledge().overlap(shared)
+  (@known, @possible_goals) = (pooled.whereabouts, pooled.goals)
+  @marks = if @goal is none {
+    marks.solid(@known, @square)
+  } else {
+    marks.hollow(@possible_goals, @square)
+  }
+}
+
 pub spec fn Friend.has_just_stopped(self) -> Bool {
   @goal is none and not @is_home() and @has_just_moved()
 }
@@ -239,6 +278,7 @@ pub fn Friend.advance(edit self, waiting: [Spot]) {
     @known.allow_a_step()
     if has_arrived {
       @known = @known.beside_one_of(@possible_goals, @square, @square.is_home(next))
+      if not @phone.is_dead() { @marks = marks.solid(@known, @square) }
     }
 
     if has_arrived or @square.is_home(next) { @goal = none }

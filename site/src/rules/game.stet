@@ -95,9 +95,13 @@ pub fn Game.reply(edit self, to: Size, reply: Reply) -> Bool {
     }
   }
 
-  // Anyone else is left just as they were, and a question turns nobody from their goal.
+  // Anyone else is left just as they were, unless the reader has fallen in step with them. A
+  // question turns nobody from their goal.
   claim every index in 0..before.size {
-    are_together(before[to], before[index]) or identical(@friends[index], before[index])
+    are_together(before[to], before[index])
+      or identical(@friends[index], before[index])
+      or (are_together(@friends[to], @friends[index])
+        and @friends[index].goal == before[index].goal)
   }
 
   claim if reply is :ask(_) {
@@ -109,26 +113,37 @@ pub fn Game.reply(edit self, to: Size, reply: Reply) -> Bool {
   claim every index in 0..before.size { identical(@friends[index].trail, before[index].trail) }
 
   if @is_over() or not @friends[to].can_be_reached() { return false }
-  reader = copy @friends[to]
-  for index in 0..@friends.size {
-    // Those still to come are untouched, so the reader can still be reached.
-    invariant every rest in index..before.size { identical(@friends[rest], before[rest]) }
-
-    // The prover can find this by itself, but only after a long search.
-    invariant every done in 0..index {
-      if reply is :send(kind) and are_together(before[to], before[done]) {
-        @friends[done].has_obeyed(kind, before[done])
-      }
-    }
-
-    if index == to {
-      @friends[index].receive(reply)
-    } else if reply is :send(kind) and are_together(reader, @friends[index]) {
-      @friends[index].head_for(kind)
-    }
+  company = @group_of(to).filter(index => index != to)
+  @friends[to].receive(reply)
+  heard = @friends[to].latest_word()
+  for index in company {
+    if reply is :send(kind) { @friends[index].head_for(kind) }
+    @friends[index].learn(heard)
   }
 
+  // They may have set off in step with someone who was passing over their stone.
+  @pool_clues(to)
   true
+}
+
+// The places in the list of a friend and of all who are with them.
+fn Game.group_of(self, member: Size) -> List<Size> {
+  List
+    .filled_by(@friends.size, index => Size(index))
+    .filter(index => are_together(@friends[member], @friends[index]))
+}
+
+// What's known of each of a group is true of them all, but it takes a working phone to tell of it.
+fn Game.pool_clues(edit self, member: Size) {
+  group = @group_of(member)
+  if group.size < 2 or not group.any(index => @friends[index].can_be_reached()) { return }
+  var shared = @friends[member].knowledge()
+  for index in group { shared = shared.overlap(@friends[index].knowledge()) }
+  for index in group { @friends[index].learn(shared) }
+}
+
+fn Game.pool_everyones_clues(edit self) {
+  for index in 0..@friends.size { @pool_clues(index) }
 }
 
 // What the mere passing of time may never do to someone.
@@ -197,7 +212,11 @@ pub fn Game.tick(edit self) {
 
   if @is_over() { return }
   @move_everyone()
+
+  // Those who have just met pool first, so that their messages' dots fit the whole group.
+  @pool_everyones_clues()
   @let_everyone_speak()
+  @pool_everyones_clues()
 }
 
 fn Game.let_everyone_speak(edit self) {

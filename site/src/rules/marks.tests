@@ -107,3 +107,69 @@ test "dead phones that meet unheard keep their hollow marks" {
   expect played.friends[priya].marks == hollow_round([(20, 8), (20, 21), (28, 27), (37, 17)])
   expect [mia, priya].map(who => played.friends[who].phone.messages.size) == [7, 7]
 }
+
+fn solid_round(landmarks: [(Int, Int)]) -> Marks {
+  Marks { stones: round(landmarks), are_hollow: false }
+}
+
+fn marks_of_both(played: Game) -> Marks {
+  expect played.friends[mia].marks == played.friends[priya].marks
+  played.friends[mia].marks
+}
+
+fn solid_on(stones: [(Int, Int)]) -> Marks {
+  Marks { stones: spot.every_spot().filter(one => stones.has((one.x, one.y))), are_hollow: false }
+}
+
+test "friends who have met share their marks, and what one says narrows both" {
+  var played = Night.busy.new_game(1)
+  send(edit played, mia, :clock, 0)
+  send(edit played, priya, :clock, 10)
+  wait_until(edit played, 13)
+  expect played.friends[priya].phone.messages.last()?.occasion == :arrived([:mia])
+  expect marks_of_both(played) == on_last_dots(played, priya)
+  expect marks_of_both(played).stones.size == 20
+
+  ask(edit played, priya, :statue, 14)
+  expect marks_of_both(played) == solid_round([(20, 21)])
+  expect on_last_dots(played, mia).stones.size == 20
+
+  send(edit played, priya, :carousel, 16)
+  expect marks_of_both(played) == hollow_round([(19, 15)])
+  wait_until(edit played, 20)
+  dots = solid_on([(17, 15), (18, 16), (19, 17), (20, 16), (21, 15)])
+  for who in [mia, priya] { expect on_last_dots(played, who) == dots }
+  expect marks_of_both(played) == dots
+}
+
+test "a dead phone adds just its marks, when it comes to someone who can say so" {
+  var played = with_mia_sent_on_her_last_bar()
+  wait_until(edit played, 20)
+  expect played.friends[priya].marks == solid_round([(20, 8), (20, 21), (28, 27), (37, 17)])
+  expect played.friends[mia].marks == hollow_round([(20, 8), (20, 21)])
+
+  wait_until(edit played, 21)
+  expect played.friends[priya].phone.messages.last()?.occasion == :joined([:mia])
+  expect marks_of_both(played) == solid_round([(20, 8), (20, 21)])
+  expect marks_of_both(played) == on_last_dots(played, priya)
+
+  send(edit played, priya, :carousel, 22)
+  expect marks_of_both(played) == hollow_round([(19, 15)])
+  wait_until(edit played, 27)
+  expect marks_of_both(played) == solid_on([(19, 13), (20, 14), (21, 15), (20, 16), (19, 17)])
+}
+
+test "the answer that takes a group's last bar narrows them all, and they keep those marks" {
+  var played = with_mia_sent_on_her_last_bar(wasted_by_priya: 4)
+  is_sent = each(false, true)
+  if is_sent {
+    send(edit played, priya, :carousel, 22)
+  } else {
+    ask(edit played, priya, :statue, 22)
+  }
+
+  wait_until(edit played, 239)
+  expect played.friends[priya].phone.is_dead()
+  expect marks_of_both(played)
+    == if is_sent { hollow_round([(19, 15)]) } else { solid_round([(20, 21)]) }
+}

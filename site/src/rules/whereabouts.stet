@@ -32,13 +32,42 @@ pub spec fn can_reach(spot: Spot, starts: [Spot], steps: Int) -> Bool {
 
 // Whether that's so of every spot that this includes.
 pub spec fn Whereabouts.follows_from(self, starts: [Spot], steps: Int) -> Bool {
-  every place in @places { can_reach(place, starts, steps - @steps) }
+  every spot: Spot {
+    if @includes(spot) { can_reach(spot, starts, steps) }
+  }
 }
 
 pub fn anywhere() -> Whereabouts {
   claim every spot: Spot { result.includes(spot) }
 
   Whereabouts { places: [Spot { x: 0, y: 0 }], steps: columns }
+}
+
+// Where friends could be who are known to be on the same stone.
+pub fn Whereabouts.overlap(self, other: Whereabouts) -> Whereabouts {
+  claim every spot: Spot {
+    result.includes(spot) == (@includes(spot) and other.includes(spot))
+  }
+
+  // This is asked every second, and seldom has anything to work out.
+  if self == other or other == anywhere() { return self }
+  if self == anywhere() { return other }
+  Whereabouts { places: @spots().filter(spot => other.includes(spot)) }
+}
+
+// What friends pool: where they could be, and the spots of the landmarks that they could have
+// picked.
+pub data Knowledge { whereabouts: Whereabouts, goals: List<Spot> }
+
+pub spec fn Knowledge.fits(self, spot: Spot, goal: Landmark?) -> Bool {
+  @whereabouts.includes(spot) and if goal is some(picked) { @goals.has(picked.spot) } else { true }
+}
+
+pub fn Knowledge.overlap(self, other: Knowledge) -> Knowledge {
+  Knowledge {
+    whereabouts: @whereabouts.overlap(other.whereabouts),
+    goals: @goals.filter(goal => other.goals.has(goal)),
+  }
 }
 
 // What's left, once the friend is known to be at one of these landmarks.
