@@ -8,6 +8,7 @@ import ./rules/friend { Friend }
 import ./rules/game { Game }
 import ./views/announcer { Announcer }
 import ./views/board { Board }
+import ./views/everyone { Everyone }
 import ./views/fireworks { Countdown, Fireworks }
 import ./views/forecast { Odds, SightLines }
 import ./views/hint { Hint }
@@ -51,11 +52,11 @@ view Messages() {
 
 view Picture() {
   is_over = play.game.is_over()
-  is_shaded = not is_over or replay.is_at_message
+  is_shaded = if is_over { replay.is_at_message } else { not play.is_showing_everyone }
   is_lost = not is_over and not play.friend.is_home()
   color = play.friend.person.color
 
-  <Board shown={play.game.square}>
+  <Board shown={play.game.square} is_crowd_faint={play.is_showing_everyone}>
     if is_shaded { <Shading area={play.area} color={color}/> }
     <Procession
       of={play.game.square.parade}
@@ -68,7 +69,8 @@ view Picture() {
     if is_shaded and not is_lost { <BrightDots area={play.area} color={color}/> }
     if is_over { <Trails/> }
     <People/>
-    if is_lost { <BrightDots area={play.area} color={color}/> }
+    if is_shaded and is_lost { <BrightDots area={play.area} color={color}/> }
+    if play.is_showing_everyone { <Everyone/> }
     <Odds/>
     if is_over { <Fireworks/> } else { <Countdown/> }
   </Board>

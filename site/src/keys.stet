@@ -5,13 +5,14 @@ import ./play
 import ./sound
 import ./views/landmarks
 
-pub type Shortcut = choose(index: Size) | hurry | pause | mute
+pub type Shortcut = choose(index: Size) | everyone | hurry | pause | mute
 
 pub live commands = list_commands()
 var listener = Listener()
 
 fn list_commands() -> List<Command<Shortcut>> {
   var all: List<Command<Shortcut>> = [
+    Command { id: :everyone, label: "Where's everyone?", keys: "e" },
     Command { id: :hurry, label: "Hurry the clock", keys: "h" },
     Command { id: :pause, label: "Pause", keys: "p" },
     Command { id: :mute, label: "Sound on or off", keys: "m" },
@@ -53,6 +54,7 @@ fn carry_out(shortcut: Shortcut) {
       landmarks.close_menu()
       play.choose(index)
     }
+    :everyone => play.toggle_everyone()
     :hurry => play.toggle_hurry()
     :pause => if play.is_paused { play.resume() } else { play.pause() }
     :mute => sound.toggle()

@@ -34,10 +34,11 @@ test "printing the rules leaves the game paused" with test_tabs {
   expect tab.texts(css(".time")) == ["11:56:00"]
 }
 
-// Whether the game is paused, hurried and muted, and whose messages are open.
-fn switches(tab: BrowserTab) -> (Int, Text?, Int, List<Text>) {
+// Whether the game is paused, showing everyone, hurried and muted, and whose messages are open.
+fn switches(tab: BrowserTab) -> (Int, Text?, Text?, Int, List<Text>) {
   (
     tab.count(css("dialog")),
+    tab.attribute(css("[aria-label^=Where]"), "aria-pressed"),
     tab.attribute(css("[aria-label=Hurry]"), "aria-pressed"),
     tab.count(css("[aria-label=Unmute]")),
     tab.texts(css("[aria-selected=true] b")),
@@ -49,7 +50,7 @@ test "each key that the pause screen lists acts once, however long it's held" wi
   tab = start_game()
   wait(4s)
   if each(false, true) { tab.click("Pause") }
-  for key in ["h", "m", "2", "p"] {
+  for key in ["e", "h", "m", "2", "p"] {
     before = switches(tab)
     tab.key_down(key)
     pressed = switches(tab)
@@ -71,7 +72,7 @@ test "a key that's pressed with another is left to the browser, paused or not" w
   if each(false, true) { tab.click("Pause") }
   before = switches(tab)
   for modifier in ["ctrl", "alt", "meta"] {
-    for key in ["h", "m", "2", "p"] {
+    for key in ["e", "h", "m", "2", "p"] {
       tab.press("{modifier}+{key}")
       expect switches(tab) == before
     }
@@ -127,7 +128,9 @@ test "in the reply menu, each key does just what it does outside, once, and send
   }
 
   before = bars(tab)
-  for key in ["h", "m", "ctrl+p", "alt+2", "meta+h", "0", "3", "4", "5", "9", "1", "h", "2", "p"] {
+  for key in [
+    "e", "h", "m", "ctrl+p", "alt+2", "meta+h", "0", "3", "4", "5", "9", "1", "h", "2", "p",
+  ] {
     if not is_menu_open(tab) { open_menu(tab, focus) }
     without_menu.press(key)
     if key.size > 1 { tab.press(key) } else { player.hold(tab, key) }
@@ -155,7 +158,7 @@ test "no other part of the page keeps a shortcut to itself" with test_tabs {
   tab = start_game()
   wait(4s)
   part = each("[aria-selected=true]", ".received", ".zoomable-frame", "#landmark-0")
-  for key in ["h", "m", "2", "p"] {
+  for key in ["e", "h", "m", "2", "p"] {
     before = switches(tab)
     tab.press_in(css(part), key)
     expect switches(tab) != before

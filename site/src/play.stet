@@ -28,12 +28,16 @@ pub var chosen: Size = 0
 // The newest message is the selected one, unless the player has gone back to another.
 var older_message: Size? = none
 
+// The switch that shows everyone's marks in place of the selected message's area.
+var wants_everyone = false
+
 // How many messages each friend had sent when the player last left them.
 var read_counts = Map<Size, Size>()
 
 pub live is_at_title = @stage == :title
 pub live is_paused = @stage == :paused
 pub live is_running = @stage == :playing and not @game.is_over()
+pub live is_showing_everyone = @wants_everyone and not @game.is_over()
 
 pub live friend = @game.friends[@chosen]
 pub live message_index: Size = @older_message else (@friend.phone.messages.size - 1)
@@ -60,6 +64,7 @@ fn set_up(chosen_night: Night) {
   @level = chosen_night
   @game = chosen_night.new_game(@square_number)
   @is_hurrying = false
+  @wants_everyone = false
   @chosen = 0
   @older_message = none
   @read_counts = Map()
@@ -84,6 +89,7 @@ pub fn pause() {
 
 pub fn resume() { @stage = :playing }
 pub fn toggle_hurry() { @is_hurrying = not @is_hurrying }
+pub fn toggle_everyone() { @wants_everyone = not @wants_everyone }
 
 pub fn has_written(index: Size) -> Bool { not @game.friends[index].phone.messages.is_empty() }
 
@@ -95,6 +101,7 @@ pub fn choose(index: Size) {
 }
 
 pub fn select_message(index: Size) {
+  @wants_everyone = false
   @older_message = if index + 1 < @friend.phone.messages.size { index } else { none }
 }
 

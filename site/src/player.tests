@@ -50,6 +50,13 @@ pub fn is_inside(part: BoundingBox, whole: BoundingBox) -> Bool {
     and part.y + part.height <= whole.y + whole.height + 1.0
 }
 
+// What a screen reader hears of everyone's marks.
+pub fn marks(tab: BrowserTab) -> List<Text> {
+  ["mia", "jonas", "priya", "otto", "zoe", "sam"]
+    .filter(name => tab.count(css("#marks-{name}")) > 0)
+    .filter_map(name => tab.attribute(css("#marks-{name}"), "aria-label"))
+}
+
 pub fn selected_clues(tab: BrowserTab) -> List<Text> {
   tab.texts(css(".received[aria-pressed=true] strong"))
 }
@@ -101,4 +108,16 @@ pub fn win_quiet_night(tab: BrowserTab) {
   }
 
   wait(20s)
+}
+
+// Priya waits at a clock, and at second 10 Mia is sent there on her last bar. She gets there at 21.
+pub fn send_mia_after_priya(tab: BrowserTab, wasted_by_priya: Size = 0) {
+  for _ in 0..5 { ask(tab, "fir tree") }
+  wait(8s)
+  open_thread(tab, "Priya")
+  for _ in 0..wasted_by_priya { send(tab, "statue") }
+  send(tab, "clock")
+  wait(2s)
+  open_thread(tab, "Mia")
+  send(tab, "clock")
 }

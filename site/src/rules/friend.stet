@@ -110,6 +110,10 @@ pub fn Friend.is_home(self) -> Bool { @square.is_home(@spot()) }
 pub fn Friend.can_be_reached(self) -> Bool { not @phone.is_dead() and not @is_home() }
 pub fn Friend.has_just_moved(self) -> Bool { @now() > 0 and @trail[@now() - 1] != @spot() }
 
+pub fn Friend.has_marks(self) -> Bool {
+  not @phone.messages.is_empty() and not @is_home() and not @marks.stones.is_empty()
+}
+
 // All that they've said since they last moved.
 pub fn Friend.clues_from_here(self) -> List<Clue> {
   @phone.messages

@@ -13,7 +13,8 @@ const overhang = 0.003
 
 var zoom = Zoom()
 
-pub view Board(shown: Square, children: view()) {
+// The crowd can be made faint, so that small marks show against it.
+pub view Board(shown: Square, is_crowd_faint: Bool, children: view()) {
   // This goes by the key and not by the focus, which a tap and a closing menu move too. A Tab that
   // was pressed elsewhere is heard only as it's let go.
   <div
@@ -24,7 +25,7 @@ pub view Board(shown: Square, children: view()) {
     <Zoomable class="frame" label="The square" most={most_zoom} zoom={edit @zoom}>
       <div class="board">
         <Backdrop/>
-        <Crowd around={shown}/>
+        <Crowd around={shown} is_faint={is_crowd_faint}/>
         children()
       </div>
     </Zoomable>

@@ -36,6 +36,12 @@ pub view PauseDialog() {
         <b>"Friends who stop at the same landmark stay together. "</b>
         "One reply then moves them all, even those whose phones are dead."
       </li>
+      <li>
+        <b>"“Where's everyone?” marks all who are lost. "</b>
+        "Solid marks are where someone could be waiting, and hollow ones where they could stop. "
+        "A dead phone keeps its last marks. "
+        "Friends who are together pool their clues, if one has a phone that works."
+      </li>
       <li><b>"Nobody can cross the parade, "</b>"and only clocks can be seen over it."</li>
     </ul>
     <h3>"How far away each can be seen"</h3>

@@ -7,6 +7,7 @@
 }
 
 .crowd { animation: sway 1.4s ease-in-out infinite alternate }
+.crowd.faint { opacity: 0.35 }
 
 @keyframes sway {
   from { transform: translate(-0.08%, 0.1%) }

@@ -106,10 +106,15 @@ view Avenue() {
 const coats: List<Literal> = ["#353a70", "#44356b", "#2b4468"]
 
 // Each color of coat is a layer of its own, which sways as a whole.
-pub view Crowd(around: Square) {
+pub view Crowd(around: Square, is_faint: Bool) {
   for index, coat in coats key index {
     people = strangers(around, index)
-    <Layer class="crowd" style.animation-delay="{index * -900}ms" aria-hidden="true">
+    <Layer
+      class="crowd"
+      class.faint={is_faint}
+      style.animation-delay="{index * -900}ms"
+      aria-hidden="true"
+    >
       <path d={people.map(((x, y)) => "M{x} {y}v3").join("")} stroke={coat} stroke-width="9"/>
       <path
         d={people.map(((x, y)) => "M{x} {y - 7}h0").join("")}

@@ -42,7 +42,7 @@ h1 { font: italic 600 1.4rem var(--font-heading) }
   h1 { display: none }
 }
 
-@media (max-width: 600px) {
+@media (max-width: 680px) {
   header { gap: 8px }
   .time { font-size: 1.4rem }
   .tools { display: grid; grid-auto-flow: column; grid-template: auto auto / 1fr; gap: 0 }
@@ -50,4 +50,11 @@ h1 { font: italic 600 1.4rem var(--font-heading) }
   .parade-news { grid-area: 2 / 1; font-size: 0.75rem }
   .parade-news :global(svg) { display: none }
   button { grid-row: span 2 }
+}
+
+/* The four buttons share what the time and the news leave. */
+@media (max-width: 420px) {
+  .time { font-size: 1.15rem }
+  .parade-news { font-size: 0.7rem }
+  button { min-width: 0; max-width: calc((100vw - 13rem) / 4) }
 }

@@ -23,6 +23,17 @@ view Tools() {
       <p class="parade-news"><Icon name={icons.drum}/>{news}</p>
     }
     <p class="score">"{play.game.found_count()} of {play.game.friends.size} with you"</p>
+    if not play.game.is_over() {
+      <button
+        class="icon ghost"
+        aria-label="Where's everyone?"
+        data-tip="Where's everyone?"
+        aria-pressed={play.is_showing_everyone}
+        on.click={play.toggle_everyone()}
+      >
+        <Icon name={icons.users}/>
+      </button>
+    }
     <button
       class="icon ghost"
       aria-label={if sound.is_on { "Mute" } else { "Unmute" }}
