@@ -4,7 +4,7 @@ import ./friend { Friend }
 import ./person { Person }
 import ./phone { Reply }
 import ./spot { Spot }
-import ./square { Landmark, Square }
+import ./square { Landmark, Square, reach }
 
 // The first messages come in one after another, this many seconds apart.
 const seconds_between_hellos = 4
@@ -55,6 +55,30 @@ pub fn Game.company_of(self, one: Friend) -> List<Person> {
 
   @friends
     .filter(other => other.person != one.person and are_together(one, other))
+    .map(other => other.person)
+}
+
+// Those with dead phones whom `guide` might find, by going to one of these landmarks.
+pub fn Game.fetchable_by(self, guide: Friend, landmarks: [Spot]) -> List<Person> {
+  claim every who: Person {
+    result.has(who) == any other in @friends {
+      other.person == who
+        and other.phone.bars == 0
+        and not other.is_home()
+        and not are_together(guide, other)
+        and any mark in other.marks.stones {
+          any spot in landmarks { mark.is_within(2, spot) }
+        }
+    }
+  }
+
+  @friends
+    .filter(
+      other => other.phone.is_dead() and not other.is_home() and not are_together(guide, other)
+    )
+    .filter(
+      other => other.marks.stones.any(mark => landmarks.any(spot => mark.is_within(reach, spot)))
+    )
     .map(other => other.person)
 }
 

@@ -125,3 +125,25 @@ test "nor does someone who's been found, when a dead phone stops on their stone"
   pass(edit night, 20)
   expect night.friends[0].spot() == at(5, 7) and night.friends[1].phone.messages.size == 1
 }
+
+test "only lost friends with dead phones and a mark at one of the landmarks can be fetched" {
+  starts = [
+    Start { person: :mia, spot: at(8, 8), bars: 1 },
+    Start { person: :jonas, spot: at(20, 10), bars: 3 },
+    Start { person: :priya, spot: at(12, 12), bars: 3 },
+    Start { person: :otto, spot: at(5, 12), bars: 1 },
+    Start { person: :zoe, spot: at(32, 10), bars: 1 },
+  ]
+  var night = Game(small_square(), starts, 200)
+  pass(edit night, 16)
+  expect night.reply(0, :send(:clock)) and night.reply(3, :send(:fountain))
+  expect night.reply(4, :ask(:clock))
+  jonas = copy night.friends[1]
+  expect night.fetchable_by(jonas, [at(12, 10), at(30, 10)]) == [:mia, :zoe]
+  expect night.fetchable_by(jonas, [at(30, 10)]) == [:zoe]
+
+  // Otto's marks are at the other fountain, until he turns up at the player's.
+  expect night.fetchable_by(jonas, [at(12, 22)]) == [:otto]
+  pass(edit night, 10)
+  expect night.fetchable_by(jonas, [at(12, 22)]) == []
+}

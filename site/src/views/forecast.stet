@@ -4,8 +4,9 @@ import ../rules/shade { Outcome }
 import ./canvas { Layer, middle, point, stone }
 import ./landmarks
 
-pub live outcomes: List<Outcome> = if landmarks.considered is some(kind) and play.is_area_current {
-  shade.outcomes(play.area.narrowed, kind, play.game.square, play.game.second)
+pub live outcomes: List<Outcome> = if landmarks.considered is some(kind)
+    and play.are_places_current {
+  shade.outcomes(play.places, kind, play.game.square, play.game.second)
 } else {
   []
 }
@@ -22,7 +23,7 @@ pub view SightLines() {
       />
     }
     for outcome in @outcomes key point(outcome.landmark) {
-      <path class="rays" class.many={play.area.narrowed.size > 60} d={rays(outcome)}/>
+      <path class="rays" class.many={play.places.size > 60} d={rays(outcome)}/>
     }
   </Layer>
 }
@@ -36,7 +37,7 @@ pub view Odds() {
     for outcome in @outcomes key point(outcome.landmark) {
       <g class="odds" transform="translate({point(outcome.landmark)})">
         <rect x="-29" y="8" width="58" height="26" rx="13"/>
-        <text y="27">"{shade.percent(outcome.starts.size, play.area.narrowed.size)}%"</text>
+        <text y="27">"{shade.percent(outcome.starts.size, play.places.size)}%"</text>
       </g>
     }
   </Layer>

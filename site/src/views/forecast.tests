@@ -60,3 +60,32 @@ test "there are no odds for someone who has left the shaded area" {
   tab.hover("statue 2")
   expect tab.count(css(".odds")) == 0 and tab.is_visible("Mia has moved since sending this.")
 }
+
+test "the odds and sight lines go by the marks that a companion has narrowed, but only in that view" {
+  set_time_limit(120s)
+  tab = start_game()
+  tab.press("e")
+  send(tab, "clock")
+  tab.hover("carousel 1")
+  expect tab.count(css(".odds")) == 0
+  wait(10s)
+  player.open_thread(tab, "Priya")
+  send(tab, "clock")
+  wait(4s)
+  player.ask(tab, "statue")
+  player.open_thread(tab, "Mia")
+  tab.hover("carousel 1")
+  expect tab.count(css(".odds")) == 1 and odds_at(tab, 19, 15) == ["100%"]
+  expect stones(tab, "path.rays").filter(end => end != (19, 15)) == stones(tab, "#marks-mia .mark")
+
+  tab.press("e")
+  expect stones(tab, "path.narrowed").size == 20 and tab.count(css(".odds")) == 3
+  expect odds_at(tab, 19, 15) == ["75%"] and odds_at(tab, 29, 22) == ["20%"]
+  expect odds_at(tab, 45, 8) == ["5%"]
+
+  // It doesn't matter which message was selected when the view was turned on.
+  tab.click(css(".received", showing: "Where did you all go"))
+  tab.press("e")
+  tab.hover("carousel 1")
+  expect tab.texts(css(".odds")) == ["100%"]
+}

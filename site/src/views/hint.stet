@@ -8,6 +8,7 @@ import ./landmarks
 
 live name = play.friend.person.title
 live company = play.game.company_of(play.friend)
+live dots = if play.is_showing_everyone { "large marks" } else { "bright dots" }
 
 pub view Hint() {
   <p class="hint">{advice()}</p>
@@ -17,19 +18,28 @@ fn advice() -> Text {
   if play.game.is_settled() { return "There's nobody left to text. Here comes midnight!" }
   if play.friend.is_home() { return "That's {@name} found. Who's next?" }
   if play.friend.phone.is_dead() { return how_to_rescue() }
-  if play.friend.goal is not none {
-    return "{@name} is on the way, and will text on arrival. "
-      + "The shading is where this message came from."
-  }
-
-  if not play.is_area_current { return "{@name} has moved since sending this." }
+  if play.friend.goal is not none { return progress() }
+  if not play.are_places_current { return "{@name} has moved since sending this." }
   if landmarks.considered is some(kind) { return chances(kind) }
   if @company.size > 0 {
     return "Wherever you send {@name}, {wording.names(@company)} will go too."
   }
 
-  "{@name} is on one of the bright dots. "
+  "{@name} is on one of the {@dots}. "
     + "Tap a landmark to ask about it, or to send {@name} toward it."
+}
+
+fn progress() -> Text {
+  if not play.is_showing_everyone {
+    return "{@name} is on the way, and will text on arrival. "
+      + "The shading is where this message came from."
+  }
+
+  // Nobody texts of falling in step, and the marks mustn't be alone in showing it.
+  along = if @company.is_empty() { "" } else { " with {wording.names(@company)}" }
+  if not play.friend.has_marks() { return "{@name} is on the way to your fountain{along}." }
+  "{@name} is on the way{along}, and will text on arrival. "
+    + "The large hollow marks are where {@name} could stop."
 }
 
 fn how_to_rescue() -> Text {
@@ -40,17 +50,21 @@ fn how_to_rescue() -> Text {
 }
 
 fn chances(kind: Kind) -> Text {
-  places = play.area.narrowed.size
+  places = play.places.size
   blind = places - forecast.outcomes.sum(outcome => outcome.starts.size)
-  if blind == places {
-    return "{@name} can't see any {kind.noun} from the bright dots."
-  }
+  if blind == places { return "{@name} can't see any {kind.noun} from the {@dots}." }
 
   picks = match forecast.outcomes.size {
     1 => "There's only one {kind.noun} that {@name} could pick."
     count => "{@name} could end up at {count} different {kind.noun}s, and will pick the nearest."
   }
 
-  if blind == 0 { return picks }
-  "{picks} From {shade.percent(blind, places)}% of the bright dots, none is in sight."
+  if blind == 0 { return picks + whom_to_fetch() }
+  "{picks} From {shade.percent(blind, places)}% of the {@dots}, none is in sight.{whom_to_fetch()}"
+}
+
+fn whom_to_fetch() -> Text {
+  if not play.is_showing_everyone { return "" }
+  stranded = play.game.fetchable_by(play.friend, forecast.outcomes.map(outcome => outcome.landmark))
+  if stranded.is_empty() { "" } else { " {@name} could fetch {wording.names(stranded)}." }
 }

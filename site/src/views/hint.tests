@@ -1,4 +1,4 @@
-import test_tabs { wait }
+import test_tabs { BrowserTab, css, wait }
 import ../player { ask, bars, open_thread, send, start_game }
 
 test "following the hints rescues a friend whose phone is dead" with test_tabs {
@@ -26,4 +26,52 @@ test "following the hints rescues a friend whose phone is dead" with test_tabs {
   }
 
   expect tab.is_visible("2 of 4 with you") and bars(tab) == [0, 6, 3, 6]
+}
+
+fn hint(tab: BrowserTab) -> Text { tab.texts(css(".hint")).join("") }
+
+test "in the view of everyone, the hint speaks of marks" with test_tabs {
+  set_time_limit(120s)
+  tab = start_game()
+  tab.press("e")
+  tab.hover("Pause")
+  expect hint(tab).starts_with("Mia is on one of the large marks. Tap a landmark")
+  tab.hover("clock 1")
+  expect hint(tab).ends_with("From 18% of the large marks, none is in sight.")
+  send(tab, "clock")
+  expect hint(tab)
+    == "Mia is on the way, and will text on arrival. The large hollow marks are where Mia could stop."
+
+  wait(4s)
+  open_thread(tab, "Jonas")
+  for noun in ["statue", "pretzel stand"] {
+    send(tab, noun)
+    wait(10s)
+  }
+
+  send(tab, "fountain")
+  expect hint(tab) == "Jonas is on the way to your fountain."
+}
+
+test "with the odds, it names a dead phone that could be fetched, until they've met"
+    with test_tabs {
+  set_time_limit(120s)
+  tab = start_game()
+  player.send_mia_after_priya(tab)
+  wait(1s)
+  open_thread(tab, "Priya")
+  tab.hover("clock 1")
+  odds = "Priya could end up at 4 different clocks, and will pick the nearest."
+  expect hint(tab) == odds
+  tab.press("e")
+  expect tab.texts(css(".odds")) == ["25%", "25%", "25%", "25%"]
+  expect hint(tab) == "{odds} Priya could fetch Mia."
+  tab.hover("carousel 1")
+  expect tab.count(css(".odds")) > 0 and not hint(tab).contains("Mia")
+
+  wait(10s)
+  tab.hover("clock 1")
+  expect hint(tab) == "Priya could end up at 2 different clocks, and will pick the nearest."
+  send(tab, "carousel")
+  expect hint(tab).starts_with("Priya is on the way with Mia, and will text on arrival.")
 }
