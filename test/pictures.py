@@ -11,25 +11,10 @@ import statistics
 import unittest
 
 from support.screenshots import Screenshot, count_like, evaluate
+from support.square_one import BOARD, LANDMARKS, looks_like
 
 STONES = [(x, y) for y in range(31) for x in range(49)]
 HOME, MIAS_STONE, MIAS_PINK = (28, 10), (9, 15), "#ff8fb8"
-BOARD = 'tab.bounding_box(css(".board"))'
-
-# Where the rules have each landmark, by the word that messages use for it.
-LANDMARKS = evaluate(
-    "Night.busy.new_game(1).square.landmarks.map(one => (one.kind.noun, (one.spot.x, one.spot.y)))"
-)
-
-TELLTALE_COLORS = {
-    "fountain": "#2f9be0",  # the water
-    "clock": "#8f9bd6",  # the rim and the post
-    "pretzel stand": "#f0a64f",  # the pretzel
-    "statue": "#e6e9f7",  # the marble
-    "fir tree": "#2fae72",  # the needles
-    "carousel": "#e6495f",  # the roof
-    "balloon cart": "#ff74c0",  # two of the balloons
-}
 
 
 def can_see(stone, wanted, steps):
@@ -48,18 +33,28 @@ def has_dot(stone, picture):
     return count_like(MIAS_PINK, picture.around(stone, 1), within=30) > 0
 
 
+def has_plain_dot(stone, picture, width):
+    """Whether it has a dot that's this many units wide, with a dark rim all round."""
+    ring = [(math.cos(turn * math.tau / 8), math.sin(turn * math.tau / 8)) for turn in range(8)]
+    inside = [picture.near(stone, x * width * 0.4, y * width * 0.4) for x, y in ring]
+    rim = [picture.near(stone, x * width * 0.62, y * width * 0.62) for x, y in ring]
+    return count_like(MIAS_PINK, inside, within=30) == 8 and count_like("#15132b", rim, 30) == 8
+
+
 def shading_of(stone, bare, shaded):
-    """Goes by how much nearer to pink the stone has become, and whether it has a dot."""
+    """Goes by whether the stone has changed, how red it is, and whether it has a dot."""
     pairs = zip(bare.around(stone, 4), shaded.around(stone, 4))
     tint = statistics.median((after[0] - before[0]) / (256 - before[0]) for before, after in pairs)
     is_dotted = has_dot(stone, shaded)
+    patch = shaded.corners(stone) if is_dotted else shaded.around(stone, 4)
+    red = statistics.median(color[0] for color in patch)
     if abs(tint) < 0.02 and not is_dotted:
         return "none"
-    if 0.1 < tint < 0.25 and not is_dotted:
+    if 80 < red < 110 and not is_dotted:
         return "pale"
-    if tint > 0.3 and is_dotted:
+    if red > 115 and is_dotted:
         return "bright"
-    return f"a tint of {tint:.2f}, with {'a' if is_dotted else 'no'} dot"
+    return f"a red of {red}, with {'a' if is_dotted else 'no'} dot"
 
 
 def shading_for_mia(stone):
@@ -101,6 +96,18 @@ class OnADesktop(unittest.TestCase):
             seen = shading_of(stone, self.bare, self.shaded)
             self.assertEqual(seen, shading_for_mia(stone), stone)
 
+    def test_the_shading_has_a_bright_outline(self):
+        edges = [
+            (x, y)
+            for x, y in STONES
+            if shading_for_mia((x, y)) == "pale" and shading_for_mia((x - 1, y)) == "none"
+            if not is_covered((x, y)) and not is_covered((x - 1, y))
+        ]
+        self.assertGreater(len(edges), 5)
+        for stone in edges:
+            reds = [self.shaded.near(stone, -across, 0)[0] for across in range(14, 20)]
+            self.assertGreater(max(reds), 170, stone)
+
     def test_nothing_hides_a_bright_dot(self):
         bright = [stone for stone in STONES if shading_for_mia(stone) == "bright"]
         self.assertTrue(any(map(is_covered, bright)))
@@ -109,9 +116,7 @@ class OnADesktop(unittest.TestCase):
     def test_each_landmark_looks_like_what_messages_call_it(self):
         self.assertEqual(len(LANDMARKS), 28)
         for noun, stone in LANDMARKS:
-            patch = self.shaded.around(stone, 30)
-            areas = {name: count_like(color, patch) for name, color in TELLTALE_COLORS.items()}
-            self.assertEqual([name for name in areas if areas[name] > 200], [noun], (stone, areas))
+            self.assertEqual(looks_like(stone, self.shaded), [noun], stone)
 
     def test_three_replies_have_put_out_three_of_jonass_bars(self):
         counts = []
@@ -124,6 +129,12 @@ class OnADesktop(unittest.TestCase):
 
 class OnAPhone(OnADesktop):
     width, height, pixel_ratio = 360, 640, 3.0
+
+    def test_a_dot_is_plain_even_against_a_landmark(self):
+        on_sign = [(x, y) for x in (27, 28, 29) for y in (6, 7)]
+        bright = [stone for stone in STONES if shading_for_mia(stone) == "bright"]
+        faint = [stone for stone in bright if not has_plain_dot(stone, self.shaded, 10)]
+        self.assertEqual(sorted(faint), on_sign)
 
 
 class LaterInTheNight(unittest.TestCase):

@@ -55,6 +55,7 @@ view Picture() {
   is_shaded = if is_over { replay.is_at_message } else { not play.is_showing_everyone }
   is_lost = not is_over and not play.friend.is_home()
   color = play.friend.person.color
+  home = play.game.square.home
 
   <Board shown={play.game.square} is_crowd_faint={play.is_showing_everyone}>
     if is_shaded { <Shading area={play.area} color={color}/> }
@@ -66,10 +67,14 @@ view Picture() {
     <SightLines/>
     <Landmarks/>
     // The dots go behind the people only once their own sender is among them.
-    if is_shaded and not is_lost { <BrightDots area={play.area} color={color}/> }
+    if is_shaded and not is_lost {
+      <BrightDots area={play.area} color={color} home={home}/>
+    }
     if is_over { <Trails/> }
     <People/>
-    if is_shaded and is_lost { <BrightDots area={play.area} color={color}/> }
+    if is_shaded and is_lost {
+      <BrightDots area={play.area} color={color} home={home}/>
+    }
     if play.is_showing_everyone { <Everyone/> }
     <Odds/>
     if is_over { <Fireworks/> } else { <Countdown/> }

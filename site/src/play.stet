@@ -48,9 +48,13 @@ pub live seconds_left = @game.midnight - @game.second
 pub live places = if @is_showing_everyone { @friend.marks.stones } else { @area.narrowed }
 
 // Whether a reply would reach the chosen friend on one of those.
-pub live are_places_current =
-  not @game.is_over() and @friend.can_be_reached()
-    and if @is_showing_everyone { @friend.goal is none } else { @friend.has_stayed_since(@message_index) }
+pub live are_places_current = not @game.is_over()
+  and @friend.can_be_reached()
+  and if @is_showing_everyone {
+    @friend.goal is none
+  } else {
+    @friend.has_stayed_since(@message_index)
+  }
 
 // How long a second of the game takes. With nothing left to do, it rushes to the countdown.
 pub live pace = if @game.is_settled() {

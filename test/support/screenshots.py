@@ -6,6 +6,7 @@ import re
 import struct
 import subprocess
 import zlib
+from collections import Counter
 from pathlib import Path
 
 
@@ -76,20 +77,27 @@ class Screenshot:
             self.rows.append(next(self.unread_rows))
         return tuple(self.rows[row][at : at + 3])
 
-    def around(self, stone, radius):
-        """The colors of a square patch in the middle of a stone, which is 20 units wide."""
+    def near(self, stone, across, down):
+        """The color at this many units from the middle of a stone, which is 20 units wide."""
         left, top, width, _ = self.board
         unit = width / 1080
         x, y = 60 + 20 * stone[0], 90 + 20 * stone[1]
+        return self.color_at(left + (x + across) * unit, top + (y + down) * unit)
+
+    def around(self, stone, radius):
+        """The colors of a square patch in the middle of a stone."""
         offsets = range(-radius, radius + 1)
-        return [
-            self.color_at(left + (x + across) * unit, top + (y + down) * unit)
-            for down in offsets
-            for across in offsets
-        ]
+        return [self.near(stone, across, down) for down in offsets for across in offsets]
+
+    def corners(self, stone):
+        return [self.near(stone, across, down) for down in (-7, 7) for across in (-7, 7)]
 
 
 def count_like(wanted, colors, within=6):
     """How many of the colors are hard to tell from one such as "#ff8fb8"."""
     channels = bytes.fromhex(wanted[1:])
-    return sum(all(abs(a - b) <= within for a, b in zip(color, channels)) for color in colors)
+    return sum(
+        count
+        for color, count in Counter(colors).items()
+        if all(abs(a - b) <= within for a, b in zip(color, channels))
+    )

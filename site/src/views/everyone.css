@@ -3,6 +3,6 @@
 .mark { stroke: currentColor; stroke-width: 6 }
 .hole { stroke: var(--ink); stroke-width: 3 }
 
-.chosen .edge { stroke-width: 13.2 }
-.chosen .mark { stroke-width: 10.6 }
-.chosen .hole { stroke-width: 5.6 }
+.chosen .edge { stroke-width: 12 }
+.chosen .mark { stroke-width: 10 }
+.chosen .hole { stroke-width: 5.4 }

@@ -40,7 +40,7 @@ test "marks take the place of the shading until a message is tapped" {
   expect tab.is_visible("Go to the clock!") and is_on(tab) and bars(tab) == [6, 6, 6, 6]
   tab.press("escape")
   tab.click(css(".received"))
-  expect not is_on(tab) and marks(tab) == [] and stones(tab, "path.sparkle").size == 315
+  expect not is_on(tab) and marks(tab) == [] and stones(tab, "path.narrowed").size == 315
 }
 
 test "a walker's hollow marks become the bright dots of her arrival" {
@@ -54,7 +54,7 @@ test "a walker's hollow marks become the bright dots of her arrival" {
   expect marks(tab)[0] == "Mia, waiting at one of 20 places"
   arrived = drawn(tab, "mia")
   tab.click(switch)
-  expect arrived == (stones(tab, "path.sparkle"), false)
+  expect arrived == (stones(tab, "path.narrowed"), false)
 }
 
 test "someone who can only be coming to the player has no marks, and nor has someone who's found" {
@@ -94,7 +94,7 @@ test "a waiting friend tells of a dead phone's arrival, and they share their mar
   }
 
   tab.press("e")
-  expect stones(tab, "path.sparkle") == round([(20, 8), (20, 21)])
+  expect stones(tab, "path.narrowed") == round([(20, 8), (20, 21)])
 }
 
 test "dead phones keep their marks until midnight, when the view goes" {

@@ -4,7 +4,17 @@ path {
   stroke-width: 30;
 }
 
-.possible { stroke-opacity: 0.15 }
-.narrowed { stroke-opacity: 0.3 }
-.rim { stroke: var(--ink); stroke-opacity: 0.6; stroke-width: 6 }
-.sparkle { stroke-width: 4 }
+/* The cloud is nearly opaque, so that the crowd fades under it, and it leaves a bright outline. */
+.cloud { opacity: 0.8 }
+.outline { stroke-width: 33 }
+.possible { stroke: color-mix(in srgb, currentColor 34%, var(--ink)); stroke-width: 28.6 }
+.narrowed { stroke-opacity: 0.25 }
+.rim { stroke: var(--ink); stroke-width: 10.5 }
+.sparkle { stroke-width: 7 }
+.small-rim { stroke: var(--ink); stroke-width: 6.5 }
+.small-sparkle { stroke-width: 4.5 }
+
+@container (max-width: 600px) {
+  .rim { stroke-width: 15 }
+  .sparkle { stroke-width: 10 }
+}

@@ -1,25 +1,39 @@
 // The places that a message could have come from.
 import ../rules/shade { Shade }
+import ../rules/spot { Spot }
 import ./canvas { Layer, dots }
 
 // Each stone gets a dot that's wider than it is, so that together they make one cloud.
 pub view Shading(area: Shade, color: Literal) {
+  cloud = dots(area.possible)
+
   <Layer
     role="img"
     aria-label="{area.possible.size.with_noun("shaded place", "shaded places")}"
     style.color={color}
   >
-    <path class="possible" d={dots(area.possible)}/>
+    <g class="cloud">
+      <path class="outline" d={cloud}/>
+      <path class="possible" d={cloud}/>
+    </g>
     <path class="narrowed" d={dots(area.narrowed)}/>
   </Layer>
 }
 
 // These go over the landmarks and the parade, since a friend can be standing behind either.
-pub view BrightDots(area: Shade, color: Literal) {
-  bright = dots(area.narrowed)
+pub view BrightDots(area: Shade, color: Literal, home: Spot) {
+  bright = dots(area.narrowed.filter(dot => not is_on_sign(dot, home)))
+  small = dots(area.narrowed.filter(dot => is_on_sign(dot, home)))
 
   <Layer aria-hidden="true" style.color={color}>
     <path class="rim" d={bright}/>
     <path class="sparkle" d={bright}/>
+    <path class="small-rim" d={small}/>
+    <path class="small-sparkle" d={small}/>
   </Layer>
+}
+
+// At their full size, these would blot out the word on the YOU sign.
+fn is_on_sign(dot: Spot, home: Spot) -> Bool {
+  (dot.x - home.x).abs() <= 1 and 3 <= home.y - dot.y <= 4
 }
