@@ -147,3 +147,21 @@ test "only lost friends with dead phones and a mark at one of the landmarks can 
   pass(edit night, 10)
   expect night.fetchable_by(jonas, [at(12, 22)]) == []
 }
+
+test "a reply that puts its reader in step with a passer-by pools them, unless both phones are dead" {
+  var alone = game_of(at(40, 8), at(20, 10))
+  expect alone.reply(1, :send(:clock))
+  pass(edit alone, 2)
+
+  (mias_bars, jonass_bars) = each((1, 1), (1, 2), (2, 1))
+  starts = [
+    Start { person: :mia, spot: alone.friends[1].spot(), bars: mias_bars },
+    Start { person: :jonas, spot: at(20, 10), bars: jonass_bars + 2 },
+  ]
+  var night = Game(small_square(), starts, 200)
+  for reply in [Reply.ask(:clock), :ask(:pretzels), :send(:clock)] { expect night.reply(1, reply) }
+  pass(edit night, 2)
+  expect night.reply(0, :send(:clock)) and night.company_of(night.friends[0]) == [:jonas]
+  is_heard = mias_bars + jonass_bars > 2
+  expect night.friends.map(one => one.marks.stones.size) == [if is_heard { 8 } else { 16 }, 8]
+}
