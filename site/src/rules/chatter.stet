@@ -39,6 +39,7 @@ pub spec fn announced(after: Friend, before: Friend) -> Kind? {
 // Called once a second, after everyone has taken their step. `company` is who else is with them.
 pub fn speak_up(edit sender: Friend, company: List<Person>) {
   claim has_only_texted(sender, old sender)
+  claim if (old sender).phone.is_dead() { identical(sender, old sender) }
   claim has_kept_the_record(sender, old sender)
   claim match announced(sender, old sender) {
     some(kind) => sender.is_heading_for_nearest(kind)
@@ -67,6 +68,7 @@ pub fn speak_up(edit sender: Friend, company: List<Person>) {
 // Everyone was told to meet by the fountain, so they all say whether they can see one.
 pub fn say_hello(edit sender: Friend) {
   claim has_only_texted(sender, old sender)
+  claim if (old sender).phone.is_dead() { identical(sender, old sender) }
   claim has_kept_the_record(sender, old sender) and sender.goal == (old sender).goal
   claim if new_message(sender, old sender) is some(sent) { sent.occasion == :hello }
 
@@ -81,6 +83,7 @@ pub fn say_hello(edit sender: Friend) {
 // Someone who's waiting speaks for those who have come to them with dead phones.
 pub fn welcome(edit sender: Friend, newcomers: List<Person>) {
   claim has_only_texted(sender, old sender)
+  claim if (old sender).phone.is_dead() { identical(sender, old sender) }
   claim has_kept_the_record(sender, old sender) and sender.goal == (old sender).goal
   claim if new_message(sender, old sender) is some(sent) { sent.occasion == :joined(newcomers) }
 

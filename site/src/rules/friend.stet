@@ -56,11 +56,21 @@ pub type Friend {
     @phone.is_dead()
       or @known.follows_from(message.narrowed, @walked[@trail.size - 1] - @walked[message.second])
   }
-  // Someone who's lost is on one of their marks, unless they're on the way. Then the marks are
-  // hollow, and include every stone on which that walk could end.
-  claim @square.is_home(@trail[@trail.size - 1]) or match @goal {
-    none => @marks.stones.has(@trail[@trail.size - 1])
-    some(goal) => @marks.are_hollow and is_marked_all_round(goal.spot, @marks, @square)
+  // Someone who's lost and has stopped is on one of their marks.
+  claim @goal is not none
+    or @square.is_home(@trail[@trail.size - 1])
+    or @marks.stones.has(@trail[@trail.size - 1])
+  // On the way, their marks are hollow, and go round the landmarks that could have been picked.
+  claim if @goal is not none {
+    @marks.are_hollow and every spot: Spot {
+      @marks.stones.has(spot) == marks.is_round(spot, @possible_goals, @square)
+    }
+  }
+  // While their phone works, the marks are solid as soon as they stop, and show all that's known.
+  claim if @goal is none and not @phone.is_dead() and not @square.is_home(@trail[@trail.size - 1]) {
+    not @marks.are_hollow and every spot: Spot {
+      @marks.stones.has(spot) == @known.allows(spot, @square, false)
+    }
   }
   // No mark is on a landmark, or at the player's fountain.
   claim every spot in @marks.stones { is_open(spot, @square) and not @square.is_home(spot) }
@@ -75,14 +85,6 @@ pub type Friend {
 spec fn follows(later: Message, earlier: Message, walked: [Int]) -> Bool {
   steps = walked[later.second] - walked[earlier.second]
   every dot in later.narrowed { whereabouts.can_reach(dot, earlier.narrowed, steps) }
-}
-
-spec fn is_marked_all_round(landmark: Spot, shown: Marks, square: Square) -> Bool {
-  every spot: Spot {
-    if spot.is_within(reach, landmark) and is_open(spot, square) and not square.is_home(spot) {
-      shown.stones.has(spot)
-    }
-  }
 }
 
 // How many of the seconds between these two they spent on the way to a goal.
@@ -173,6 +175,12 @@ pub fn Friend.head_for(edit self, kind: Kind) {
 // its owner walked, which nobody was told. Hollow marks don't say how far along the way anyone is.
 pub fn Friend.knowledge(self) -> Knowledge {
   claim result.fits(@spot(), @goal)
+  claim every spot: Spot { result.goals.has(spot) == @could_be_going_to(spot) }
+  claim if @goal is none and not @is_home() {
+    every spot: Spot {
+      result.whereabouts.allows(spot, @square, false) == @marks.stones.has(spot)
+    }
+  }
 
   told = if not @phone.is_dead() or @is_home() {
     @known
@@ -194,9 +202,36 @@ pub fn Friend.latest_word(self) -> Knowledge {
   Knowledge { whereabouts: Whereabouts { places: dots }, goals: @possible_goals }
 }
 
+pub spec fn Friend.could_be_going_to(self, landmark: Spot) -> Bool { @possible_goals.has(landmark) }
+
+// Nothing has changed but what's known of them.
+pub spec fn Friend.has_only_learned(self, before: Friend) -> Bool {
+  @person == before.person
+    and identical(@square, before.square)
+    and identical(@trail, before.trail)
+    and @goal == before.goal
+    and identical(@phone, before.phone)
+}
+
+// They've kept just the marks that also fit `shared`.
+pub spec fn Friend.has_learned(self, shared: Knowledge, before: Friend) -> Bool {
+  @marks.are_hollow == (@goal is not none) and every spot: Spot {
+    if @goal is not none {
+      goals = shared.goals.filter(goal => before.could_be_going_to(goal))
+      @marks.stones.has(spot) == marks.is_round(spot, goals, @square)
+    } else {
+      @is_home()
+        or @marks.stones.has(spot)
+          == (before.marks.stones.has(spot) and shared.whereabouts.includes(spot))
+    }
+  }
+}
+
 // Takes in what's known of those who are with them.
 pub fn Friend.learn(edit self, shared: Knowledge) {
   proved require shared.fits(@spot(), @goal)
+  claim @has_only_learned(old self)
+  claim @has_learned(shared, old self)
 
   pooled = @knowledge().overlap(shared)
   (@known, @possible_goals) = (pooled.whereabouts, pooled.goals)
@@ -256,6 +291,9 @@ pub fn Friend.receive(edit self, reply: Reply) {
 pub fn Friend.advance(edit self, waiting: [Spot]) {
   claim @trail.size == old @trail.size + 1 and @trail[..@now()] == old @trail
   claim if old @is_home() or old @goal is none { @spot() == old @spot() }
+
+  // A dead phone's marks don't show that its owner has moved or stopped, and nor do a walker's.
+  claim if old @phone.is_dead() or @goal is not none { identical(@marks, old @marks) }
 
   // Nobody gives up on their landmark until they're at it, or have run into the player.
   claim if old @goal is some(goal) { @goal == goal or goal.is_beside(@spot()) or @is_home() }

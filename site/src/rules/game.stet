@@ -1,10 +1,12 @@
 // One night in the square: the clock, and all the friends together.
 import ./chatter
 import ./friend { Friend }
+import ./marks
 import ./person { Person }
 import ./phone { Reply }
 import ./spot { Spot }
 import ./square { Landmark, Square, reach }
+import ./whereabouts { Knowledge }
 
 // The first messages come in one after another, this many seconds apart.
 const seconds_between_hellos = 4
@@ -119,55 +121,228 @@ pub fn Game.reply(edit self, to: Size, reply: Reply) -> Bool {
     }
   }
 
-  // Anyone else is left just as they were, unless the reader has fallen in step with them. A
-  // question turns nobody from their goal.
+  // Anyone else is left just as they were, unless the reader has fallen in step with them, and
+  // they've pooled their clues. A question turns nobody from their goal.
   claim every index in 0..before.size {
     are_together(before[to], before[index])
       or identical(@friends[index], before[index])
       or (are_together(@friends[to], @friends[index])
-        and @friends[index].goal == before[index].goal)
+        and is_in_touch(@friends[index], @friends)
+        and @friends[index].has_only_learned(before[index]))
   }
 
   claim if reply is :ask(_) {
     every index in 0..before.size { @friends[index].goal == before[index].goal }
   }
 
+  // All who are with the reader then share their marks, if one of their phones still works.
+  claim if result { has_pooled(@friends[to], @friends) }
+
   // It takes no time, and moves nobody.
   claim @second == old @second and @midnight == old @midnight and identical(@square, old @square)
   claim every index in 0..before.size { identical(@friends[index].trail, before[index].trail) }
 
   if @is_over() or not @friends[to].can_be_reached() { return false }
-  company = @group_of(to).filter(index => index != to)
-  @friends[to].receive(reply)
-  heard = @friends[to].latest_word()
-  for index in company {
-    if reply is :send(kind) { @friends[index].head_for(kind) }
-    @friends[index].learn(heard)
-  }
+  @deliver(to, reply)
 
   // They may have set off in step with someone who was passing over their stone.
   @pool_clues(to)
   true
 }
 
-// The places in the list of a friend and of all who are with them.
-fn Game.group_of(self, member: Size) -> List<Size> {
-  List
-    .filled_by(@friends.size, index => Size(index))
-    .filter(index => are_together(@friends[member], @friends[index]))
+// Those who are with the reader go along with them, and what the answer gives away is true of all.
+fn Game.deliver(edit self, to: Size, reply: Reply) {
+  proved require to < @friends.size and @friends[to].can_be_reached()
+  spec before = old @friends
+  claim @friends.size == before.size and @second == old @second
+  claim @friends[to].has_answered(reply, before[to])
+    and @friends[to].phone.bars == before[to].phone.bars - 1
+  claim every index in 0..before.size {
+    has_gone_along(@friends[index], before[index], before[to], reply)
+      and (index == to or identical(@friends[index].phone, before[index].phone))
+  }
+
+  is_with_reader = @friends.map(one => are_together(@friends[to], one))
+  @friends[to].receive(reply)
+  heard = @friends[to].latest_word()
+  spec reader = @friends[to]
+  for index in 0..@friends.size {
+    invariant identical(@friends[to], reader)
+    invariant every rest in index..before.size {
+      rest == to or identical(@friends[rest], before[rest])
+    }
+
+    invariant every done in 0..index {
+      has_gone_along(@friends[done], before[done], before[to], reply)
+        and (done == to or identical(@friends[done].phone, before[done].phone))
+    }
+
+    if index == to or not is_with_reader[index] { continue }
+    if reply is :send(kind) { @friends[index].head_for(kind) }
+    @friends[index].learn(heard)
+  }
 }
 
-// What's known of each of a group is true of them all, but it takes a working phone to tell of it.
-fn Game.pool_clues(edit self, member: Size) {
-  group = @group_of(member)
-  if group.size < 2 or not group.any(index => @friends[index].can_be_reached()) { return }
+// All that `reply` has to know of what its delivery does to one friend.
+spec fn has_gone_along(after: Friend, before: Friend, reader: Friend, reply: Reply) -> Bool {
+  if not are_together(reader, before) { return identical(after, before) }
+  identical(after.trail, before.trail) and match reply {
+    :ask(_) => after.goal == before.goal
+    :send(kind) => after.has_obeyed(kind, before)
+  }
+}
+
+// Whether they're lost, and they or someone with them has a phone that works.
+fn is_in_touch(one: Friend, everyone: [Friend]) -> Bool {
+  everyone.any(other => are_together(one, other) and other.can_be_reached())
+}
+
+spec fn have_the_same_marks(one: Friend, other: Friend) -> Bool {
+  one.marks.are_hollow == other.marks.are_hollow
+    and every spot: Spot { one.marks.stones.has(spot) == other.marks.stones.has(spot) }
+}
+
+// Whether all who are with this friend have their marks, if a working phone is among them.
+spec fn has_pooled(one: Friend, everyone: [Friend]) -> Bool {
+  not is_in_touch(one, everyone) or every other in everyone {
+    if are_together(one, other) { have_the_same_marks(one, other) }
+  }
+}
+
+// What's known of each of those who are together is true of them all.
+fn Game.knowledge_of_group(self, member: Size) -> Knowledge {
+  require member < @friends.size
+  claim result.fits(@friends[member].spot(), @friends[member].goal)
+  claim is_common_to(result, @friends[member], @friends)
+
   var shared = @friends[member].knowledge()
-  for index in group { shared = shared.overlap(@friends[index].knowledge()) }
-  for index in group { @friends[index].learn(shared) }
+  for index, other in @friends {
+    invariant shared.fits(@friends[member].spot(), @friends[member].goal)
+    invariant every spot: Spot {
+      shared.goals.has(spot)
+        == (@friends[member].could_be_going_to(spot) and every done in 0..index {
+          if are_together(@friends[member], @friends[done]) {
+            @friends[done].could_be_going_to(spot)
+          }
+        })
+    }
+
+    invariant if @friends[member].goal is none and not @friends[member].is_home() {
+      every spot: Spot {
+        shared.whereabouts.allows(spot, @square, false)
+          == (@friends[member].marks.stones.has(spot) and every done in 0..index {
+            if are_together(@friends[member], @friends[done]) {
+              @friends[done].marks.stones.has(spot)
+            }
+          })
+      }
+    }
+
+    if are_together(@friends[member], other) { shared = shared.overlap(other.knowledge()) }
+  }
+
+  shared
+}
+
+// Whether `shared` has just the landmarks, and the solid marks, that all with this friend have.
+spec fn is_common_to(shared: Knowledge, one: Friend, everyone: [Friend]) -> Bool {
+  every spot: Spot {
+    shared.goals.has(spot) == (every other in everyone {
+      if are_together(one, other) { other.could_be_going_to(spot) }
+    })
+      and if one.goal is none and not one.is_home() {
+        shared.whereabouts.allows(spot, one.square, false) == (every other in everyone {
+          if are_together(one, other) { other.marks.stones.has(spot) }
+        })
+      } else {
+        true
+      }
+  }
+}
+
+// It takes a working phone to tell that friends are together.
+fn Game.pool_clues(edit self, member: Size) {
+  require member < @friends.size
+  spec before = old @friends
+  claim @friends.size == before.size and @second == old @second
+  claim every index in 0..before.size { @friends[index].has_only_learned(before[index]) }
+  claim every index in 0..before.size {
+    (are_together(before[member], before[index]) and is_in_touch(before[member], before))
+      or identical(@friends[index], before[index])
+  }
+
+  claim has_pooled(@friends[member], @friends)
+
+  // Friends who are waiting are left with just the stones that all of them had.
+  claim if is_in_touch(before[member], before) and before[member].goal is none {
+    every spot: Spot {
+      @friends[member].marks.stones.has(spot) == every other in before {
+        if are_together(before[member], other) { other.marks.stones.has(spot) }
+      }
+    }
+  }
+
+  is_in_group = @friends.map(one => are_together(@friends[member], one))
+  if is_in_group.count(is_in => is_in) < 2 or not is_in_touch(@friends[member], @friends) { return }
+  shared = @knowledge_of_group(member)
+  for index in 0..@friends.size {
+    invariant every rest in index..before.size { identical(@friends[rest], before[rest]) }
+    invariant every done in 0..index {
+      @friends[done].has_only_learned(before[done])
+        and if is_in_group[done] {
+          @friends[done].has_learned(shared, before[done])
+        } else {
+          identical(@friends[done], before[done])
+        }
+    }
+
+    if is_in_group[index] { @friends[index].learn(shared) }
+  }
+
+  // Nothing in `shared` is new to any of them, so it's all that each is left with.
+  prove every index in 0..before.size {
+    if is_in_group[index] and before[member].goal is none {
+      every spot: Spot {
+        @friends[index].marks.stones.has(spot) == shared.whereabouts.allows(spot, @square, false)
+      }
+    }
+  }
+
+  prove every index in 0..before.size {
+    if is_in_group[index] {
+      every goal in shared.goals { before[index].could_be_going_to(goal) }
+    }
+  }
+
+  prove every index in 0..before.size {
+    if is_in_group[index] and before[member].goal is not none {
+      every spot: Spot {
+        @friends[index].marks.stones.has(spot) == marks.is_round(spot, shared.goals, @square)
+      }
+    }
+  }
 }
 
 fn Game.pool_everyones_clues(edit self) {
-  for index in 0..@friends.size { @pool_clues(index) }
+  spec before = old @friends
+  claim @friends.size == before.size and @second == old @second
+  claim every index in 0..before.size { @friends[index].has_only_learned(before[index]) }
+  claim every index in 0..before.size {
+    is_in_touch(before[index], before) or identical(@friends[index], before[index])
+  }
+
+  claim every one in @friends { has_pooled(one, @friends) }
+
+  for index in 0..@friends.size {
+    invariant every any_one in 0..before.size {
+      @friends[any_one].has_only_learned(before[any_one])
+        and (is_in_touch(before[any_one], before) or identical(@friends[any_one], before[any_one]))
+    }
+
+    invariant every done in 0..index { has_pooled(@friends[done], @friends) }
+
+    @pool_clues(index)
+  }
 }
 
 // What the mere passing of time may never do to someone.
@@ -234,29 +409,87 @@ pub fn Game.tick(edit self) {
     }
   }
 
+  // Whoever stops, other than at the player's fountain, does so on one of the marks that they had.
+  claim every index in 0..@friends.size {
+    (after, before) = (@friends[index], (old @friends)[index])
+    if after.goal is none and not after.is_home() { before.marks.stones.has(after.spot()) }
+  }
+
+  // Friends who are together share their marks, if one of their phones works.
+  claim old @is_over() or every one in @friends { has_pooled(one, @friends) }
+
+  // The marks of a dead phone give nothing away, unless a working one is there to see.
+  claim every index in 0..@friends.size {
+    is_discreet(@friends[index], (old @friends)[index], @friends)
+  }
+
   if @is_over() { return }
   @move_everyone()
+  @share_the_news()
+}
 
-  // Those who have just met pool first, so that their messages' dots fit the whole group.
+spec fn is_watched(spot: Spot, everyone: [Friend]) -> Bool {
+  any index in 0..everyone.size {
+    everyone[index].spot() == spot and everyone[index].can_be_reached()
+  }
+}
+
+spec fn is_discreet(after: Friend, before: Friend, everyone: [Friend]) -> Bool {
+  not before.phone.is_dead()
+    or is_watched(after.spot(), everyone)
+    or identical(after.marks, before.marks)
+}
+
+// Those who have just met pool first, so that their messages' dots fit the whole group.
+fn Game.share_the_news(edit self) {
+  spec moved = old @friends
+  claim @second == old @second and @friends.size == moved.size
+  claim every index in 0..moved.size { has_spoken_truly(@friends[index], moved[index], moved) }
+  claim every index in 0..moved.size { is_discreet(@friends[index], moved[index], @friends) }
+  claim every one in @friends { has_pooled(one, @friends) }
+
   @pool_everyones_clues()
+  spec pooled = @friends
   @let_everyone_speak()
+  spec spoken = @friends
   @pool_everyones_clues()
+
+  prove every index in 0..moved.size {
+    pooled[index].person == moved[index].person and pooled[index].spot() == moved[index].spot()
+  }
+
+  prove every who: Person {
+    every spot: Spot {
+      if is_at(who, spot, pooled) { is_at(who, spot, moved) }
+    }
+  }
+
+  prove every index in 0..moved.size {
+    @friends[index].spot() == moved[index].spot()
+      and spoken[index].spot() == moved[index].spot()
+      and @friends[index].can_be_reached() == moved[index].can_be_reached()
+      and @friends[index].can_be_reached() == spoken[index].can_be_reached()
+  }
 }
 
 fn Game.let_everyone_speak(edit self) {
   spec moved = old @friends
   claim @second == old @second and @friends.size == moved.size
   claim every index in 0..moved.size { has_spoken_truly(@friends[index], moved[index], moved) }
+  claim every index in 0..moved.size {
+    not moved[index].phone.is_dead() or identical(@friends[index], moved[index])
+  }
 
+  newcomers = @friends.map(one => @unheard_newcomers(one))
   for index in 0..@friends.size {
     invariant every done in 0..index { has_spoken_truly(@friends[done], moved[done], moved) }
     invariant every rest in index..moved.size { identical(@friends[rest], moved[rest]) }
 
-    newcomers = @unheard_newcomers(@friends[index])
     if @second == index * seconds_between_hellos {
       chatter.say_hello(edit @friends[index])
-    } else if not newcomers.is_empty() {
-      chatter.welcome(edit @friends[index], newcomers)
+    } else if not newcomers[index].is_empty() {
+      prove every who in newcomers[index] { is_at(who, moved[index].spot(), moved) }
+      chatter.welcome(edit @friends[index], newcomers[index])
     } else {
       company = @company_of(@friends[index])
       prove every who in company { is_at(who, moved[index].spot(), moved) }
@@ -290,6 +523,7 @@ fn Game.move_everyone(edit self) {
   claim every index in 0..@friends.size {
     (after, before) = (@friends[index], (old @friends)[index])
     identical(after.phone, before.phone)
+      and (not before.phone.is_dead() or identical(after.marks, before.marks))
       and (after.goal is none or after.goal == before.goal)
       and has_kept_their_path(after, before)
   }

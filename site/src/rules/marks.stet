@@ -19,15 +19,17 @@ pub fn solid(known: Whereabouts, square: Square) -> Marks {
 // `goals` has the spots of the landmarks that they could have picked.
 pub fn hollow(goals: [Spot], square: Square) -> Marks {
   claim result.are_hollow
-  claim every spot: Spot {
-    result.stones.has(spot)
-      == (is_open(spot, square)
-        and not square.is_home(spot)
-        and any goal in goals { spot.is_within(reach, goal) })
-  }
+  claim every spot: Spot { result.stones.has(spot) == is_round(spot, goals, square) }
 
   Marks {
     stones: whereabouts.anywhere().beside_one_of(goals, square, false).places,
     are_hollow: true,
   }
+}
+
+// Whether a walk to one of these landmarks could end here, other than at the player's fountain.
+pub spec fn is_round(spot: Spot, landmarks: [Spot], square: Square) -> Bool {
+  is_open(spot, square)
+    and not square.is_home(spot)
+    and any landmark in landmarks { spot.is_within(reach, landmark) }
 }

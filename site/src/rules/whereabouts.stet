@@ -37,6 +37,11 @@ pub spec fn Whereabouts.follows_from(self, starts: [Spot], steps: Int) -> Bool {
   }
 }
 
+// The spot that's one step nearer to `place`, both across and down.
+spec fn toward(place: Spot, from: Spot) -> Spot {
+  Spot { x: place.x.clamp(from.x - 1, from.x + 1), y: place.y.clamp(from.y - 1, from.y + 1) }
+}
+
 pub fn anywhere() -> Whereabouts {
   claim every spot: Spot { result.includes(spot) }
 
@@ -64,6 +69,15 @@ pub spec fn Knowledge.fits(self, spot: Spot, goal: Landmark?) -> Bool {
 }
 
 pub fn Knowledge.overlap(self, other: Knowledge) -> Knowledge {
+  claim every spot: Spot {
+    result.whereabouts.includes(spot)
+      == (@whereabouts.includes(spot) and other.whereabouts.includes(spot))
+  }
+
+  claim every spot: Spot {
+    result.goals.has(spot) == (@goals.has(spot) and other.goals.has(spot))
+  }
+
   Knowledge {
     whereabouts: @whereabouts.overlap(other.whereabouts),
     goals: @goals.filter(goal => other.goals.has(goal)),
@@ -98,7 +112,21 @@ pub fn Whereabouts.allow_a_step(edit self) {
     }
   }
 
+  claim every to: Spot {
+    if @includes(to) {
+      any from: Spot { (old self).includes(from) and from.touches(to) }
+    }
+  }
+
+  spec before = self
   @steps = min(@steps + 1, columns)
+  prove every to: Spot {
+    every place in @places {
+      if (place.x - to.x).abs() <= @steps and (place.y - to.y).abs() <= @steps {
+        before.includes(toward(place, to)) and toward(place, to).touches(to)
+      }
+    }
+  }
 }
 
 pub fn Whereabouts.given(
