@@ -233,7 +233,16 @@ pub fn Friend.learn(edit self, shared: Knowledge) {
   claim @has_only_learned(old self)
   claim @has_learned(shared, old self)
 
+  spec before = self
   pooled = @knowledge().overlap(shared)
+
+  // Without these, the prover needs a long search to see which marks are left.
+  spec goals = shared.goals.filter(goal => before.could_be_going_to(goal))
+  prove every goal: Spot { pooled.goals.has(goal) == goals.has(goal) }
+  prove every spot: Spot {
+    marks.is_round(spot, pooled.goals, @square) == marks.is_round(spot, goals, @square)
+  }
+
   (@known, @possible_goals) = (pooled.whereabouts, pooled.goals)
   @marks = if @goal is none {
     marks.solid(@known, @square)

@@ -217,7 +217,6 @@ fn Game.knowledge_of_group(self, member: Size) -> Knowledge {
 
   var shared = @friends[member].knowledge()
   for index, other in @friends {
-    invariant shared.fits(@friends[member].spot(), @friends[member].goal)
     invariant every spot: Spot {
       shared.goals.has(spot)
         == (@friends[member].could_be_going_to(spot) and every done in 0..index {
@@ -495,6 +494,9 @@ fn Game.let_everyone_speak(edit self) {
       prove every who in company { is_at(who, moved[index].spot(), moved) }
       chatter.speak_up(edit @friends[index], company)
     }
+
+    // The prover can find this by itself, but only after a long search.
+    prove has_spoken_truly(@friends[index], moved[index], moved)
   }
 }
 
