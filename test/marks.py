@@ -84,7 +84,7 @@ class Hollow(unittest.TestCase):
             f'({BOARD}, stones(tab, "#marks-mia .mark"))',
         )
         self.assertEqual(len(marks), 24)
-        for name, middle, radius in [("hollow-chosen", -3.3, 4), ("hollow-other", 6.7, 2.2)]:
+        for name, middle, radius in [("hollow-chosen", -3.3, 4), ("hollow-other", 6.7, 3)]:
             picture = Screenshot(name, board, 3.0)
             for stone in marks:
                 ring = [picture.near(stone, middle + side, middle) for side in (-radius, radius)]

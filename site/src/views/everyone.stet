@@ -4,10 +4,17 @@ import ../rules/marks { Marks }
 import ../rules/person { Person }
 import ./canvas { Layer, dots }
 
-// Each friend has their own part of every stone, so that no mark hides another. Of three by three
-// cells, the chosen friend gets two by two, and the others get one each of the five that are left.
+// Each friend has their own part of every stone, so that no mark hides another. The chosen friend
+// gets a corner, and the others share the two far sides.
 const chosen_place = "-3.3 -3.3"
-const other_places: List<Text> = ["6.7 6.7", "6.7 -6.7", "-6.7 6.7", "6.7 0", "0 6.7"]
+const three_places: List<Text> = ["6.7 6.7", "6.7 -3.3", "-3.3 6.7"]
+const five_places: List<Text> = ["6.7 6.7", "6.7 -6.7", "-6.7 6.7", "6.7 0", "0 6.7"]
+
+// Marks are drawn small if there are more than this, or they'd drown out another friend's few.
+const most_for_full_size = 60
+
+live is_roomy = play.game.friends.size - 1 <= three_places.size
+live other_places = if @is_roomy { three_places } else { five_places }
 
 pub view Everyone() {
   for index, one in play.game.friends key index {
@@ -17,7 +24,7 @@ pub view Everyone() {
       who={one.person}
       shown={one.marks}
       is_chosen={index == play.chosen}
-      place={if index == play.chosen { chosen_place } else { other_places[rank] }}
+      place={if index == play.chosen { chosen_place } else { @other_places[rank] }}
     />
   }
 }
@@ -26,7 +33,12 @@ view FriendsMarks(who: Person, shown: Marks, is_chosen: Bool, place: Str) {
   live path = dots(shown.stones)
 
   <Layer id="marks-{who.name}" role="img" aria-label={label(who, shown)} style.color={who.color}>
-    <g class="marks" class.chosen={is_chosen} transform="translate({place})">
+    <g
+      class.roomy={@is_roomy}
+      class.many={shown.stones.size > most_for_full_size}
+      class.chosen={is_chosen}
+      transform="translate({place})"
+    >
       <path class="edge" d={@path}/>
       <path class="mark" d={@path}/>
       if shown.are_hollow { <path class="hole" d={@path}/> }
