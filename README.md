@@ -49,7 +49,7 @@ This switch puts marks in place of the shading and the bright dots, for each fri
 and is still lost. The chosen friend's are the large ones. It's off when a night begins, tapping a
 message turns it off, and it's gone at midnight.
 
-- **Solid marks** are where someone who's waiting could be standing, by the rules of the bright dots.
+- **Solid marks** are where a waiting friend could be standing, by the rules of the bright dots.
 - **Hollow marks** are where someone on the way could stop: within two steps of each landmark that
   they could have picked when they set off. No mark is on a landmark's five stones or at your
   fountain, so someone who can only be coming to you has none.
@@ -74,6 +74,7 @@ each night is set up.
   reply or passing second rewrites an earlier message or path, or moves a landmark.
 - **Answers.** A reply is answered at once, with a clue about the kind of landmark that it named.
   Someone who says that they've made it is at their goal, on the same stone as anyone they name.
+  Someone who says that a friend "is here" is on that friend's stone.
 - **The area to shade** is just the places where a message's clues would be true. It includes the
   sender's real position, and so do the bright dots.
 - **The bright dots** are within that area. For every earlier message, each can be reached from one
@@ -82,6 +83,16 @@ each night is set up.
   the places beside a landmark that could have been picked are kept. No dot is on a landmark's five
   stones, or at your fountain for someone who was still lost, and no such stone counts toward which
   landmark could have been picked.
+- **The marks.** A lost friend with solid marks is standing on one. Someone on the way has hollow
+  marks, round just the landmarks that they could have picked, less any that pooling has ruled out.
+  Whoever stops does so on one of the marks that they had, unless they've found you. With a working
+  phone, their marks then turn solid. No mark is on a landmark's five stones or at your fountain.
+- **Pooling.** After each second, lost friends who are together have the same marks, if one of their
+  phones works. So have a reply's reader and all who are with them. Pooling leaves a waiting group
+  with just the stones that all of them had. A passing second never changes a dead phone's marks,
+  unless someone with a working phone is on the same stone.
+- **Fetching.** Given the landmarks that have odds, those who "could be fetched" are just the lost
+  friends with dead phones who have a mark within two steps of one, and aren't with the fetcher.
 - **The odds.** The places that are counted for a landmark are just those from which it would be
   picked. A landmark gets odds just if it could be picked. A percentage is within one point of the
   exact share, and is 0 or 100 only when that's exact.
@@ -90,9 +101,9 @@ each night is set up.
   their goal doesn't change. Unless they're sent elsewhere, they keep a goal until they're at it or
   have found you. Nobody gets a goal in any other way, or moves without one.
 - **A reply** costs its reader exactly one bar, and costs nobody else. Time alone costs none. It
-  changes nothing about a friend who isn't with its reader, and a question changes nobody's goal.
-  The game refuses a reply, and changes nothing, just when that phone is dead, that friend has been
-  found, or it's midnight.
+  changes nothing about a friend who isn't with its reader, except to pool the clues of one that the
+  reader falls in step with. A question changes nobody's goal. The game refuses a reply, and changes
+  nothing, just when that phone is dead, that friend has been found, or it's midnight.
 - **One tap, one reply.** Tapping a landmark begins a draft, which allows one reply about that kind,
   only to the friend that it was begun for, and is then used up. The compiler checks that only a
   landmark's handlers can begin a draft, that only a choice in the menu can send one, and that the
@@ -112,14 +123,18 @@ checked as the page runs, and none of the rules above relies on a check of its o
   "at", "quite close", the directions and where the parade is, and no claim covers the wording.
   honesty.tests checks each sentence of random games against separate geometry, opening words
   included, and checks which landmark is picked from every stone of three squares.
+- **That the marks give nothing away.** onlooker.tests works out every mark and bright dot of thirty
+  random games from just what the page tells you, and the game has to agree at every step. That's
+  also the check that a new message's dots fit the whole group, that what one says narrows them all,
+  and that questions and the parade leave hollow marks alone.
 - **Walks.** That a walk gets to its landmark, that someone who's caught on the avenue gets off it,
   that friends who have met stay together, and that anyone texts or wanders off when they should.
 - **Fairness.** That a square can be won by a player who knows where everyone is. That's tried on a
   sample of squares in the tests, and was once tried on all of them, for all three nights. A real
   player has to guess, and can be unlucky.
 - **What the page handles.** Which events count as a tap or a choice, and that the page passes the
-  rules the chosen friend, message and draft. The tests try hovering, double clicks and held keys,
-  each shortcut in the reply menu, and Tab and taps on a zoomed map.
+  rules the chosen friend, message, marks and draft. The tests try hovering, double clicks and held
+  keys, each shortcut in the reply menu, and Tab and taps on a zoomed map.
 - **Who's at your fountain.** That a message with dots there says that its sender has found you. The
   rules allow one exception, a first message from someone who was led home before writing it. The
   page offers no way to text anyone who hasn't written.
@@ -128,6 +143,8 @@ checked as the page runs, and none of the rules above relies on a check of its o
   phone's, and the parade and one friend's midnight path at a desktop's. It checks that every bright
   dot shows, but skips the tint that's under a landmark or the YOU sign. The layout during play is
   tried in windows of 48 sizes, and the badges in 24. A new badge's buzz was checked only by hand.
+  test/marks.py reads screenshots of six friends' marks at both sizes: that each shows, that the
+  chosen friend's are larger, and that each landmark keeps its telltale color.
 
 Nothing checks how the sounds sound, how the fireworks look, or that a drawing is a good likeness.
 
@@ -145,7 +162,10 @@ Nothing checks how the sounds sound, how the fireworks look, or that a drawing i
   toward the opera.
 - When there's nobody left to text, the clock rushes to the countdown. Leaving the tab pauses it.
 - The nights are meant to be hard. Their bars and times are as the owner wants them.
-- The odds' labels may cover dots while they're up.
+- The odds' labels may cover dots and marks while they're up. Dots on the YOU sign are small, so
+  that it can be read, but marks may cover its word.
+- Friends who have found you pool nothing, and don't text when a dead phone turns up beside them.
+- A screen reader hears "Mia, waiting at one place" for a single mark, and nothing for no marks.
 - At the title and after midnight, a small window may have to scroll the panel.
 
 ## The code
@@ -154,7 +174,7 @@ site/src/rules/ has the game and its claims, and no vars or views. Begin with fr
 game.stet. site/src/play.stet and replay.stet hold the page's state, and site/src/views/ draws it.
 
     stet prove --thorough
-    stet test --thorough --scripts    # needs Chromium, and Python 3 for test/pictures.py
+    stet test --thorough --scripts    # needs Chromium, and Python 3 for the scripts in test/
 
 The page uses Stet's look, icons, avatar, tabs, menus, dialog, toasts, tooltips, shortcuts and
 extra/zoomable. It leaves out extra/data_table, which might have held the results, because each

@@ -39,7 +39,7 @@ pub view PauseDialog() {
       <li>
         <b>"“Where's everyone?” marks all who are lost. "</b>
         "Solid marks are where someone could be waiting, and hollow ones where they could stop. "
-        "A dead phone keeps its last marks. "
+        "The chosen friend's are the large ones, and a dead phone keeps its last. "
         "Friends who are together pool their clues, if one has a phone that works."
       </li>
       <li><b>"Nobody can cross the parade, "</b>"and only clocks can be seen over it."</li>
