@@ -50,6 +50,8 @@ pub fn speak_up(edit sender: Friend, company: List<Person>) {
     named == company and (old sender).has_just_stopped()
   }
 
+  claim if new_message(sender, old sender) is some(sent) { sent.occasion is not :joined(_) }
+
   last = copy sender.phone.messages.last() else return
   has_moved = sender.has_just_moved()
   is_restless = sender.now() - last.second >= sender.person.patience

@@ -494,9 +494,6 @@ fn Game.let_everyone_speak(edit self) {
       prove every who in company { is_at(who, moved[index].spot(), moved) }
       chatter.speak_up(edit @friends[index], company)
     }
-
-    // The prover can find this by itself, but only after a long search.
-    prove has_spoken_truly(@friends[index], moved[index], moved)
   }
 }
 
