@@ -12,10 +12,12 @@ experimental, and this one has only been tried in Chromium.
 
 ## A question for the owner
 
-Two friends who are walking to the same landmark can fall in step on the way, as when the parade
-holds both up. One reply then moves both, so they're together, but nobody texts of it. Should
-somebody? For now they pool at once if either has a working phone. So that their marks give away
-nothing more than the page says, the hint in "Where's everyone?" names whoever a walker is with.
+What should someone do who's told to stop on the avenue, where the parade has yet to pass? If they
+waited there it would march over them, and the game's rules are that nobody stays in the parade, and
+that nobody who's waiting moves. So for now they answer "I can't stop here!", say where they are,
+and walk on. It still costs the bar, as "Go where?" does, since greying it out would give away where
+they are. They could instead stop at the curb a few seconds later, but that needs a new kind of
+hollow mark.
 
 ## How to play
 
@@ -25,6 +27,9 @@ nothing more than the page says, the hint in "Where's everyone?" names whoever a
 - **Tap a landmark** to ask about it, or to send your friend toward it. They pick the nearest one
   that they can see, whichever you tapped. Each landmark of that kind shows the share of the bright
   dots from which it would be picked.
+- **Stop someone who's on the way** with the menu's last choice, "Stop! Can you see a clock?" They
+  answer the question, give up their landmark and wait, and so does everyone with them. It's greyed
+  out unless they're on the way and can be texted. Nobody stops in the parade's way.
 - **Lead everyone to your fountain** before midnight. Each reply costs its reader a bar of battery,
   someone who's ignored wanders off, and the parade blocks the way, and the view of all but clocks.
 - Friends who stop at the same landmark stay together, so one can fetch another whose phone is dead.
@@ -50,8 +55,8 @@ and is still lost. The chosen friend's are the large ones. It's off when a night
 message turns it off, and it's gone at midnight.
 
 - **Solid marks** are where a waiting friend could be standing, by the rules of the bright dots.
-- **Hollow marks** are where someone on the way could stop: within two steps of each landmark that
-  they could have picked when they set off. No mark is on a landmark's five stones or at your
+- **Hollow marks** are where a walk could end, unless you stop it: within two steps of each landmark
+  that could have been picked when it began. No mark is on a landmark's five stones or at your
   fountain, so someone who can only be coming to you has none.
 - **A dead phone** keeps the marks that its last answer left, until its owner is found or has
   company with a working phone. So they don't show whether or when that friend has arrived.
@@ -156,14 +161,19 @@ Nothing checks how the sounds sound, how the fireworks look, or that a drawing i
   the way to somewhere else.
 - Someone who's ignored nags first, and then wanders off. Nobody does either if they have company or
   a dead phone.
+- Friends who fall in step on the way pool their clues. Nobody texts of it, and the hint in "Where's
+  everyone?" names their company. Nor does anyone text of a friend who's stopped on their stone, but
+  they're together from then on. Someone who's stopped on another stone at their landmark isn't.
+- The avenue is in the parade's way until its tail has passed that row. "OK, stopping." rules out no
+  stone by itself, so its dots may include the avenue.
 - Between messages, the bright dots allow a walker a stone a second, whatever is in the way.
 - The parade hides a landmark when the line of sight crosses the middle of the avenue where it is.
 - Of two landmarks that are equally near, people pick the one toward the cathedral, and then the one
   toward the opera.
 - When there's nobody left to text, the clock rushes to the countdown. Leaving the tab pauses it.
 - The nights are meant to be hard. Their bars and times are as the owner wants them.
-- The odds' labels may cover dots and marks while they're up. Dots on the YOU sign are small, so
-  that it can be read, but marks may cover its word.
+- The odds' labels may cover dots and marks while they're up. Dots and marks on the YOU sign are
+  small, so that it can be read.
 - Friends who have found you pool nothing, and don't text when a dead phone turns up beside them.
 - A screen reader hears "Mia, waiting at one place" for a single mark, and nothing for no marks.
 - At the title and after midnight, a small window may have to scroll the panel.
