@@ -112,6 +112,11 @@ pub fn Friend.is_home(self) -> Bool { @square.is_home(@spot()) }
 pub fn Friend.can_be_reached(self) -> Bool { not @phone.is_dead() and not @is_home() }
 pub fn Friend.has_just_moved(self) -> Bool { @now() > 0 and @trail[@now() - 1] != @spot() }
 
+// Only someone who's on the way can be told to stop.
+pub fn Friend.can_be_told(self, reply: Reply) -> Bool {
+  @can_be_reached() and (reply is not :stop(_) or @goal is not none)
+}
+
 pub fn Friend.has_marks(self) -> Bool {
   not @phone.messages.is_empty() and not @is_home() and not @marks.stones.is_empty()
 }
@@ -169,6 +174,11 @@ pub fn Friend.head_for(edit self, kind: Kind) {
   @possible_goals = @known.destinations(kind, @square, now, @is_home())
   @marks = marks.hollow(@possible_goals, @square)
   @goal = nearest
+}
+
+pub fn Friend.stop(edit self) {
+  @goal = none
+  @marks = marks.solid(@known, @square)
 }
 
 // What they bring to a group. A dead phone brings only its marks, since `known` goes by how long
@@ -284,6 +294,7 @@ pub fn Friend.receive(edit self, reply: Reply) {
   claim match reply {
     :ask(_) => @goal == old @goal
     :send(kind) => @has_obeyed(kind, old self)
+    :stop(_) => @goal is none
   }
 
   match reply {
@@ -291,6 +302,10 @@ pub fn Friend.receive(edit self, reply: Reply) {
     :send(kind) => {
       @say(:answer(reply), [clue.yes_or_no(kind, @square, @spot(), @now())])
       @head_for(kind)
+    }
+    :stop(kind) => {
+      @say(:answer(reply), [clue.answer(kind, @square, @spot(), @now())])
+      @stop()
     }
   }
 }

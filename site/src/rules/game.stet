@@ -102,7 +102,11 @@ pub fn Game.reply(edit self, to: Size, reply: Reply) -> Bool {
   require to < @friends.size
   spec before = old @friends
   claim @friends.size == before.size
-  claim result == (not old @is_over() and before[to].phone.bars > 0 and not before[to].is_home())
+  claim result
+    == (not old @is_over()
+      and before[to].phone.bars > 0
+      and not before[to].is_home()
+      and (reply is not :stop(_) or before[to].goal is not none))
   claim if not result { identical(self, old self) }
 
   // It costs exactly one bar, and only to the friend that it's for.
@@ -142,10 +146,10 @@ pub fn Game.reply(edit self, to: Size, reply: Reply) -> Bool {
   claim @second == old @second and @midnight == old @midnight and identical(@square, old @square)
   claim every index in 0..before.size { identical(@friends[index].trail, before[index].trail) }
 
-  if @is_over() or not @friends[to].can_be_reached() { return false }
+  if @is_over() or not @friends[to].can_be_told(reply) { return false }
   @deliver(to, reply)
 
-  // They may have set off in step with someone who was passing over their stone.
+  // They may have set off in step with a passer-by, or stopped where someone was waiting.
   @pool_clues(to)
   true
 }
@@ -179,6 +183,7 @@ fn Game.deliver(edit self, to: Size, reply: Reply) {
 
     if index == to or not is_with_reader[index] { continue }
     if reply is :send(kind) { @friends[index].head_for(kind) }
+    if reply is :stop(_) { @friends[index].stop() }
     @friends[index].learn(heard)
   }
 }
@@ -189,6 +194,7 @@ spec fn has_gone_along(after: Friend, before: Friend, reader: Friend, reply: Rep
   identical(after.trail, before.trail) and match reply {
     :ask(_) => after.goal == before.goal
     :send(kind) => after.has_obeyed(kind, before)
+    :stop(_) => after.goal is none
   }
 }
 

@@ -165,3 +165,34 @@ test "a reply that puts its reader in step with a passer-by pools them, unless b
   is_heard = mias_bars + jonass_bars > 2
   expect night.friends.map(one => one.marks.stones.size) == [if is_heard { 8 } else { 16 }, 8]
 }
+
+test "a stop is refused for someone who's waiting, or who's walking with a dead phone" {
+  var night = game_of(at(18, 10), at(8, 8), mias_bars: 1)
+  expect night.reply(0, :send(:clock))
+  before = copy night
+  expect not night.reply(each(0, 1), :stop(:clock)) and night == before
+}
+
+test "a stop doesn't end the walk of someone on the same stone who's going elsewhere" {
+  var alone = game_of(at(40, 8), at(20, 10))
+  expect alone.reply(1, :send(:clock))
+  pass(edit alone, 2)
+
+  var night = game_of(alone.friends[1].spot(), at(20, 10))
+  expect night.reply(1, :send(:clock))
+  pass(edit night, 2)
+  expect night.reply(0, :send(:pretzels)) and night.reply(0, :stop(:clock))
+  expect night.friends[0].goal is none and night.friends[1].goal?.spot == at(12, 10)
+}
+
+test "a dead phone that's being led stops with its guide, and has the same marks" {
+  var night = game_of(at(20, 10), at(20, 10), mias_bars: 1)
+  expect night.reply(0, :send(:clock))
+  pass(edit night, 2)
+  expect night.reply(1, :stop(:pretzels))
+  dots = copy night.friends[1].phone.messages[0].narrowed
+  pass(edit night, 1)
+  for one in night.friends {
+    expect one.goal is none and one.marks == marks.Marks { stones: dots, are_hollow: false }
+  }
+}

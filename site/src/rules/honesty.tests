@@ -90,6 +90,10 @@ fn true_answer(reply: Reply, sender: Friend, played: Game) -> Text {
       expect sender.goal == nearest
       if distance(here, nearest.spot) <= 2.0 { "Easy" } else { "On my way" }
     }
+    :stop(_) => {
+      expect sender.goal is none
+      "OK, stopping"
+    }
   }
 }
 

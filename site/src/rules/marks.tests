@@ -2,6 +2,7 @@
 import ./game { Game }
 import ./night { Night }
 import ./square { Kind }
+import ./wording
 
 const mia = 0
 const jonas = 1
@@ -172,4 +173,100 @@ test "the answer that takes a group's last bar narrows them all, and they keep t
   expect played.friends[priya].phone.is_dead()
   expect marks_of_both(played)
     == if is_sent { hollow_round([(19, 15)]) } else { solid_round([(20, 21)]) }
+}
+
+fn stop(edit played: Game, who: Size, kind: Kind, at: Size) {
+  wait_until(edit played, at)
+  expect played.reply(who, :stop(kind))
+}
+
+// The second of their latest message, and its words.
+fn last_text(played: Game, who: Size) -> (Int, Text) {
+  sender = played.friends[who]
+  last = sender.phone.messages.last() else panic("nothing was sent")
+  (last.second, wording.of_message(last, sender.person))
+}
+
+fn with_mia_stopped() -> Game {
+  var played = Night.busy.new_game(1)
+  send(edit played, mia, :clock, 0)
+  stop(edit played, mia, :balloons, 3)
+  played
+}
+
+test "someone who's stopped answers, and has solid marks on that answer's dots" {
+  played = with_mia_stopped()
+  expect last_text(played, mia)
+    == (3, "OK, stopping. The nearest balloon cart I can see is quite close, toward the cathedral.")
+  expect played.friends[mia].marks == on_last_dots(played, mia)
+  expect played.friends[mia].marks.stones.size == 55
+  expect played.friends[mia].spot() == Spot { x: 12, y: 17 }
+  expect played.friends.map(one => one.phone.bars) == [4, 6, 6, 6]
+}
+
+test "someone who's stopped and ignored never says that they made it, but nags and wanders" {
+  var played = with_mia_stopped()
+  wait_until(edit played, 70)
+  expect played.friends[mia].phone.messages[3..].map(sent => (sent.second, sent.occasion))
+    == [(37, :nag)]
+  expect played.friends[mia].trail[3..].all(one => one == Spot { x: 12, y: 17 })
+  expect played.friends[mia].marks == on_last_dots(played, mia)
+  expect played.friends[mia].marks.stones.size == 38
+  wait_until(edit played, 71)
+  expect played.friends[mia].phone.messages.last()?.occasion == :wandering(:statue)
+}
+
+test "someone who's stopped can be sent on" {
+  var played = with_mia_stopped()
+  send(edit played, mia, :statue, 5)
+  expect played.friends[mia].phone.bars == 3
+  expect played.friends[mia].marks == hollow_round([(12, 6), (37, 7), (5, 28)])
+  wait_until(edit played, 14)
+  expect last_text(played, mia).0 == 14 and last_text(played, mia).1.starts_with("Made it.")
+  expect played.friends[mia].spot() == Spot { x: 12, y: 8 }
+  expect on_last_dots(played, mia).stones.size == 13
+}
+
+test "a companion stops too, for no bar and without texting" {
+  var played = Night.busy.new_game(1)
+  send(edit played, mia, :clock, 0)
+  for (kind, second) in [(Kind.clock, 10), (:carousel, 14), (:balloons, 20)] {
+    send(edit played, priya, kind, second)
+  }
+
+  stop(edit played, mia, :balloons, 22)
+  wait_until(edit played, 30)
+  expect [mia, priya].all(who => played.friends[who].spot() == Spot { x: 17, y: 16 })
+  expect marks_of_both(played) == on_last_dots(played, mia)
+  expect played.friends.map(one => one.phone.bars) == [4, 6, 3, 6]
+  expect last_text(played, priya).0 == 20
+
+  send(edit played, priya, :balloons, 30)
+  wait_until(edit played, 35)
+  for (who, other) in [(mia, "Priya"), (priya, "Mia")] {
+    (second, words) = last_text(played, who)
+    expect second == 35 and words.starts_with("Made it, and I'm with {other}!")
+  }
+}
+
+test "a stop that takes the last bar is obeyed, and leaves solid marks for the rest of the night" {
+  var played = Night.busy.new_game(1)
+  send(edit played, jonas, :statue, 4)
+  for _ in 0..4 { ask(edit played, jonas, :balloons, 4) }
+  stop(edit played, jonas, :clock, 5)
+  left = copy played.friends[jonas].marks
+  expect left == on_last_dots(played, jonas) and left.stones.size == 44
+  wait_until(edit played, 240)
+  expect last_text(played, jonas) == (5, "OK, stopping. I can't see any clock.")
+  expect played.friends[jonas].marks == left
+  expect played.friends[jonas].spot() == Spot { x: 39, y: 2 }
+}
+
+test "a wanderer can be stopped" {
+  var played = Night.busy.new_game(1)
+  stop(edit played, mia, :balloons, 69)
+  wait_until(edit played, 100)
+  expect played.friends[mia].spot() == Spot { x: 8, y: 14 } and played.friends[mia].phone.bars == 5
+  expect played.friends[mia].marks == on_last_dots(played, mia)
+  expect played.friends[mia].marks.stones.size == 12
 }

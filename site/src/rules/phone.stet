@@ -4,12 +4,12 @@ import ./person { Person }
 import ./spot { Spot }
 import ./square { Kind }
 
-// The two things that the player can say.
-pub type Reply = ask(kind: Kind) | send(kind: Kind)
+// The three things that the player can say. A stop asks about its kind too.
+pub type Reply = ask(kind: Kind) | send(kind: Kind) | stop(kind: Kind)
 
 pub fn Reply.subject(self) -> Kind {
   match self {
-    :ask(kind) | :send(kind) => kind
+    :ask(kind) | :send(kind) | :stop(kind) => kind
   }
 }
 
@@ -30,6 +30,7 @@ pub spec fn Occasion.is_backed_by(self, clues: [Clue]) -> Bool {
   match self {
     :answer(:ask(kind)) => clues is [said] and said.subject() == kind and said is not :sees(_)
     :answer(:send(kind)) => clues is [said] and said.subject() == kind
+    :answer(:stop(kind)) => clues is [said] and said.subject() == kind
     :wandering(kind) => clues == [:sees(kind)]
     :joined(_) => clues is [:beside(_)]
     :held_up => clues == [:by_parade]

@@ -8,6 +8,7 @@ pub fn of_reply(reply: Reply) -> Text {
   match reply {
     :ask(kind) => "Can you see a {kind.noun}?"
     :send(kind) => "Go to the {kind.noun}!"
+    :stop(kind) => "Stop! Can you see a {kind.noun}?"
   }
 }
 
@@ -22,6 +23,7 @@ pub fn opening(message: Message, sender: Person) -> Text {
     :answer(:ask(_)) => if is_no { "No." } else { "Yes!" }
     :answer(:send(_)) if is_no => "Go where?"
     :answer(:send(_)) => if message.clues is [:beside(_)] { "Easy!" } else { "On my way!" }
+    :answer(:stop(_)) => "OK, stopping."
     :arrived([]) => "Made it. Where are you?"
     :arrived(company) => "Made it, and I'm with {names(company)}!"
     :joined([newcomer]) => "{newcomer.title} is here!"

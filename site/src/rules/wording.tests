@@ -28,6 +28,13 @@ test "an answer's yes or no agrees with its clue" {
   expect mia_says(:answer(:send(:clock)), [:beside(:clock)]) == "Easy! I'm at a clock."
 }
 
+test "the answer to a stop has its clue, but no yes or no" {
+  expect of_reply(:stop(:clock)) == "Stop! Can you see a clock?"
+  expect mia_says(:answer(:stop(:clock)), [:cannot_see(:clock)])
+    == "OK, stopping. I can't see any clock."
+  expect mia_says(:answer(:stop(:clock)), [:beside(:clock)]) == "OK, stopping. I'm at a clock."
+}
+
 test "news of a walk names where it's to, or who was there" {
   expect mia_says(:wandering(:tree), [:sees(:tree)])
     == "I can't stand here all night. Off to the fir tree! I can see a fir tree."
