@@ -11,6 +11,7 @@ pub type Clue =
   | nearest(kind: Kind, side: Side, is_close: Bool)
   | beside(kind: Kind)
   | by_parade
+  | in_parades_way
   | with_you
 
 pub fn Clue.is_true(self, square: Square, spot: Spot, second: Size) -> Bool {
@@ -24,6 +25,7 @@ pub fn Clue.is_true(self, square: Square, spot: Spot, second: Size) -> Bool {
     }
     :beside(kind) => square.landmarks.any(other => other.kind == kind and other.is_beside(spot))
     :by_parade => square.parade.is_passing(spot, second)
+    :in_parades_way => square.parade.is_due_at(spot, second)
     :with_you => square.is_home(spot)
   }
 }
@@ -42,7 +44,7 @@ pub fn places_that_fit(clues: [Clue], square: Square, second: Size) -> List<Spot
 pub fn Clue.subject(self) -> Kind? {
   match self {
     :sees(kind) | :cannot_see(kind) | :nearest(kind, _, _) | :beside(kind) => kind
-    :by_parade | :with_you => none
+    :by_parade | :in_parades_way | :with_you => none
   }
 }
 

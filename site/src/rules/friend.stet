@@ -112,6 +112,8 @@ pub fn Friend.is_home(self) -> Bool { @square.is_home(@spot()) }
 pub fn Friend.can_be_reached(self) -> Bool { not @phone.is_dead() and not @is_home() }
 pub fn Friend.has_just_moved(self) -> Bool { @now() > 0 and @trail[@now() - 1] != @spot() }
 
+pub fn Friend.is_in_parades_way(self) -> Bool { @square.parade.is_due_at(@spot(), @now()) }
+
 // Only someone who's on the way can be told to stop.
 pub fn Friend.can_be_told(self, reply: Reply) -> Bool {
   @can_be_reached() and (reply is not :stop(_) or @goal is not none)
@@ -176,7 +178,9 @@ pub fn Friend.head_for(edit self, kind: Kind) {
   @goal = nearest
 }
 
+// Someone who's waiting never moves, so anyone who's in the parade's way has to carry on.
 pub fn Friend.stop(edit self) {
+  if @is_in_parades_way() { return }
   @goal = none
   @marks = marks.solid(@known, @square)
 }
@@ -278,6 +282,11 @@ pub spec fn Friend.has_obeyed(self, kind: Kind, before: Friend) -> Bool {
   }
 }
 
+// What has to be so of someone who was `before`, and has just been told to stop.
+pub spec fn Friend.has_heeded_stop(self, before: Friend) -> Bool {
+  if before.is_in_parades_way() { @goal == before.goal } else { @goal is none }
+}
+
 // They've sent just one more message, which answers this reply and is stamped with this second.
 pub spec fn Friend.has_answered(self, reply: Reply, before: Friend) -> Bool {
   count = before.phone.messages.size
@@ -294,7 +303,7 @@ pub fn Friend.receive(edit self, reply: Reply) {
   claim match reply {
     :ask(_) => @goal == old @goal
     :send(kind) => @has_obeyed(kind, old self)
-    :stop(_) => @goal is none
+    :stop(_) => @has_heeded_stop(old self)
   }
 
   match reply {
@@ -304,7 +313,8 @@ pub fn Friend.receive(edit self, reply: Reply) {
       @head_for(kind)
     }
     :stop(kind) => {
-      @say(:answer(reply), [clue.answer(kind, @square, @spot(), @now())])
+      seen = clue.answer(kind, @square, @spot(), @now())
+      @say(:answer(reply), if @is_in_parades_way() { [:in_parades_way, seen] } else { [seen] })
       @stop()
     }
   }

@@ -194,7 +194,7 @@ spec fn has_gone_along(after: Friend, before: Friend, reader: Friend, reply: Rep
   identical(after.trail, before.trail) and match reply {
     :ask(_) => after.goal == before.goal
     :send(kind) => after.has_obeyed(kind, before)
-    :stop(_) => after.goal is none
+    :stop(_) => after.has_heeded_stop(before)
   }
 }
 

@@ -196,3 +196,31 @@ test "a dead phone that's being led stops with its guide, and has the same marks
     expect one.goal is none and one.marks == marks.Marks { stones: dots, are_hollow: false }
   }
 }
+
+// Mia and Jonas set off together for the far clock, and a second later they're on the avenue.
+fn on_the_avenue(second: Int) -> Game {
+  var night = game_of(at(22, 10), at(22, 10))
+  pass(edit night, second - 1)
+  expect night.reply(0, :send(:clock))
+  pass(edit night, 1)
+  expect night.friends[0].spot().x == 23
+  night
+}
+
+test "those who are in the parade's way say so for a bar, and walk on" {
+  var night = on_the_avenue(each(10, 109))
+  expect night.reply(0, :stop(:clock))
+  answer = night.friends[0].phone.messages.last() else panic("nothing was sent")
+  expect answer.clues == [:in_parades_way, :nearest(:clock, :east, false)]
+  expect answer.narrowed.all(dot => 23 <= dot.x <= 25)
+  expect night.friends.map(one => one.phone.bars) == [1, 3]
+  expect night.friends.all(one => one.goal?.spot == at(30, 10) and one.marks.are_hollow)
+}
+
+test "once the parade has gone by, they can wait on the avenue" {
+  var night = on_the_avenue(170)
+  expect night.reply(0, :stop(:clock))
+  pass(edit night, 20)
+  expect night.friends[0].phone.messages.last()?.clues == [:nearest(:clock, :east, false)]
+  expect night.friends.all(one => one.spot().x == 23 and not one.marks.are_hollow)
+}

@@ -35,18 +35,34 @@ test "everyone can be brought home in time, by a player who knows where they are
 }
 
 test "whatever is replied, friends who have met never part, and nobody stays in the parade" {
+  set_time_limit(120s)
   seed = each(1..=12)
+
+  // Replies that begin at once use up the bars before the parade has gone.
+  (has_stops, first_reply) = each((false, 0), (true, 0), (true, 130))
   var dice = random.new(seed), played = Night.packed.new_game(seed)
+  for _ in 0..first_reply { played.tick() }
   while not played.is_over() {
     companies = played.friends.map(one => played.company_of(one))
     kind = Kind.all[dice.below(Kind.all.size)]
     reply: Reply = if dice.chance(0.2) { :ask(kind) } else { :send(kind) }
     if dice.chance(0.2) { _ = played.reply(dice.below(6), reply) }
+    for index in 0..6 {
+      chance = if parade.is_on_avenue(played.friends[index].spot()) { 0.5 } else { 0.02 }
+      if has_stops and dice.chance(chance) { _ = played.reply(index, :stop(kind)) }
+    }
+
     played.tick()
 
     for index, one in played.friends {
       expect companies[index].all(other => played.company_of(one).has(other))
-      expect one.goal is not none or not parade.is_on_avenue(one.spot())
+      if one.goal is not none or not parade.is_on_avenue(one.spot()) { continue }
+
+      // Only a stop can leave someone waiting on the avenue, and only once the parade has gone by.
+      expect has_stops
+      for second in played.second..=played.midnight {
+        expect not played.square.parade.occupies(one.spot(), second)
+      }
     }
   }
 }

@@ -26,6 +26,11 @@ pub fn Parade.occupies(self, spot: Spot, second: Size) -> Bool {
   is_on_avenue(spot) and @covers_row(spot.y, second)
 }
 
+// Whether the parade is on this stone, or has yet to march over it.
+pub fn Parade.is_due_at(self, spot: Spot, second: Size) -> Bool {
+  is_on_avenue(spot) and spot.y > @head_row(second) - @length
+}
+
 // Nobody walks into the parade, or gets across while it fills the avenue.
 pub spec fn Parade.allows_step(self, from: Spot, to: Spot, second: Size) -> Bool {
   keeps_side = (from.x >= avenue or to.x < avenue) and (from.x <= avenue or to.x > avenue)

@@ -17,6 +17,13 @@ test "it's three stones wide, and passes those at the curb" {
   expect not parade.is_passing(Spot { x: 27, y: 5 }, 20)
 }
 
+test "it's due at a stone of the avenue until its tail has passed that row" {
+  stone = Spot { x: each(23, 24, 25), y: 5 }
+  expect [0, 14, 15, 54].all(second => parade.is_due_at(stone, second))
+  expect parade.occupies(stone, 54) and not parade.is_due_at(stone, 55)
+  expect not parade.is_due_at(Spot { x: each(22, 26), y: 5 }, 20)
+}
+
 test "it blocks a line once it reaches the row where that crosses the avenue" {
   (west, east) = (Spot { x: 20, y: 4 }, Spot { x: 28, y: 12 })
   expect not parade.comes_between(west, east, 17)

@@ -30,7 +30,7 @@ pub spec fn Occasion.is_backed_by(self, clues: [Clue]) -> Bool {
   match self {
     :answer(:ask(kind)) => clues is [said] and said.subject() == kind and said is not :sees(_)
     :answer(:send(kind)) => clues is [said] and said.subject() == kind
-    :answer(:stop(kind)) => clues is [said] and said.subject() == kind
+    :answer(:stop(kind)) => clues is [said] | [:in_parades_way, said] and said.subject() == kind
     :wandering(kind) => clues == [:sees(kind)]
     :joined(_) => clues is [:beside(_)]
     :held_up => clues == [:by_parade]

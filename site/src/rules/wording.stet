@@ -23,6 +23,7 @@ pub fn opening(message: Message, sender: Person) -> Text {
     :answer(:ask(_)) => if is_no { "No." } else { "Yes!" }
     :answer(:send(_)) if is_no => "Go where?"
     :answer(:send(_)) => if message.clues is [:beside(_)] { "Easy!" } else { "On my way!" }
+    :answer(:stop(_)) if message.clues.has(:in_parades_way) => "I can't stop here!"
     :answer(:stop(_)) => "OK, stopping."
     :arrived([]) => "Made it. Where are you?"
     :arrived(company) => "Made it, and I'm with {names(company)}!"
@@ -53,6 +54,7 @@ fn of_clue(said: Clue) -> Text {
     }
     :beside(kind) => "I'm at a {kind.noun}."
     :by_parade => "The parade is right in front of me."
+    :in_parades_way => "I'm on the avenue, in the parade's way."
     :with_you => "I'm at your fountain."
   }
 }

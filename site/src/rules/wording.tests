@@ -33,6 +33,8 @@ test "the answer to a stop has its clue, but no yes or no" {
   expect mia_says(:answer(:stop(:clock)), [:cannot_see(:clock)])
     == "OK, stopping. I can't see any clock."
   expect mia_says(:answer(:stop(:clock)), [:beside(:clock)]) == "OK, stopping. I'm at a clock."
+  expect mia_says(:answer(:stop(:clock)), [:in_parades_way, :cannot_see(:clock)])
+    == "I can't stop here! I'm on the avenue, in the parade's way. I can't see any clock."
 }
 
 test "news of a walk names where it's to, or who was there" {
