@@ -147,11 +147,30 @@ pub fn Game.reply(edit self, to: Size, reply: Reply) -> Bool {
   claim every index in 0..before.size { identical(@friends[index].trail, before[index].trail) }
 
   if @is_over() or not @friends[to].can_be_told(reply) { return false }
+  if reply is :stop(_) { @learn_from_hosts(to) }
   @deliver(to, reply)
 
   // They may have set off in step with a passer-by, or stopped where someone was waiting.
   @pool_clues(to)
   true
+}
+
+// Someone who stops where others are waiting joins them, so the answer's dots have to fit them too.
+// As ever, that takes a phone that will still work.
+fn Game.learn_from_hosts(edit self, to: Size) {
+  require to < @friends.size
+
+  reader = copy @friends[to]
+  group = @friends.filter(
+    other => other.spot() == reader.spot() and (other.goal is none or other.goal == reader.goal)
+  )
+  if group.sum(one => one.phone.bars) < 2 { return }
+  var shared = reader.knowledge()
+  for one in group {
+    shared.whereabouts = shared.whereabouts.overlap(one.knowledge().whereabouts)
+  }
+
+  @friends[to].learn(shared)
 }
 
 // Those who are with the reader go along with them, and what the answer gives away is true of all.

@@ -224,3 +224,29 @@ test "once the parade has gone by, they can wait on the avenue" {
   expect night.friends[0].phone.messages.last()?.clues == [:nearest(:clock, :east, false)]
   expect night.friends.all(one => one.spot().x == 23 and not one.marks.are_hollow)
 }
+
+test "someone who's stopped on another's stone pools with them, unless both phones are dead" {
+  var alone = game_of(at(40, 8), at(20, 10))
+  expect alone.reply(1, :send(:clock))
+  pass(edit alone, 2)
+
+  (mias_bars, jonass_bars) = each((0, 0), (0, 1), (1, 0))
+  starts = [
+    Start { person: :mia, spot: alone.friends[1].spot(), bars: mias_bars + 1 },
+    Start { person: :jonas, spot: at(20, 10), bars: jonass_bars + 2 },
+  ]
+  var night = Game(small_square(), starts, 200)
+  expect night.reply(0, :ask(:pretzels)) and night.reply(1, :send(:clock))
+  pass(edit night, 2)
+  hers = copy night.friends[0].marks.stones
+  expect night.reply(1, :stop(:clock)) and night.company_of(night.friends[0]) == [:jonas]
+  dots = copy night.friends[1].phone.messages[1].narrowed
+  is_heard = mias_bars + jonass_bars > 0
+  expect dots.size < hers.size or not is_heard
+  expect dots.all(dot => hers.has(dot)) == is_heard
+
+  // They're at no landmark, and nobody texts of it.
+  pass(edit night, 1)
+  expect night.friends.map(one => one.marks.stones) == [if is_heard { dots } else { hers }, dots]
+  expect night.friends.map(one => one.phone.messages.size) == [2, 2]
+}
