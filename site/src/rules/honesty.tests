@@ -1,7 +1,7 @@
 // The proofs take `Clue.is_true` as the meaning of a message. This checks the words themselves,
 // against a second account of the square that shares no geometry with the first.
 import math { tau }
-import random
+import random { Rng }
 import ./friend { Friend }
 import ./game { Game }
 import ./night { Night }
@@ -15,6 +15,10 @@ fn distance(from: Spot, to: Spot) -> F64 { F64(to.x - from.x).hypot(F64(to.y - f
 
 fn is_marching(place: Square, row: Int, second: Int) -> Bool {
   0 <= second - (place.parade.start + row) < place.parade.length
+}
+
+fn is_on_the_route(here: Spot, place: Square, second: Int) -> Bool {
+  23 <= here.x <= 25 and second < place.parade.start + here.y + place.parade.length
 }
 
 fn is_in_sight(landmark: Landmark, here: Spot, place: Square, second: Int) -> Bool {
@@ -64,6 +68,10 @@ fn true_sentences(here: Spot, place: Square, second: Int) -> List<Text> {
     sentences.push("The parade is right in front of me")
   }
 
+  if is_on_the_route(here, place, second) {
+    sentences.push("I'm on the avenue, in the parade's way")
+  }
+
   sentences
 }
 
@@ -91,8 +99,8 @@ fn true_answer(reply: Reply, sender: Friend, played: Game) -> Text {
       if distance(here, nearest.spot) <= 2.0 { "Easy" } else { "On my way" }
     }
     :stop(_) => {
-      expect sender.goal is none
-      "OK, stopping"
+      expect (sender.goal is none) != is_on_the_route(here, place, second)
+      if sender.goal is none { "OK, stopping" } else { "I can't stop here" }
     }
   }
 }
@@ -169,14 +177,31 @@ fn check_what_follows(event: Event, edit played: Game) -> List<Text> {
   heard
 }
 
+// Few random walks cross the avenue, so this sends people over it, and often stops them there.
+fn meddling(reader: Friend, kind: Kind, edit dice: Rng) -> Reply? {
+  here = reader.spot()
+  if reader.goal is not none {
+    return if dice.chance(if 23 <= here.x <= 25 { 0.5 } else { 0.05 }) { :stop(kind) } else { none }
+  }
+
+  there = (try nearest_in_sight(kind, here, reader.square, reader.now())).spot
+  if (here.x - 24) * (there.x - 24) < 0 { :send(kind) } else { none }
+}
+
 // Returns the game as it ended, and all the sentences that were checked on the way.
-fn play_at_random(seed: Int) -> (Game, List<Text>) {
+fn play_at_random(seed: Int, has_stops: Bool) -> (Game, List<Text>) {
   var dice = random.new(seed), played = Night.packed.new_game(seed), heard = List<Text>()
   while not played.is_over() {
     kind = if dice.chance(0.3) { Kind.clock } else { Kind.all[dice.below(Kind.all.size)] }
     reply: Reply = if dice.chance(0.3) { :ask(kind) } else { :send(kind) }
     if dice.chance(0.15) {
       heard += check_what_follows(:reply(dice.below(6), reply), edit played)
+    }
+
+    for to in 0..6 {
+      if has_stops and meddling(played.friends[to], kind, edit dice) is some(words) {
+        heard += check_what_follows(:reply(to, words), edit played)
+      }
     }
 
     heard += check_what_follows(:tick, edit played)
@@ -207,13 +232,14 @@ fn check_the_record(played: Game) {
 }
 
 test "every sentence of every message was true when it was sent" {
-  (played, _) = play_at_random(each(1..=30))
+  set_time_limit(120s)
+  (played, _) = play_at_random(each(1..=30), each(false, true))
   check_the_record(played)
 }
 
 test "no bright dot is on a landmark, or at the player's fountain unless the message says so" {
   set_time_limit(120s)
-  (played, _) = play_at_random(each(1..=10))
+  (played, _) = play_at_random(each(1..=10), each(false, true))
   for sender in played.friends {
     for message in sender.phone.messages {
       // These games can bring someone home before their first message, which the page can't.
@@ -235,9 +261,11 @@ test "those games include every kind of opening" {
     "Made it", "Made it, and I'm with Mia", "So I followed a dog", "Any news", "Found you",
     "Jonas is here",
   ]
+  has_stops = each(false, true)
+  if has_stops { missing = ["OK, stopping", "I can't stop here"] }
   for seed in 1..=30 {
     if missing.is_empty() { break }
-    (_, heard) = play_at_random(seed)
+    (_, heard) = play_at_random(seed, has_stops)
     missing.retain(sentence => not heard.has(sentence))
   }
 

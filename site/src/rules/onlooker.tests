@@ -3,11 +3,13 @@
 import random { Rng }
 import ./clue { all_true }
 import ./friend { Friend }
-import ./game { Game }
+import ./game { Game, Start }
 import ./night { Night }
 import ./phone { Message, Reply }
 import ./spot { Spot, every_spot }
 import ./square { Kind, Square }
+import ./wording
+import ./parade
 
 // What the page says of a lost friend whose phone works. Of a dead phone, it says nothing.
 data Report { is_walking: Bool, group: List<Int> }
@@ -84,6 +86,17 @@ fn Onlooker.pool(edit self, news: [Report?]) {
   }
 }
 
+// Someone who has just been stopped is on the same stone as all whom the page now says they're
+// with.
+fn Onlooker.notice_company(edit self, reader: Int, earlier: [Report?], news: [Report?]) {
+  walking = earlier[reader] else panic("a dead phone has read a reply")
+  report = news.filter_map(told => told).first_where(told => told.group.has(reader)) else return
+  for host in report.group.filter(other => not walking.group.has(other)) {
+    theirs = copy @beliefs[host].marks()
+    @beliefs[reader].places = those_of(@beliefs[reader].places, spot => theirs.has(spot))
+  }
+}
+
 // Returns the bright dots that the message should have.
 fn Onlooker.read(edit self, message: Message, sender: Int, group: [Int]) -> List<Spot> {
   var belief = copy @beliefs[sender]
@@ -98,6 +111,7 @@ fn Onlooker.read(edit self, message: Message, sender: Int, group: [Int]) -> List
       Set.of(@standable.filter(spot => picks.any(pick => spot.squared_distance(pick) <= 4)))
   }
 
+  if wording.opening(message, :mia) == "OK, stopping." { belief.stops = none }
   for who in group { @beliefs[who] = belief }
   dots
 }
@@ -137,6 +151,38 @@ fn any_reply(reader: Friend, played: Game, edit dice: Rng) -> Reply {
   :send(if dice.chance(0.8) { to_meet else kind } else { kind })
 }
 
+// Few stops would be anywhere awkward, so those who are get stopped more often.
+fn chance_of_stop(walker: Friend, played: Game) -> F64 {
+  is_in_a_crowd = played.friends.count(other => other.spot() == walker.spot()) > 1
+  if is_in_a_crowd or parade.is_on_avenue(walker.spot()) { 0.3 } else { 0.03 }
+}
+
+type StopSight =
+  | alone
+  | last_bar
+  | dead_phone_is_led
+  | on_a_waiting_friend
+  | on_a_dead_phone
+  | unheeded
+
+fn sights_of_a_stop(reader: Size, before: Game, after: Game) -> List<StopSight> {
+  one = after.friends[reader]
+  if one.goal is not none { return [:unheeded] }
+  var sights = List<StopSight>()
+  if one.phone.is_dead() { sights.push(:last_bar) }
+  if after.company_of(one).is_empty() { sights.push(:alone) }
+  for who in after.company_of(one) {
+    other = before.friends[Int(who)]
+    if other.goal is none {
+      sights.push(if other.phone.is_dead() { :on_a_dead_phone } else { :on_a_waiting_friend })
+    } else if other.phone.is_dead() {
+      sights.push(:dead_phone_is_led)
+    }
+  }
+
+  sights
+}
+
 type Sight =
   | dead_phone_comes
   | dead_phone_is_fetched
@@ -168,19 +214,52 @@ fn sights_of_a_second(before: Game, after: Game) -> List<Sight> {
   sights
 }
 
-fn watch_a_game(seed: Int) -> List<Sight> {
-  var dice = random.new(seed), played = Night.packed.new_game(seed), sights = List<Sight>()
+fn Onlooker.check_reply(edit self, to: Size, reply: Reply, edit played: Game) -> Bool {
+  (counts, news) = (played.friends.map(one => Int(one.phone.messages.size)), reports(played))
+  if not played.reply(to, reply) { return false }
+  if reply is :stop(_) { @notice_company(to, news, reports(played)) }
+  @check_dots(played, counts, news)
+  @pool(reports(played))
+  @check_marks(played)
+  true
+}
+
+// Everyone starts close to Mia, so that walkers often pass over each other's stones.
+fn huddled(usual: Game) -> Game {
+  middle = usual.friends[0].spot()
+  stones = middle.surroundings(3)
+    .filter(spot => not parade.is_on_avenue(spot) and usual.square.landmark_beside(spot) is none)
+    .sorted_by(spot => spot.squared_distance(middle))
+  starts = List.filled_by(6, who => Start {
+    person: usual.friends[who].person,
+    spot: stones[who],
+    bars: who + 1,
+  })
+
+  Game(usual.square, starts, usual.midnight)
+}
+
+fn watch_a_game(seed: Int, has_stops: Bool) -> (List<Sight>, List<StopSight>) {
+  var dice = random.new(seed), played = Night.packed.new_game(seed)
+  if has_stops and seed % 2 == 0 { played = huddled(played) }
+  var sights = List<Sight>(), stops = List<StopSight>()
   var onlooker = Onlooker(played.square, 6)
   onlooker.check_dots(played, List.filled(6, 0), reports(played))
   while not played.is_over() {
     while dice.chance(0.25) {
-      (counts, news) = (played.friends.map(one => Int(one.phone.messages.size)), reports(played))
       to = dice.below(6)
       if played.friends[to].phone.messages.is_empty() { continue }
-      if not played.reply(to, any_reply(played.friends[to], played, edit dice)) { continue }
-      onlooker.check_dots(played, counts, news)
-      onlooker.pool(reports(played))
-      onlooker.check_marks(played)
+      reply = any_reply(played.friends[to], played, edit dice)
+      _ = onlooker.check_reply(to, reply, edit played)
+    }
+
+    for to in 0..6 {
+      if not has_stops or played.friends[to].phone.messages.is_empty() { continue }
+      if not dice.chance(chance_of_stop(played.friends[to], played)) { continue }
+      unstopped = copy played
+      if onlooker.check_reply(to, :stop(Kind.all[dice.below(Kind.all.size)]), edit played) {
+        stops += sights_of_a_stop(to, unstopped, played)
+      }
     }
 
     before = copy played
@@ -193,12 +272,12 @@ fn watch_a_game(seed: Int) -> List<Sight> {
     sights += sights_of_a_second(before, played)
   }
 
-  sights
+  (sights, stops)
 }
 
 test "every mark and bright dot is just what the player could have worked out" {
   set_time_limit(120s)
-  _ = watch_a_game(each(1..=30))
+  _ = watch_a_game(each(1..=30), each(false, true))
 }
 
 test "those games include every way of meeting" {
@@ -206,8 +285,20 @@ test "those games include every way of meeting" {
   var missing = List.filled_by(Sight.all.size, index => Sight.all[index])
   for seed in 1..=30 {
     if missing.is_empty() { break }
-    sights = watch_a_game(seed)
+    (sights, _) = watch_a_game(seed, false)
     missing.retain(sight => not sights.has(sight))
+  }
+
+  expect missing == []
+}
+
+test "those games include every way of stopping" {
+  set_time_limit(240s)
+  var missing = List.filled_by(StopSight.all.size, index => StopSight.all[index])
+  for seed in 1..=30 {
+    if missing.is_empty() { break }
+    (_, stops) = watch_a_game(seed, true)
+    missing.retain(sight => not stops.has(sight))
   }
 
   expect missing == []
