@@ -75,6 +75,11 @@ pub fn ask(tab: BrowserTab, noun: Str) {
   tab.click("Can you see a {noun}?")
 }
 
+pub fn stop(tab: BrowserTab, noun: Str) {
+  tab.click("{noun} 1")
+  tab.click("Stop! Can you see a {noun}?")
+}
+
 pub fn hold(tab: BrowserTab, key: Str) {
   tab.key_down(key)
   for _ in 0..3 { tab.key_repeat(key) }

@@ -33,6 +33,11 @@ pub view PauseDialog() {
         "and whether it's within {close_steps} steps."
       </li>
       <li>
+        <b>"“Stop!” calls off a walk, "</b>
+        "and asks a question too. Its reader waits where they are, and so does anyone with them. "
+        "On the avenue, they walk on unless the parade has gone by."
+      </li>
+      <li>
         <b>"Friends who stop at the same landmark stay together. "</b>
         "One reply then moves them all, even those whose phones are dead."
       </li>

@@ -1,4 +1,4 @@
-// The two things that can be said about the landmark that was tapped.
+// The three things that can be said about the landmark that was tapped.
 import browser
 import icons { Icon }
 import widgets/floating { Placement }
@@ -33,12 +33,21 @@ pub view ReplyMenu(index: Size) {
     <p class="recipient" style.color={play.friend.person.color}>{heading(play.friend)}</p>
     <Choice reply={:ask(kind)}/>
     <Choice reply={:send(kind)}/>
+    <Choice reply={:stop(kind)}/>
   </ContextMenu>
 }
 
 view Choice(reply: Reply) {
-  <MenuItem class="choice" disabled={not play.friend.can_be_reached()} on.click={play.reply(reply)}>
-    <Icon name={if reply is :ask(_) { icons.eye } else { icons.footprints }}/>
+  <MenuItem
+    class="choice"
+    disabled={not play.friend.can_be_told(reply)}
+    on.click={play.reply(reply)}
+  >
+    match reply {
+      :ask(_) => <Icon name={icons.eye}/>
+      :send(_) => <Icon name={icons.footprints}/>
+      :stop(_) => <Icon name={icons.hand}/>
+    }
     {wording.of_reply(reply)}
   </MenuItem>
 }
