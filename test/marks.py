@@ -17,6 +17,8 @@ FRIENDS = {
     "sam": "#5eead4",
 }
 
+SIGN = [(x, y) for y in (6, 7) for x in (27, 28, 29)]
+
 
 class EveryoneOnADesktop(unittest.TestCase):
     """All six have written, and each in turn is chosen."""
@@ -25,7 +27,7 @@ class EveryoneOnADesktop(unittest.TestCase):
 
     @classmethod
     def setUpClass(cls):
-        board, marks = evaluate(
+        board, marks, small_marks = evaluate(
             'tab = start_game("Everyone came")',
             "tab.set_reduced_motion(true)",
             f"tab.resize({cls.width}, {cls.height}, pixel_ratio: {cls.pixel_ratio})",
@@ -37,9 +39,11 @@ class EveryoneOnADesktop(unittest.TestCase):
                 for number, name in enumerate(FRIENDS, 1)
             ),
             f"names = {json.dumps(list(FRIENDS))}",
-            f'({BOARD}, names.map(name => stones(tab, "#marks-{{name}} .mark")))',
+            'marks = names.map(name => stones(tab, "#marks-{name} .mark"))',
+            f'({BOARD}, marks, names.map(name => stones(tab, "#marks-{{name}} .small-mark")))',
         )
         cls.marks = dict(zip(FRIENDS, marks))
+        cls.small_marks = dict(zip(FRIENDS, small_marks))
         cls.pictures = {
             name: Screenshot(f"{name}-{cls.width}", board, cls.pixel_ratio) for name in FRIENDS
         }
@@ -57,6 +61,16 @@ class EveryoneOnADesktop(unittest.TestCase):
                     # A landmark may have some of the same color.
                     if name != chosen and all(math.dist(stone, at) > 2.5 for _, at in LANDMARKS):
                         self.assertLess(area, 45, (chosen, name, stone))
+
+    def test_just_the_marks_on_the_sign_are_small_and_they_show_too(self):
+        self.assertEqual([self.small_marks["mia"], self.small_marks["otto"]], [SIGN, SIGN])
+        for name, color in FRIENDS.items():
+            self.assertFalse(set(self.marks[name]) & set(SIGN))
+            self.assertLessEqual(set(self.small_marks[name]), set(SIGN))
+            for chosen, picture in self.pictures.items():
+                for stone in self.small_marks[name]:
+                    area = count_like(color, picture.around(stone, 9), within=24)
+                    self.assertGreater(area, 8 if name == chosen else 0, (chosen, name, stone))
 
     def test_the_landmarks_can_still_be_told_apart(self):
         for picture in self.pictures.values():

@@ -10,3 +10,10 @@ g { --size: 6; --edge: 7.3 }
 
 /* Among a few marks, size alone wouldn't set the chosen friend's apart. */
 .chosen:not(.many) .edge { stroke: white; stroke-width: 12.5 }
+
+/* These are on the YOU sign, whose word has to show between them. */
+.small-edge { stroke: var(--ink); stroke-width: calc(var(--small) + 0.8) }
+.small-mark { stroke: currentColor; stroke-width: var(--small) }
+.small-hole { stroke: var(--ink); stroke-width: calc(var(--small) / 2) }
+g { --small: 3.5 }
+.chosen { --small: 5 }

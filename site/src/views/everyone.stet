@@ -3,6 +3,7 @@ import ../play
 import ../rules/marks { Marks }
 import ../rules/person { Person }
 import ./canvas { Layer, dots }
+import ./shading { is_on_sign }
 
 // Each friend has their own part of every stone, so that no mark hides another. The chosen friend
 // gets a corner, and the others share the two far sides.
@@ -30,7 +31,8 @@ pub view Everyone() {
 }
 
 view FriendsMarks(who: Person, shown: Marks, is_chosen: Bool, place: Str) {
-  live path = dots(shown.stones)
+  live path = dots(shown.stones.filter(stone => not is_on_sign(stone, play.game.square.home)))
+  live small = dots(shown.stones.filter(stone => is_on_sign(stone, play.game.square.home)))
 
   <Layer id="marks-{who.name}" role="img" aria-label={label(who, shown)} style.color={who.color}>
     <g
@@ -42,6 +44,9 @@ view FriendsMarks(who: Person, shown: Marks, is_chosen: Bool, place: Str) {
       <path class="edge" d={@path}/>
       <path class="mark" d={@path}/>
       if shown.are_hollow { <path class="hole" d={@path}/> }
+      <path class="small-edge" d={@small}/>
+      <path class="small-mark" d={@small}/>
+      if shown.are_hollow { <path class="small-hole" d={@small}/> }
     </g>
   </Layer>
 }

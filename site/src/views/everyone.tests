@@ -57,6 +57,16 @@ test "a walker's hollow marks become the bright dots of her arrival" {
   expect arrived == (stones(tab, "path.narrowed"), false)
 }
 
+test "the marks on the YOU sign are small, and none is lost" {
+  set_time_limit(120s)
+  tab = start_game()
+  dots = stones(tab, "path.narrowed")
+  tab.press("e")
+  small = stones(tab, "#marks-mia .small-mark")
+  expect small == [(27, 6), (28, 6), (29, 6), (27, 7), (28, 7), (29, 7)]
+  expect (drawn(tab, "mia").0 + small).sorted() == dots.sorted()
+}
+
 test "someone who can only be coming to the player has no marks, and nor has someone who's found" {
   set_time_limit(120s)
   tab = start_game()

@@ -34,6 +34,6 @@ pub view BrightDots(area: Shade, color: Literal, home: Spot) {
 }
 
 // At their full size, these would blot out the word on the YOU sign.
-fn is_on_sign(dot: Spot, home: Spot) -> Bool {
+pub fn is_on_sign(dot: Spot, home: Spot) -> Bool {
   (dot.x - home.x).abs() <= 1 and 3 <= home.y - dot.y <= 4
 }
