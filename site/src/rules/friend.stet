@@ -179,7 +179,10 @@ pub fn Friend.head_for(edit self, kind: Kind) {
 }
 
 // Someone who's waiting never moves, so anyone who's in the parade's way has to carry on.
-pub fn Friend.stop(edit self) {
+fn Friend.stop(edit self) {
+  claim @has_heeded_stop(old self)
+  claim if @is_in_parades_way() { identical(self, old self) }
+
   if @is_in_parades_way() { return }
   @goal = none
   @marks = marks.solid(@known, @square)
@@ -284,7 +287,28 @@ pub spec fn Friend.has_obeyed(self, kind: Kind, before: Friend) -> Bool {
 
 // What has to be so of someone who was `before`, and has just been told to stop.
 pub spec fn Friend.has_heeded_stop(self, before: Friend) -> Bool {
-  if before.is_in_parades_way() { @goal == before.goal } else { @goal is none }
+  if before.is_in_parades_way() {
+    @goal == before.goal
+  } else {
+    @goal is none and not @marks.are_hollow
+  }
+}
+
+pub spec fn Friend.has_done_as_told(self, reply: Reply, before: Friend) -> Bool {
+  match reply {
+    :ask(_) => @goal == before.goal
+    :send(kind) => @has_obeyed(kind, before)
+    :stop(_) => @has_heeded_stop(before)
+  }
+}
+
+// It's the same for all who are together, so a reply never parts them.
+pub spec fn Friend.goal_after(self, reply: Reply) -> Landmark? {
+  match reply {
+    :send(kind) if @square.nearest_seen(@spot(), kind, @now()) is some(picked) => picked
+    :stop(_) if not @is_in_parades_way() => none
+    else => @goal
+  }
 }
 
 // They've sent just one more message, which answers this reply and is stamped with this second.
@@ -294,17 +318,24 @@ pub spec fn Friend.has_answered(self, reply: Reply, before: Friend) -> Bool {
     and @phone.messages[..count] == before.phone.messages
     and @phone.messages[count].occasion == :answer(reply)
     and @phone.messages[count].second == before.now()
+    and before.would_answer(reply, @phone.messages[count].clues)
+}
+
+// A stop gets the clue that the plain question would have, and says so if it can't be heeded.
+spec fn Friend.would_answer(self, reply: Reply, said: [Clue]) -> Bool {
+  seen = clue.answer(reply.subject(), @square, @spot(), @now())
+  match reply {
+    :stop(_) if @is_in_parades_way() => said == [:in_parades_way, seen]
+    :ask(_) | :stop(_) => said == [seen]
+    :send(_) => true
+  }
 }
 
 pub fn Friend.receive(edit self, reply: Reply) {
   proved require @can_be_reached()
   claim @has_answered(reply, old self)
   claim @phone.bars == old @phone.bars - 1
-  claim match reply {
-    :ask(_) => @goal == old @goal
-    :send(kind) => @has_obeyed(kind, old self)
-    :stop(_) => @has_heeded_stop(old self)
-  }
+  claim @has_done_as_told(reply, old self) and @goal == (old self).goal_after(reply)
 
   match reply {
     :ask(kind) => @say(:answer(reply), [clue.answer(kind, @square, @spot(), @now())])
@@ -318,6 +349,17 @@ pub fn Friend.receive(edit self, reply: Reply) {
       @stop()
     }
   }
+}
+
+// Someone who's with a reply's reader does the same, and has `heard` the answer.
+pub fn Friend.go_along(edit self, reply: Reply, heard: Knowledge) {
+  proved require heard.fits(@spot(), @goal_after(reply))
+  claim @has_done_as_told(reply, old self)
+  claim identical(@trail, old @trail) and identical(@phone, old @phone)
+
+  if reply is :send(kind) { @head_for(kind) }
+  if reply is :stop(_) { @stop() }
+  @learn(heard)
 }
 
 // Lets a second pass. `waiting` has the spots of the friends who are standing still, since someone

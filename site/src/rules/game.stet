@@ -125,8 +125,28 @@ pub fn Game.reply(edit self, to: Size, reply: Reply) -> Bool {
     }
   }
 
-  // Anyone else is left just as they were, unless the reader has fallen in step with them, and
-  // they've pooled their clues. A question turns nobody from their goal.
+  // A stop leaves its reader and their company waiting on solid marks, and ends no other walk.
+  claim if result and reply is :stop(_) {
+    every index in 0..before.size {
+      if are_together(before[to], before[index]) {
+        @friends[index].has_heeded_stop(before[index])
+      } else {
+        @friends[index].goal == before[index].goal
+      }
+    }
+  }
+
+  // No reply leaves a walker standing where the parade is, or is ever going to be.
+  claim every index in 0..before.size {
+    if before[index].goal is not none and @friends[index].goal is none {
+      every second in @second..=@midnight {
+        not @square.parade.occupies(@friends[index].spot(), second)
+      }
+    }
+  }
+
+  // Anyone else is left just as they were, unless the reader has joined them, and they've pooled
+  // their clues. A question turns nobody from their goal.
   claim every index in 0..before.size {
     are_together(before[to], before[index])
       or identical(@friends[index], before[index])
@@ -159,6 +179,10 @@ pub fn Game.reply(edit self, to: Size, reply: Reply) -> Bool {
 // As ever, that takes a phone that will still work.
 fn Game.learn_from_hosts(edit self, to: Size) {
   require to < @friends.size
+  spec before = old @friends
+  claim @friends.size == before.size and @second == old @second
+  claim @friends[to].has_only_learned(before[to])
+  claim every index in 0..before.size { index == to or identical(@friends[index], before[index]) }
 
   reader = copy @friends[to]
   group = @friends.filter(
@@ -200,21 +224,14 @@ fn Game.deliver(edit self, to: Size, reply: Reply) {
         and (done == to or identical(@friends[done].phone, before[done].phone))
     }
 
-    if index == to or not is_with_reader[index] { continue }
-    if reply is :send(kind) { @friends[index].head_for(kind) }
-    if reply is :stop(_) { @friends[index].stop() }
-    @friends[index].learn(heard)
+    if index != to and is_with_reader[index] { @friends[index].go_along(reply, heard) }
   }
 }
 
 // All that `reply` has to know of what its delivery does to one friend.
 spec fn has_gone_along(after: Friend, before: Friend, reader: Friend, reply: Reply) -> Bool {
   if not are_together(reader, before) { return identical(after, before) }
-  identical(after.trail, before.trail) and match reply {
-    :ask(_) => after.goal == before.goal
-    :send(kind) => after.has_obeyed(kind, before)
-    :stop(_) => after.has_heeded_stop(before)
-  }
+  identical(after.trail, before.trail) and after.has_done_as_told(reply, before)
 }
 
 // Whether they're lost, and they or someone with them has a phone that works.
@@ -296,6 +313,9 @@ fn Game.pool_clues(edit self, member: Size) {
   }
 
   claim has_pooled(@friends[member], @friends)
+  claim every index in 0..before.size {
+    before[index].marks.are_hollow or not @friends[index].marks.are_hollow
+  }
 
   // Friends who are waiting are left with just the stones that all of them had.
   claim if is_in_touch(before[member], before) and before[member].goal is none {

@@ -28,6 +28,9 @@ pub fn Parade.occupies(self, spot: Spot, second: Size) -> Bool {
 
 // Whether the parade is on this stone, or has yet to march over it.
 pub fn Parade.is_due_at(self, spot: Spot, second: Size) -> Bool {
+  claim result == (@occupies(spot, second) or (is_on_avenue(spot) and @head_row(second) < spot.y))
+  claim result or every later: Size { later < second or not @occupies(spot, later) }
+
   is_on_avenue(spot) and spot.y > @head_row(second) - @length
 }
 
