@@ -90,8 +90,9 @@ each night is set up.
   landmark could have been picked.
 - **The marks.** A lost friend with solid marks is standing on one. Someone on the way has hollow
   marks, round just the landmarks that they could have picked, less any that pooling has ruled out.
-  Whoever stops does so on one of the marks that they had, unless they've found you. With a working
-  phone, their marks then turn solid. No mark is on a landmark's five stones or at your fountain.
+  A walk that you don't stop ends on one of the marks that they had, unless they've found you. With
+  a working phone, their marks then turn solid. No mark is on a landmark's five stones or at your
+  fountain.
 - **Pooling.** After each second, lost friends who are together have the same marks, if one of their
   phones works. So have a reply's reader and all who are with them. Pooling leaves a waiting group
   with just the stones that all of them had. A passing second never changes a dead phone's marks,
@@ -103,12 +104,18 @@ each night is set up.
   exact share, and is 0 or 100 only when that's exact.
 - **Goals.** Someone who's sent to a kind of landmark picks the nearest one that they can see. So
   does anyone with them, and so does a wanderer, of the kind that they named. If they can't see any,
-  their goal doesn't change. Unless they're sent elsewhere, they keep a goal until they're at it or
-  have found you. Nobody gets a goal in any other way, or moves without one.
+  their goal doesn't change. Unless they're sent elsewhere or stopped, they keep a goal until
+  they're at it or have found you. Nobody gets a goal in any other way, or moves without one.
 - **A reply** costs its reader exactly one bar, and costs nobody else. Time alone costs none. It
   changes nothing about a friend who isn't with its reader, except to pool the clues of one that the
-  reader falls in step with. A question changes nobody's goal. The game refuses a reply, and changes
-  nothing, just when that phone is dead, that friend has been found, or it's midnight.
+  reader has just joined. A question changes nobody's goal. The game refuses a reply, and changes
+  nothing, just when that phone is dead, that friend has been found, it's midnight, or it's a stop
+  for someone who isn't on the way.
+- **A stop** is a reply, at the same cost, and gets the clue that the plain question would have. Its
+  reader and all who are with them are left waiting, with solid marks, even on the last bar. In the
+  parade's way, the reader says so, and they all keep their goal. It changes nobody else's goal, and
+  nobody else texts. No reply leaves a walker standing where the parade is, or is going to be. Only
+  someone who had a goal a moment before says that they've made it.
 - **One tap, one reply.** Tapping a landmark begins a draft, which allows one reply about that kind,
   only to the friend that it was begun for, and is then used up. The compiler checks that only a
   landmark's handlers can begin a draft, that only a choice in the menu can send one, and that the
@@ -128,10 +135,11 @@ checked as the page runs, and none of the rules above relies on a check of its o
   "at", "quite close", the directions and where the parade is, and no claim covers the wording.
   honesty.tests checks each sentence of random games against separate geometry, opening words
   included, and checks which landmark is picked from every stone of three squares.
-- **That the marks give nothing away.** onlooker.tests works out every mark and bright dot of thirty
-  random games from just what the page tells you, and the game has to agree at every step. That's
-  also the check that a new message's dots fit the whole group, that what one says narrows them all,
-  and that questions and the parade leave hollow marks alone.
+- **That the marks give nothing away.** onlooker.tests works out every mark and bright dot of sixty
+  random games, half of them with stops, from just what the page tells you, and the game has to
+  agree at every step. That's also the check that a new message's dots fit the whole group, that
+  what one says narrows them all, that a stop's dots become the marks, and that questions and the
+  parade leave hollow marks alone.
 - **Walks.** That a walk gets to its landmark, that someone who's caught on the avenue gets off it,
   that friends who have met stay together, and that anyone texts or wanders off when they should.
 - **Fairness.** That a square can be won by a player who knows where everyone is. That's tried on a
@@ -139,7 +147,8 @@ checked as the page runs, and none of the rules above relies on a check of its o
   player has to guess, and can be unlucky.
 - **What the page handles.** Which events count as a tap or a choice, and that the page passes the
   rules the chosen friend, message, marks and draft. The tests try hovering, double clicks and held
-  keys, each shortcut in the reply menu, and Tab and taps on a zoomed map.
+  keys, each shortcut in the reply menu, when the stop is greyed out, and Tab and taps on a zoomed
+  map.
 - **Who's at your fountain.** That a message with dots there says that its sender has found you. The
   rules allow one exception, a first message from someone who was led home before writing it. The
   page offers no way to text anyone who hasn't written.
@@ -149,7 +158,8 @@ checked as the page runs, and none of the rules above relies on a check of its o
   dot shows, but skips the tint that's under a landmark or the YOU sign. The layout during play is
   tried in windows of 48 sizes, and the badges in 24. A new badge's buzz was checked only by hand.
   test/marks.py reads screenshots of six friends' marks at both sizes: that each shows, that the
-  chosen friend's are larger, and that each landmark keeps its telltale color.
+  chosen friend's are larger, and that each landmark keeps its telltale color. test/sign.py checks
+  that they leave the word YOU nearly whole, in three windows.
 
 Nothing checks how the sounds sound, how the fireworks look, or that a drawing is a good likeness.
 
