@@ -174,6 +174,8 @@ Nothing checks how the sounds sound, how the fireworks look, or that a drawing i
 - Friends who fall in step on the way pool their clues. Nobody texts of it, and the hint in "Where's
   everyone?" names their company. Nor does anyone text of a friend who's stopped on their stone, but
   they're together from then on. Someone who's stopped on another stone at their landmark isn't.
+- Someone whose last bar stops them away from any landmark can be fetched only by a friend who's
+  stopped on that very stone.
 - The avenue is in the parade's way until its tail has passed that row. "OK, stopping." rules out no
   stone by itself, so its dots may include the avenue.
 - Between messages, the bright dots allow a walker a stone a second, whatever is in the way.
