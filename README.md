@@ -72,35 +72,40 @@ message turns it off, and it's gone at midnight.
 
 ### Proved, for any square and any replies
 
+Here, friends are "together", or "with" each other, when they're on the same stone and are both
+waiting or both going to the same landmark. Being at the same landmark isn't enough. A "goal" is the
+landmark that someone is walking to.
+
 No square has a landmark on the avenue or its curbs. That nobody starts on a landmark is checked as
 each night is set up.
 
 - **Messages.** Each clue in each message is true of where its sender stood when it was sent. No
   reply or passing second rewrites an earlier message or path, or moves a landmark.
 - **Answers.** A reply is answered at once, with a clue about the kind of landmark that it named.
-  Someone who says that they've made it is at their goal, on the same stone as anyone they name.
-  Someone who says that a friend "is here" is on that friend's stone.
-- **The area to shade** is just the places where a message's clues would be true. It includes the
+  Someone who says "Made it" was still on the way a moment before, is at their goal, and is on the
+  same stone as anyone they name. Someone who says that a friend "is here" is on that friend's
+  stone.
+- **The area to shade** is exactly the places where a message's clues would be true. It includes the
   sender's real position, and so do the bright dots.
-- **The bright dots** are within that area. For every earlier message, each can be reached from one
-  of that message's bright dots, at a stone for each second that the sender has since spent on the
-  way somewhere. So someone who's waiting never gains a dot. When a walk ends at its goal, just
-  the places beside a landmark that could have been picked are kept. No dot is on a landmark's five
-  stones, or at your fountain for someone who was still lost, and no such stone counts toward which
-  landmark could have been picked.
+- **The bright dots** are within that area. The sender had time to walk to each of them from a dot
+  of every earlier message, at a stone for each second on the way. So someone who's waiting never
+  gains a dot. When a walk ends at its goal, the only dots left are beside landmarks that could have
+  been picked. No dot is on a landmark's five stones, or at your fountain for someone who was still
+  lost, and those stones don't count toward which landmarks could have been picked.
 - **The marks.** A lost friend with solid marks is standing on one. Someone on the way has hollow
-  marks, round just the landmarks that they could have picked, less any that pooling has ruled out.
-  A walk that you don't stop ends on one of the marks that they had, unless they've found you. With
-  a working phone, their marks then turn solid. No mark is on a landmark's five stones or at your
-  fountain.
-- **Pooling.** After each second, lost friends who are together have the same marks, if one of their
-  phones works. So have a reply's reader and all who are with them. Pooling leaves a waiting group
-  with just the stones that all of them had. A passing second never changes a dead phone's marks,
-  unless someone with a working phone is on the same stone.
-- **Fetching.** Given the landmarks that have odds, those who "could be fetched" are just the lost
-  friends with dead phones who have a mark within two steps of one, and aren't with the fetcher.
-- **The odds.** The places that are counted for a landmark are just those from which it would be
-  picked. A landmark gets odds just if it could be picked. A percentage is within one point of the
+  marks, round exactly the landmarks that they could have picked, less any that pooling has ruled
+  out. A walk that you don't stop ends on one of the marks that they had, unless they've found you.
+  With a working phone, their marks then turn solid. No mark is on a landmark's five stones or at
+  your fountain.
+- **Pooling.** Lost friends who are together have the same marks, if one of their phones still
+  works. That's so after each second, and after a reply to any of them. Pooling leaves a waiting
+  group with exactly the stones that all of them had. A passing second never changes a dead phone's
+  marks, unless someone with a working phone is on the same stone.
+- **Whom the hint says you could fetch.** It names every lost friend who has a dead phone, has a
+  mark within two steps of a landmark with odds, and isn't already with the fetcher. It names nobody
+  else. That the fetch then works isn't proved: see "Meeting", below.
+- **The odds.** A landmark gets odds if it could be picked, and not otherwise. The places that count
+  for it are exactly those from which it would be picked. A percentage is within one point of the
   exact share, and is 0 or 100 only when that's exact.
 - **Goals.** Someone who's sent to a kind of landmark picks the nearest one that they can see. So
   does anyone with them, and so does a wanderer, of the kind that they named. If they can't see any,
@@ -108,23 +113,22 @@ each night is set up.
   they're at it or have found you. Nobody gets a goal in any other way, or moves without one.
 - **A reply** costs its reader exactly one bar, and costs nobody else. Time alone costs none. It
   changes nothing about a friend who isn't with its reader, except to pool the clues of one that the
-  reader has just joined. A question changes nobody's goal. The game refuses a reply, and changes
-  nothing, just when that phone is dead, that friend has been found, it's midnight, or it's a stop
-  for someone who isn't on the way.
-- **A stop** is a reply, at the same cost, and gets the clue that the plain question would have. Its
-  reader and all who are with them are left waiting, with solid marks, even on the last bar. In the
-  parade's way, the reader says so, and they all keep their goal. It changes nobody else's goal, and
-  nobody else texts. No reply leaves a walker standing where the parade is, or is going to be. Only
-  someone who had a goal a moment before says that they've made it.
-- **One tap, one reply.** Tapping a landmark begins a draft, which allows one reply about that kind,
-  only to the friend that it was begun for, and is then used up. The compiler checks that only a
-  landmark's handlers can begin a draft, that only a choice in the menu can send one, and that the
-  page has no other way to reply. So a shortcut's code can't send one.
-- **Paths.** No friend's path jumps a stone, steps onto a landmark or into the parade, or crosses
-  the avenue while the parade fills it. The parade can still catch up with someone who's on the
-  avenue. No passing second loses a friend who's been found.
-- **Distances.** The number of steps that's worked out for the verdict agrees with the rules, so
-  it's two or fewer only for someone who's near enough to be found.
+  reader has just joined. A question changes nobody's goal. A reply is refused, and changes nothing,
+  in four cases and no others: the phone is dead, the friend has been found, it's midnight, or it's
+  a stop for someone who isn't on the way.
+- **A stop** costs the same, and gets the clue that the plain question would have. If its reader is
+  in the parade's way, they say so, and they and all who are with them keep their goal. Anywhere
+  else, they're all left waiting, with solid marks, even on the last bar. It changes nobody else's
+  goal, and only its reader texts. No reply leaves a walker waiting where the parade is, or is going
+  to be.
+- **One tap, one reply.** Tapping a landmark allows at most one reply, about that kind of landmark,
+  to the friend who was chosen when you tapped. Only a choice in the menu can send it, and the page
+  has no other way to reply, so a shortcut can't.
+- **Paths.** No friend's path jumps a stone, steps onto a landmark, or crosses the avenue while the
+  parade fills it. Nobody steps into the parade from outside it, but it can catch up with someone
+  who's on the avenue. A friend who's been found stays found.
+- **Distances.** The verdict's "steps away" is measured as the rules measure it, so it's two or
+  fewer only for someone who's near enough to be found.
 
 ### Where the proofs stop, and what's only tested
 
@@ -135,13 +139,16 @@ checked as the page runs, and none of the rules above relies on a check of its o
   "at", "quite close", the directions and where the parade is, and no claim covers the wording.
   honesty.tests checks each sentence of random games against separate geometry, opening words
   included, and checks which landmark is picked from every stone of three squares.
-- **That the marks give nothing away.** onlooker.tests works out every mark and bright dot of sixty
-  random games, half of them with stops, from just what the page tells you, and the game has to
-  agree at every step. That's also the check that a new message's dots fit the whole group, that
-  what one says narrows them all, that a stop's dots become the marks, and that questions and the
-  parade leave hollow marks alone.
+- **That the marks give nothing away.** onlooker.tests works out every lost friend's marks and
+  bright dots in sixty random games, half of them with stops, from just what the page tells you. The
+  game has to agree at every step. That's also the check that a new message's dots fit the whole
+  group, that what one says narrows them all, that a stop's dots become the marks, and that
+  questions and the parade leave hollow marks alone.
 - **Walks.** That a walk gets to its landmark, that someone who's caught on the avenue gets off it,
-  that friends who have met stay together, and that anyone texts or wanders off when they should.
+  and that anyone texts or wanders off when they should.
+- **Meeting.** That someone who's sent to a landmark joins whoever is waiting there, and that
+  friends who have met stay together. The first can fail: a stop can leave two friends waiting apart
+  at one landmark, and a newcomer then joins only one of them (REVIEWS.md, bug 1).
 - **Fairness.** That a square can be won by a player who knows where everyone is. That's tried on a
   sample of squares in the tests, and was once tried on all of them, for all three nights. A real
   player has to guess, and can be unlucky.
@@ -149,9 +156,9 @@ checked as the page runs, and none of the rules above relies on a check of its o
   rules the chosen friend, message, marks and draft. The tests try hovering, double clicks and held
   keys, each shortcut in the reply menu, when the stop is greyed out, and Tab and taps on a zoomed
   map.
-- **Who's at your fountain.** That a message with dots there says that its sender has found you. The
-  rules allow one exception, a first message from someone who was led home before writing it. The
-  page offers no way to text anyone who hasn't written.
+- **Who's at your fountain.** That a message with dots there says that its sender has found you.
+  That fails for a first message from someone who was led home before writing it, which can happen
+  if you stop another friend on their stone (REVIEWS.md, bug 2).
 - **What the page draws.** The page tests read its markup. test/pictures.py reads screenshots of
   square 1: the shading, each landmark's telltale color and the batteries at a desktop's size and a
   phone's, and the parade and one friend's midnight path at a desktop's. It checks that every bright
