@@ -79,3 +79,68 @@ usual crowd.
 - A shortcut that was made to send a reply, in a scratch copy. The compiler refused it.
 
 Sound, screen readers and other browsers weren't tried.
+
+## 2027-01-08, a second look at the same code
+
+This one looked where the first didn't: touch, browser settings, sound, two tabs, what follows
+midnight, and nights without a stop. It found one small bug, in what's drawn, and no new one in the
+rules. Bugs 1 and 2 are still open.
+
+### 3. In a high-contrast theme, full batteries are drawn empty
+
+**Input.** Turn on forced colors, as Windows' contrast themes do. This was seen with Chromium's
+emulation of them, both dark and light. Open `/?square=1`, choose "The usual crowd", and wait until
+11:56:12 without replying.
+
+**The right answer.** All four batteries show six bars. SPEC.md says that a reply costs a bar, and
+README.md that only replies drain them.
+
+**What it did.** Only the chosen friend's battery shows its bars. Jonas's, Priya's and Otto's are
+empty outlines, as if their phones were dead, so you have to choose each friend to see what they
+have left.
+
+### For the owner to decide
+
+All are in square 1.
+
+- **After midnight, a sender with company can be drawn outside the shading.** On "Everyone came", do
+  nothing until 11:59:00, and then send Mia to the clock. After midnight, tap her "Made it" of
+  11:59:08 to "see where it really came from". She sent it from (19, 7), but is drawn on (18, 7),
+  which isn't shaded, and Priya is drawn on her dot. Friends on one stone are put side by side on
+  purpose, but it makes a true message look false.
+- **"Found you!" covers the map for three seconds, while the clock runs.** Play as above in a window
+  of 844 by 390, and send Mia on to the fountain at 11:59:15. At 11:59:23 three notices cover 8 of
+  the 28 landmarks, and a tap there opens no menu. At 1366 by 650 they cover two, and on an upright
+  phone even one notice hides the hint. style.css says that they hide no landmarks.
+- **A reply that's a moment too late can throw away the ending.** At 640 by 360, tap a clock at
+  11:59:59, and tap the words "Can you see a clock?" just after midnight. "New square" has taken
+  their place, so the fireworks, the paths and the square's number are gone, with no way back. It
+  didn't happen in three other phone windows.
+- **The zoom outlasts the night.** Pinch in on a phone, and midnight reveals only that part of the
+  square. "New square" opens at the same zoom, so "Mia is somewhere in the pink" can have next to no
+  pink in view. A phone has no button to show it all.
+- **Pausing holds the clock back.** Each pause starts the current second again. With P pressed twice
+  every 0.7 seconds, the clock moved one second in eleven, with the map in view for most of them.
+
+### What was tried, and held
+
+- The ticket's "A night without a stop plays just as it does today". In 150 random nights, the
+  positions, bars, messages, dots and marks matched those of the commit before the ticket.
+- In 150 squares, a walk from every stone that could pick a landmark to each stone where a friend
+  could be waiting at it, with no parade. Each got there within 30 seconds.
+- Setting up "Everyone came" in all 9,999 squares. The costliest, 4743, starts in 0.3 seconds in
+  Chromium. A hurried night with the processor slowed six times took 78 seconds in place of 75.
+- Emulated touch: a double tap on a landmark, a pinch and a drag that begin on one, and turning the
+  phone with the menu open. None sent a reply. In random play in three small windows, the selected
+  message stayed in view.
+- Two tabs that finish a night, the worse one last. The better result is kept. With storage refused
+  or full, a night can still be won.
+- Really hiding the tab, and leaving the page and coming back. Both pause the night.
+- Which notes are played, though not how they sound. Muting and "Same again" stop the tune, and
+  muting reaches the other tab.
+- Caps Lock, Space in the menu, and double clicks on Pause and "Give up".
+- Default fonts of 20 and 24 pixels. The map and the menu fit, though at 24 the top bar's four
+  buttons run together on a phone.
+- Chromium's accessibility tree, in which the buttons, tabs and batteries have names.
+
+A real phone, a real screen reader and other browsers weren't tried.
