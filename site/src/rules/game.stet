@@ -423,6 +423,27 @@ spec fn is_at(who: Person, spot: Spot, friends: [Friend]) -> Bool {
   }
 }
 
+spec fn is_stranded_at(landmark: Landmark, one: Friend, everyone: [Friend]) -> Bool {
+  one.goal is none
+    and landmark.is_beside(one.spot())
+    and not one.is_home()
+    and every other in everyone {
+      if other.spot() == one.spot() and other.goal is none { other.phone.bars == 0 }
+    }
+}
+
+// A walk to a landmark where anyone is stranded ends with one of them, or with the player.
+// `everyone` is as they were a second ago.
+spec fn has_put_the_stranded_first(after: Friend, before: Friend, everyone: [Friend]) -> Bool {
+  goal = before.goal else return true
+  after.goal == goal
+    or after.is_home()
+    or (every other in everyone { not is_stranded_at(goal, other, everyone) })
+    or any other in everyone {
+      is_stranded_at(goal, other, everyone) and other.spot() == after.spot()
+    }
+}
+
 pub fn Game.tick(edit self) {
   claim @second == min(old @second + 1, @midnight) and @friends.size == old @friends.size
   claim @midnight == old @midnight and identical(@square, old @square)
@@ -433,6 +454,10 @@ pub fn Game.tick(edit self) {
     keeps_their_word(after, before)
       and chatter.has_kept_the_record(after, before)
       and (old @is_over() or has_kept_their_path(after, before))
+  }
+
+  claim every index in 0..@friends.size {
+    has_put_the_stranded_first(@friends[index], (old @friends)[index], old @friends)
   }
 
   // Whoever says "Made it" is at their goal, and on the same stone as everyone that they name.

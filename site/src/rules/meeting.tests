@@ -1,6 +1,9 @@
 // Whom a walker joins, where friends are waiting apart at one landmark.
-import ./game { Game }
+import random { Rng }
+import ./game { Game, Start }
 import ./night { Night }
+import ./person { Person }
+import ./samples { at, small_square }
 import ./spot { Spot }
 import ./wording
 
@@ -59,4 +62,44 @@ test "if both phones work, the walker joins the first in the list of friends" {
   var played = with_zoe_sent(0)
   wait_until(edit played, 39)
   expect texts_at(played, zoe, 39) is [words] and words.starts_with("Made it, and I'm with Mia!")
+}
+
+// Some wait at a clock, often with dead phones, and the rest are sent there from near and far.
+fn crowd_round_a_clock(edit dice: Rng) -> Game {
+  clock = at(12, 10)
+  sides = clock.surroundings(2).filter(spot => 2 <= spot.squared_distance(clock) <= 4)
+  afar = clock.surroundings(4).filter(spot => spot.squared_distance(clock) > 4)
+  starts = Person.all.map(person => if dice.chance(0.6) {
+    Start { person, spot: sides[dice.below(sides.size)], bars: dice.below(2) }
+  } else {
+    Start { person, spot: afar[dice.below(afar.size)], bars: 1 + dice.below(2) }
+  })
+
+  var played = Game(small_square(), starts, 200)
+  for who, start in starts {
+    if afar.has(start.spot) { expect played.reply(who, :send(:clock)) }
+  }
+
+  played
+}
+
+test "every walk ends, with someone who's stranded there or else with anyone who's waiting" {
+  set_time_limit(120s)
+  var dice = random.new(each(1..=150))
+  var played = crowd_round_a_clock(edit dice)
+  for _ in 0..20 {
+    before = copy played.friends
+    waiting = before.filter(one => one.goal is none)
+    stranded = waiting.filter(
+      one => waiting.all(other => other.spot() != one.spot() or other.phone.bars == 0)
+    )
+    hosts = if stranded.is_empty() { waiting } else { stranded }
+    played.tick()
+    for who, one in played.friends {
+      has_arrived = before[who].goal is not none and one.goal is none
+      expect not has_arrived or hosts.is_empty() or hosts.any(host => host.spot() == one.spot())
+    }
+  }
+
+  expect played.friends.all(one => one.goal is none)
 }
