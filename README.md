@@ -32,8 +32,13 @@ hollow mark.
   out unless they're on the way and can be texted. Nobody stops in the parade's way.
 - **Lead everyone to your fountain** before midnight. Each reply costs its reader a bar of battery,
   someone who's ignored wanders off, and the parade blocks the way, and the view of all but clocks.
-- Friends who stop at the same landmark stay together, so one can fetch another whose phone is dead.
-  A friend who's waiting there texts "Mia is here!", for no bar, if none of those who came can text.
+- Someone who walks to a landmark joins whoever is waiting there, and they stay together, so one can
+  fetch another whose phone is dead. A friend who's waiting there texts "Mia is here!", for no bar,
+  if none of those who came can text.
+- A stop leaves its reader on their own stone, so friends can be waiting apart at one landmark. A
+  walker then joins just one of those stones, and goes first to someone who's **stranded**: lost,
+  with a dead phone, and with no company who can be texted. Send them there again to join the
+  others, a stone at a time.
 - Until midnight, a badge on each friend counts their unread messages.
 - At midnight you see everyone and their paths. Replay the night, or tap a message to see where it
   really came from.
@@ -103,7 +108,10 @@ each night is set up.
   marks, unless someone with a working phone is on the same stone.
 - **Whom the hint says you could fetch.** It names every lost friend who has a dead phone, has a
   mark within two steps of a landmark with odds, and isn't already with the fetcher. It names nobody
-  else. That the fetch then works isn't proved: see "Meeting", below.
+  else.
+- **Fetching.** If anyone is waiting stranded at a landmark, a walk there can end only on the stone
+  of one of them, unless you stop or redirect it, or the walker finds you first. That the walk does
+  end is only tested.
 - **The odds.** A landmark gets odds if it could be picked, and not otherwise. The places that count
   for it are exactly those from which it would be picked. A percentage is within one point of the
   exact share, and is 0 or 100 only when that's exact.
@@ -146,9 +154,9 @@ checked as the page runs, and none of the rules above relies on a check of its o
   questions and the parade leave hollow marks alone.
 - **Walks.** That a walk gets to its landmark, that someone who's caught on the avenue gets off it,
   and that anyone texts or wanders off when they should.
-- **Meeting.** That someone who's sent to a landmark joins whoever is waiting there, and that
-  friends who have met stay together. The first can fail: a stop can leave two friends waiting apart
-  at one landmark, and a newcomer then joins only one of them (REVIEWS.md, bug 1).
+- **Meeting.** That a walker joins someone who's waiting where nobody is stranded, that sending them
+  there again joins the others, and that friends who have met stay together. meeting.tests tries
+  150 random crowds round one landmark.
 - **Fairness.** That a square can be won by a player who knows where everyone is. That's tried on a
   sample of squares in the tests, and was once tried on all of them, for all three nights. A real
   player has to guess, and can be unlucky.
@@ -181,6 +189,9 @@ Nothing checks how the sounds sound, how the fireworks look, or that a drawing i
 - Friends who fall in step on the way pool their clues. Nobody texts of it, and the hint in "Where's
   everyone?" names their company. Nor does anyone text of a friend who's stopped on their stone, but
   they're together from then on. Someone who's stopped on another stone at their landmark isn't.
+- Of friends who are waiting apart, a walker joins the first in the list who's stranded, or else the
+  first in the list. That goes by who was stranded as the second began, and holds even for a walker
+  whose own phone is dead.
 - Someone whose last bar stops them away from any landmark can be fetched only by a friend who's
   stopped on that very stone.
 - The avenue is in the parade's way until its tail has passed that row. "OK, stopping." rules out no

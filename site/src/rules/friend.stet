@@ -363,7 +363,7 @@ pub fn Friend.go_along(edit self, reply: Reply, heard: Knowledge) {
 }
 
 // Lets a second pass. `waiting` has the spots of the friends who are standing still, since someone
-// who finds one of them at their goal goes over to join them.
+// who finds any of them at their goal goes over to join the first.
 pub fn Friend.advance(edit self, waiting: [Spot]) {
   claim @trail.size == old @trail.size + 1 and @trail[..@now()] == old @trail
   claim if old @is_home() or old @goal is none { @spot() == old @spot() }
@@ -373,6 +373,11 @@ pub fn Friend.advance(edit self, waiting: [Spot]) {
 
   // Nobody gives up on their landmark until they're at it, or have run into the player.
   claim if old @goal is some(goal) { @goal == goal or goal.is_beside(@spot()) or @is_home() }
+
+  // A walk to where others are waiting ends with the first of them, or with the player.
+  claim if old @goal is some(goal) and waiting.first_where(at => goal.is_beside(at)) is some(host) {
+    @goal == goal or @spot() == host or @is_home()
+  }
 
   // A second counts as walked just if they were on their way somewhere.
   spec is_walking = old @goal is not none and not old @is_home()

@@ -239,6 +239,11 @@ fn is_in_touch(one: Friend, everyone: [Friend]) -> Bool {
   everyone.any(other => are_together(one, other) and other.can_be_reached())
 }
 
+// Whether they're lost, and no reply can reach them or anyone with them.
+fn Game.is_stranded(self, one: Friend) -> Bool {
+  not one.is_home() and not is_in_touch(one, @friends)
+}
+
 spec fn have_the_same_marks(one: Friend, other: Friend) -> Bool {
   one.marks.are_hollow == other.marks.are_hollow
     and every spot: Spot { one.marks.stones.has(spot) == other.marks.stones.has(spot) }
@@ -597,12 +602,38 @@ fn Game.move_everyone(edit self) {
       and has_kept_their_path(after, before)
   }
 
+  claim every index in 0..@friends.size {
+    has_put_the_stranded_first(@friends[index], (old @friends)[index], old @friends)
+  }
+
+  // These come first, since anyone else who's waiting can be sent on by a reply.
+  stranded = @friends.filter(one => one.goal is none and @is_stranded(one)).map(one => one.spot())
+  spec start = @friends
+  prove every goal: Landmark {
+    every other in start {
+      if is_stranded_at(goal, other, start) { stranded.has(other.spot()) }
+    }
+  }
+
+  prove every goal: Landmark {
+    every spot in stranded {
+      if goal.is_beside(spot) {
+        any other in start { is_stranded_at(goal, other, start) and other.spot() == spot }
+      }
+    }
+  }
+
   // Those who are together all go by what the first of them saw, so that they take the same step.
   var seen = Map<(Spot, Landmark?), List<Spot>>()
   for index in 0..@friends.size {
+    invariant every rest in index..start.size { identical(@friends[rest], start[rest]) }
+    invariant every done in 0..index {
+      has_put_the_stranded_first(@friends[done], start[done], start)
+    }
+
     waiting = @friends.filter(one => one.goal is none).map(one => one.spot())
     group = (@friends[index].spot(), @friends[index].goal)
-    @friends[index].advance(seen.get_or_insert(group, waiting))
+    @friends[index].advance(copy stranded + seen.get_or_insert(group, waiting))
   }
 
   @second += 1

@@ -68,7 +68,7 @@ test "if both phones work, the walker joins the first in the list of friends" {
 fn crowd_round_a_clock(edit dice: Rng) -> Game {
   clock = at(12, 10)
   sides = clock.surroundings(2).filter(spot => 2 <= spot.squared_distance(clock) <= 4)
-  afar = clock.surroundings(4).filter(spot => spot.squared_distance(clock) > 4)
+  afar = clock.surroundings(4).filter(spot => small_square().landmark_beside(spot) is none)
   starts = Person.all.map(person => if dice.chance(0.6) {
     Start { person, spot: sides[dice.below(sides.size)], bars: dice.below(2) }
   } else {
