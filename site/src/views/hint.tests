@@ -1,5 +1,5 @@
 import test_tabs { BrowserTab, css, wait }
-import ../player { ask, bars, open_thread, send, start_game }
+import ../player { ask, bars, open_thread, send, start_game, stop }
 
 test "following the hints rescues a friend whose phone is dead" with test_tabs {
   set_time_limit(120s)
@@ -74,4 +74,40 @@ test "with the odds, it names a dead phone that could be fetched, until they've 
   expect hint(tab) == "Priya could end up at 2 different clocks, and will pick the nearest."
   send(tab, "carousel")
   expect hint(tab).starts_with("Priya is on the way with Mia, and will text on arrival.")
+}
+
+test "someone who has stopped for good, perhaps at a landmark, isn't said to be going to stop"
+    with test_tabs {
+  set_time_limit(120s)
+  tab = start_game()
+  wait(4s)
+  open_thread(tab, "Jonas")
+  send(tab, "statue")
+  for _ in 0..4 { ask(tab, "balloon cart") }
+  wait(1s)
+  stop(tab, "clock")
+  expect hint(tab)
+    == "If Jonas is at a landmark, send someone else there, and they'll go on together."
+}
+
+test "someone who's stranded away from every landmark is said to be" with test_tabs {
+  set_time_limit(120s)
+  tab = start_game()
+  for noun in ["clock", "fountain", "pretzel stand", "statue", "fir tree", "carousel"] {
+    ask(tab, noun)
+  }
+
+  expect hint(tab) == "Mia isn't at a landmark, so someone would have to stop on the same stone."
+  tab.press("e")
+  expect player.stones(tab, "#marks-mia .mark") == [(9, 15)]
+}
+
+test "the hint doesn't give away that a dead phone has arrived" with test_tabs {
+  set_time_limit(120s)
+  tab = start_game()
+  for _ in 0..5 { ask(tab, "clock") }
+  send(tab, "clock")
+  expect hint(tab).starts_with("If Mia stops at a landmark")
+  wait(30s)
+  expect hint(tab).starts_with("If Mia stops at a landmark")
 }
