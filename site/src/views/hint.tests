@@ -1,5 +1,7 @@
+import random
 import test_tabs { BrowserTab, css, wait }
 import ../player { ask, bars, open_thread, send, start_game, stop }
+import ../rules/night { Night }
 
 test "following the hints rescues a friend whose phone is dead" with test_tabs {
   set_time_limit(120s)
@@ -110,4 +112,42 @@ test "the hint doesn't give away that a dead phone has arrived" with test_tabs {
   expect hint(tab).starts_with("If Mia stops at a landmark")
   wait(30s)
   expect hint(tab).starts_with("If Mia stops at a landmark")
+}
+
+test "wherever a last bar leaves someone, the hint agrees with the marks that are drawn"
+    with test_tabs {
+  set_time_limit(240s)
+  landmarks = Night.busy.new_game(1).square.landmarks.map(one => (Int(one.spot.x), Int(one.spot.y)))
+  nouns = Kind.all.map(kind => kind.noun)
+  var openings = Set<Text>()
+  for seed in 1..=12 {
+    var dice = random.new(seed)
+    tab = start_game()
+    send(tab, ["clock", "fir tree"][dice.below(2)])
+    wait(1s * dice.below(12))
+    for _ in 0..4 { ask(tab, nouns[dice.below(nouns.size)]) }
+    if dice.chance(0.3) {
+      send(tab, "clock")
+    } else if player.news(tab)[0] == "Walking" {
+      stop(tab, nouns[dice.below(nouns.size)])
+    } else {
+      ask(tab, "clock")
+    }
+
+    tab.press("e")
+    marks = ["mark", "small-mark"].flat_map(size => player.stones(tab, "#marks-mia .{size}"))
+    opening = if player.marks(tab)[0].starts_with("Mia, heading for") {
+      "If Mia stops at a landmark,"
+    } else if marks.any(mark => player.is_near(mark, 2, landmarks)) {
+      "If Mia is at a landmark,"
+    } else {
+      "Mia isn't at a landmark,"
+    }
+
+    expect hint(tab).starts_with(opening)
+    _ = openings.add(opening)
+    tab.close()
+  }
+
+  expect openings.size == 3
 }
