@@ -72,6 +72,9 @@ message turns it off, and it's gone at midnight.
 - **The odds,** the sight lines and the hint go by the chosen friend's marks, when that friend is
   waiting and can be texted. "Priya could fetch Mia" means that Mia's phone is dead, and that she
   has a mark at a landmark that Priya could pick.
+- **A stranded friend's hint** goes by their marks, in either view. It begins "If Mia stops at a
+  landmark" if they're hollow, "If Mia is at a landmark" if any solid one is at a landmark, and
+  otherwise "Mia isn't at a landmark".
 
 ## The rules that it keeps
 
@@ -157,6 +160,7 @@ checked as the page runs, and none of the rules above relies on a check of its o
 - **Meeting.** That a walker joins someone who's waiting where nobody is stranded, that sending them
   there again joins the others, and that friends who have met stay together. meeting.tests tries
   150 random crowds round one landmark.
+- **A stranded friend's hint.** hint.tests checks it against the marks in twelve random nights.
 - **Fairness.** That a square can be won by a player who knows where everyone is. That's tried on a
   sample of squares in the tests, and was once tried on all of them, for all three nights. A real
   player has to guess, and can be unlucky.

@@ -42,11 +42,21 @@ fn progress() -> Text {
     + "The large hollow marks are where {@name} could stop."
 }
 
+// This goes by the marks, so that it gives away no more than they do.
 fn how_to_rescue() -> Text {
-  match play.game.friends.first_where(one => @company.has(one.person) and one.can_be_reached()) {
-    some(guide) => "{@name} is with {guide.person.title}, whose phone still works."
-    none => "If {@name} stops at a landmark, send someone else there, and they'll go on together."
+  guide = play.game.friends.first_where(one => @company.has(one.person) and one.can_be_reached())
+  if guide is some(one) {
+    return "{@name} is with {one.person.title}, whose phone still works."
   }
+
+  marks = play.friend.marks
+  fetch = "send someone else there, and they'll go on together."
+  if marks.are_hollow { return "If {@name} stops at a landmark, {fetch}" }
+  if marks.stones.any(mark => play.game.square.landmark_beside(mark) is not none) {
+    return "If {@name} is at a landmark, {fetch}"
+  }
+
+  "{@name} isn't at a landmark, so someone would have to stop on the same stone."
 }
 
 fn chances(kind: Kind) -> Text {
@@ -65,6 +75,6 @@ fn chances(kind: Kind) -> Text {
 
 fn whom_to_fetch() -> Text {
   if not play.is_showing_everyone { return "" }
-  stranded = play.game.fetchable_by(play.friend, forecast.outcomes.map(outcome => outcome.landmark))
-  if stranded.is_empty() { "" } else { " {@name} could fetch {wording.names(stranded)}." }
+  unheard = play.game.fetchable_by(play.friend, forecast.outcomes.map(outcome => outcome.landmark))
+  if unheard.is_empty() { "" } else { " {@name} could fetch {wording.names(unheard)}." }
 }
