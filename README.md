@@ -41,7 +41,8 @@ hollow mark.
   others, a stone at a time.
 - Until midnight, a badge on each friend counts their unread messages.
 - At midnight you see everyone and their paths. Replay the night, or tap a message to see where it
-  really came from.
+  really came from. The chosen friend is always drawn on their own stone, with any company beside
+  them. Others move along their row if an initial would be covered.
 
 The keys 1 to 6 choose a friend, E shows where everyone is, H hurries the clock, M mutes, and P
 pauses and shows the rules. They work in the reply menu too, where P, or the number of a friend who
@@ -138,6 +139,9 @@ each night is set up.
 - **Paths.** No friend's path jumps a stone, steps onto a landmark, or crosses the avenue while the
   parade fills it. Nobody steps into the parade from outside it, but it can catch up with someone
   who's on the avenue. A friend who's been found stays found.
+- **Room for faces.** When friends are placed on the map, the first gets the middle of their stone,
+  and any two are a set distance apart. That the first is the chosen friend, and that the distance
+  keeps the initials readable, is only tested.
 - **Distances.** The verdict's "steps away" is measured as the rules measure it, so it's two or
   fewer only for someone who's near enough to be found.
 
@@ -178,7 +182,9 @@ checked as the page runs, and none of the rules above relies on a check of its o
   tried in windows of 48 sizes, and the badges in 24. A new badge's buzz was checked only by hand.
   test/marks.py reads screenshots of six friends' marks at both sizes: that each shows, that the
   chosen friend's are larger, and that each landmark keeps its telltale color. test/sign.py checks
-  that they leave the word YOU nearly whole, in three windows.
+  that they leave the word YOU nearly whole, in three windows. people.tests taps every message of
+  two nights after midnight, one at each size, and measures that its sender is on a bright dot and
+  that no initial is covered.
 
 Nothing checks how the sounds sound, how the fireworks look, or that a drawing is a good likeness.
 

@@ -13,7 +13,7 @@
 }
 
 .start { fill: var(--ink); stroke: currentColor; stroke-width: 3 }
-.person { transition: transform 80ms linear }
+.person { transition: transform 80ms linear, translate 80ms linear }
 .person :is(circle, path) { fill: currentColor; stroke: var(--ink); stroke-width: 2 }
 .person path { fill: white }
 .person text { fill: var(--ink); font-size: 14px; font-weight: 800; text-anchor: middle }
@@ -24,6 +24,7 @@
 }
 
 @container (max-width: 600px) {
+  .person { translate: var(--extra-shift) }
   .person > g { scale: 1.6 }
   .trail { stroke-width: 6 }
 }

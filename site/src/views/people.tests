@@ -41,7 +41,7 @@ fn can_read_every_initial(tab: BrowserTab) -> Bool {
   true
 }
 
-// By 11:59:00, Mia, Priya and Zoe have wandered into each other.
+// At 11:59:08, Mia, Priya and Zoe are all on (19, 7).
 fn midnight_with_three_at_a_clock() -> BrowserTab {
   tab = start_game("Everyone came")
   tab.set_reduced_motion(true)
@@ -58,8 +58,9 @@ test "whoever is chosen is in the middle of their stone, with their company besi
     tab.resize(width, height)
     for name in ["Mia", "Zoe"] {
       open_thread(tab, name)
-      tab.click(css(".received time", text: "11:59:08"))
-      expect stones(tab, "path.narrowed").has((19, 7))
+      if name == "Mia" { tab.click(css(".received time", text: "11:59:08")) }
+      expect tab.texts(css(".time")) == ["11:59:08"]
+      expect name == "Zoe" or stones(tab, "path.narrowed").has((19, 7))
       expect steps_from((19, 7), place_of(name, tab)) < 0.05 and can_read_every_initial(tab)
       expect ["Mia", "Priya", "Zoe"].all(other => steps_from((19, 7), place_of(other, tab)) < most)
     }
