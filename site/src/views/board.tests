@@ -109,3 +109,47 @@ test "pointing or tapping never moves the map, however the menu is then closed" 
     expect tab.is_focused("statue 1") and map_box(tab) == before
   }
 }
+
+// How many times wider the map is than its frame.
+fn scale(tab: BrowserTab) -> Text {
+  wait(100ms)
+  (map_box(tab).width / tab.bounding_box(css(".frame")).width).to_fixed(1)
+}
+
+// A small picture has no buttons, so it's pinched.
+fn zoom_all_the_way_in(tab: BrowserTab) {
+  if tab.is_visible("Zoom in") {
+    for _ in 0..2 { tab.click("Zoom in") }
+  } else {
+    frame = css(".zoomable-frame")
+    tab.finger_down(frame, 170.0, 10.0)
+    tab.finger_down(frame, 190.0, 10.0, finger: 2)
+    tab.finger_move(frame, 80.0, 10.0)
+    tab.finger_move(frame, 280.0, 10.0, finger: 2)
+    tab.finger_up()
+    tab.finger_up(finger: 2)
+  }
+
+  expect scale(tab) == "4.0"
+}
+
+test "midnight and a new night show the whole square, however far it was zoomed" with test_tabs {
+  set_time_limit(480s)
+  (width, height) = each((1280, 800), (360, 640))
+  tab = start_game()
+  tab.resize(width, height)
+  zoom_all_the_way_in(tab)
+  tab.click("Pause")
+  tab.click("Carry on")
+  expect scale(tab) == "4.0"
+
+  wait(240s)
+  faces = tab.bounding_boxes(css(".person"))
+  expect scale(tab) == "1.0" and faces.size == 4
+  expect faces.all(face => is_inside(face, tab.bounding_box(css(".frame"))))
+  zoom_all_the_way_in(tab)
+  tab.click("Replay")
+  expect scale(tab) == "4.0"
+  tab.click("Same again")
+  expect scale(tab) == "1.0"
+}
