@@ -153,3 +153,68 @@ test "midnight and a new night show the whole square, however far it was zoomed"
   tab.click("Same again")
   expect scale(tab) == "1.0"
 }
+
+// Every way from one screen to another, and what else can be done on the way.
+table Move       | shows_all: Bool {
+  try_another    | true
+  choose_a_night | true
+  tap_at_title   | true
+  give_up        | true
+  midnight       | true
+  same_again     | true
+  new_square     | true
+  pause          | false
+  reply          | false
+  choose_friend  | false
+  show_everyone  | false
+  tap_message    | false
+  replay         | false
+}
+
+fn make(move: Move, tab: BrowserTab) {
+  match move {
+    :try_another => tab.click("Try another")
+    :choose_a_night => tab.click(css(".night b", text: "A quiet one"))
+    :tap_at_title => {
+      tab.press_in("clock 1", "enter")
+      tab.press("escape")
+    }
+    :give_up => for button in ["Pause", "Give up"] { tab.click(button) }
+    :midnight => wait(180s)
+    :same_again => tab.click("Same again")
+    :new_square => tab.click("New square")
+    :pause => for button in ["Pause", "Carry on"] { tab.click(button) }
+    :reply => {
+      tab.press_in("clock 1", "enter")
+      tab.click("Can you see a clock?")
+    }
+    :choose_friend => {
+      wait(4s)
+      player.open_thread(tab, "Jonas")
+    }
+    :show_everyone => tab.click("Where's everyone?")
+    :tap_message => tab.click(css(".received:nth-of-type(1)"))
+    :replay => tab.click("Replay")
+  }
+}
+
+test "the zoom is undone just when a night begins or ends, or the square changes" with test_tabs {
+  set_time_limit(480s)
+  (width, height) = each((1280, 800), (360, 640))
+  tour: List<Move> = [
+    :choose_a_night, :pause, :reply, :choose_friend, :show_everyone, :tap_message, :midnight,
+    :choose_friend, :tap_message, :replay, :same_again, :give_up, :try_another, :tap_at_title,
+    :midnight, :new_square,
+  ]
+  expect Move.all.all(move => tour.has(move))
+  tab = test_tabs.open_tab("/?square=1")
+  tab.resize(width, height)
+  var wrong = List<Move>()
+  for move in tour {
+    if scale(tab) == "1.0" { zoom_all_the_way_in(tab) }
+    make(move, tab)
+    if scale(tab) != if move.shows_all { "1.0" } else { "4.0" } { wrong.push(move) }
+  }
+
+  expect wrong == []
+}
