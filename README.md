@@ -47,8 +47,9 @@ hollow mark.
 The keys 1 to 6 choose a friend, E shows where everyone is, H hurries the clock, M mutes, and P
 pauses and shows the rules. They work in the reply menu too, where P, or the number of a friend who
 has written, closes it. Tab goes from landmark to landmark. If a figure is cut off or under the zoom
-buttons, the map moves to put it in the middle, or as near as the edges allow. Pointing and tapping
-never move the map.
+buttons, the map moves to put it in the middle, or as near as the edges allow. The whole square comes
+into view at midnight, with each new square, and whenever a night begins, as it does if you tap a
+landmark at the title. Otherwise, pointing and tapping never move the map.
 
 There are 9,999 squares, and a link such as `/?square=1` opens one. The browser keeps the mute
 switch, and your best result for each kind of night, whichever square it was in. A reload ends the
@@ -170,8 +171,8 @@ checked as the page runs, and none of the rules above relies on a check of its o
   player has to guess, and can be unlucky.
 - **What the page handles.** Which events count as a tap or a choice, and that the page passes the
   rules the chosen friend, message, marks and draft. The tests try hovering, double clicks and held
-  keys, each shortcut in the reply menu, when the stop is greyed out, and Tab and taps on a zoomed
-  map.
+  keys, each shortcut in the reply menu, when the stop is greyed out, Tab and taps on a zoomed
+  map, and what undoes the zoom.
 - **Who's at your fountain.** That a message with dots there says that its sender has found you.
   That fails for a first message from someone who was led home before writing it, which can happen
   if you stop another friend on their stone (REVIEWS.md, bug 2).

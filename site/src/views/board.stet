@@ -3,6 +3,7 @@ import page { Rect }
 import extra/gestures { Motion }
 import extra/zoomable { Zoom, Zoomable }
 import extra/zoomable/zoom { Extent }
+import ../play
 import ../rules/square { Square }
 import ./scenery { Backdrop, Crowd }
 
@@ -12,6 +13,13 @@ const most_zoom = 4.0
 const overhang = 0.003
 
 var zoom = Zoom()
+
+// One of these changes whenever a night begins or ends, or there's another square.
+task show_the_whole_square {
+  restart on play.is_at_title, play.game.is_over(), play.square_number
+
+  @zoom = Zoom()
+}
 
 // The crowd can be made faint, so that small marks show against it.
 pub view Board(shown: Square, is_crowd_faint: Bool, children: view()) {

@@ -218,3 +218,30 @@ test "the zoom is undone just when a night begins or ends, or the square changes
 
   expect wrong == []
 }
+
+test "a tap that begins a night opens the menu by its landmark, in the whole square"
+    with test_tabs {
+  set_time_limit(120s)
+  tab = test_tabs.open_tab("/?square=1")
+  tab.resize(1280, 800)
+  tab.click("Zoom in")
+  tab.click("clock 1")
+  expect scale(tab) == "1.0"
+  (menu, landmark) = (tab.bounding_box(css("[role=menu]")), tab.bounding_box("clock 1"))
+  expect (menu.x + menu.width / 2.0 - landmark.x - landmark.width / 2.0).abs() < 2.0
+  expect (menu.y - landmark.y - landmark.height).abs() < 15.0
+}
+
+test "a drag that's under way at midnight doesn't bring the zoom back" with test_tabs {
+  set_time_limit(240s)
+  tab = start_game("A quiet one")
+  tab.resize(360, 640)
+  zoom_all_the_way_in(tab)
+  frame = css(".zoomable-frame")
+  tab.finger_down(frame, 100.0, 10.0)
+  tab.finger_move(frame, 140.0, 30.0)
+  wait(180s)
+  tab.finger_move(frame, 180.0, 50.0)
+  tab.finger_up()
+  expect scale(tab) == "1.0" and is_inside(map_box(tab), tab.bounding_box(css(".frame")))
+}
