@@ -45,26 +45,47 @@ def bars_seen(tab, picture):
     return friends
 
 
+def choose(tab, number):
+    tab.click(f"[role=tab]:nth-child({number})")
+
+
+def ask(tab, times):
+    for _ in range(times):
+        tab.click("[aria-label='clock 1']")
+        tab.click("[role=menuitem]")
+
+
 class ForcedColors(unittest.TestCase):
-    @classmethod
-    def setUpClass(cls):
-        cls.tab = tab = cls.enterClassContext(open_tab())
+    def setUp(self):
+        self.tab = tab = self.enterContext(open_tab())
         resize(tab, 1280, 800)
         tab.visit("/?square=1")
         tab.click(".night:nth-child(2)")
-        for _ in range(2):
-            tab.click("[aria-label='clock 1']")
-            tab.click("[role=menuitem]")
+        ask(tab, 2)
 
         # Otto is the last to write, at 11:56:12.
         tab.wait_for("[role=tab]:nth-child(4) .unread")
+        choose(tab, 2)
 
-    def test_each_battery_shows_the_bars_that_it_has_left(self):
-        self.tab.click("[role=tab]:nth-child(2)")
+    def check_batteries(self, bars_left, name):
+        expected = [[bar < left for bar in range(6)] for left in bars_left]
         for scheme in ("dark", "light"):
             use_forced_colors(self.tab, scheme)
-            seen = bars_seen(self.tab, picture_of(self.tab, f"contrast-{scheme}"))
-            self.assertEqual(seen, [[True] * 4 + [False] * 2] + [[True] * 6] * 3, scheme)
+            picture = picture_of(self.tab, f"{name}-{scheme}")
+            self.assertEqual(bars_seen(self.tab, picture), expected, f"{name}-{scheme}")
+
+    def test_each_battery_shows_the_bars_that_it_has_left(self):
+        self.check_batteries([4, 6, 6, 6], "contrast")
+
+    def test_so_does_one_thats_low_or_dead_whoever_is_chosen(self):
+        ask(self.tab, 5)
+        choose(self.tab, 3)
+        ask(self.tab, 6)
+        for width, height in [(1280, 800), (360, 640)]:
+            resize(self.tab, width, height)
+            for chosen in range(1, 5):
+                choose(self.tab, chosen)
+                self.check_batteries([4, 1, 0, 6], f"contrast-{width}-{chosen}")
 
 
 if __name__ == "__main__":
