@@ -185,7 +185,8 @@ checked as the page runs, and none of the rules above relies on a check of its o
   chosen friend's are larger, and that each landmark keeps its telltale color. test/sign.py checks
   that they leave the word YOU nearly whole, in three windows. people.tests taps every message of
   two nights after midnight, one at each size, and measures that its sender is on a bright dot and
-  that no initial is covered.
+  that no initial is covered. test/contrast.py reads each bar of each battery at both sizes, in
+  Chromium's emulation of dark and light high-contrast themes.
 
 Nothing checks how the sounds sound, how the fireworks look, or that a drawing is a good likeness.
 

@@ -77,7 +77,7 @@ class ForcedColors(unittest.TestCase):
     def test_each_battery_shows_the_bars_that_it_has_left(self):
         self.check_batteries([4, 6, 6, 6], "contrast")
 
-    def test_so_does_one_thats_low_or_dead_whoever_is_chosen(self):
+        # So does one that's low or dead, whoever is chosen.
         ask(self.tab, 5)
         choose(self.tab, 3)
         ask(self.tab, 6)

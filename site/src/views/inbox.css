@@ -92,6 +92,12 @@ small { grid-area: news; color: var(--muted-foreground); font-weight: 400 }
 i { width: 4px; height: 9px; background: currentColor; opacity: 0.13; transition: opacity 0.6s }
 i.full { opacity: 1 }
 
+/* A high-contrast theme paints over backgrounds, but gives borders the color of text. */
+@media (forced-colors: active) {
+  i { border-left: 4px solid }
+  .battery::after { border-left: 3px solid }
+}
+
 .conversation {
   display: flex;
   flex: 1;
