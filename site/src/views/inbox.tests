@@ -113,3 +113,28 @@ test "in a window of any shape, each badge shows whole and covers no name or bat
 
   expect crowded == []
 }
+
+test "someone who's led to the player before writing says so, and never sends her greeting" {
+  set_time_limit(480s)
+  tab = test_tabs.open_tab("/?square=9702")
+  tab.click(css(".night b", text: "Everyone came"))
+  player.send(tab, "statue")
+  wait(6s)
+  player.stop(tab, "clock")
+  player.send(tab, "pretzel stand")
+  wait(1s)
+  player.send(tab, "fountain")
+  wait(8s)
+  expect tab.is_visible("11:55:15") and news(tab)[4] == "With you"
+  open_thread(tab, "Zoe")
+  expect tab.texts(css("[aria-selected=true] b")) == ["Zoe"] and player.bars(tab)[4] == 5
+
+  wait(5s)
+  open_thread(tab, "Sam")
+  expect tab.texts(css(".received")) is [hello]
+    and hello.starts_with("So I followed a dog.")
+    and hello.ends_with("11:55:20")
+  wait(280s)
+  open_thread(tab, "Zoe")
+  expect tab.texts(css(".received")) == ["Ohh, THIS fountain. I'm at your fountain. 11:55:15"]
+}
