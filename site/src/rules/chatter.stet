@@ -36,6 +36,10 @@ pub spec fn announced(after: Friend, before: Friend) -> Kind? {
   }
 }
 
+pub spec fn has_told_if_found(one: Friend) -> Bool {
+  not one.is_home() or one.phone.is_dead() or one.phone.messages.last()?.occasion == :found_you
+}
+
 // Called once a second, after everyone has taken their step. `company` is who else is with them.
 pub fn speak_up(edit sender: Friend, company: List<Person>) {
   claim has_only_texted(sender, old sender)

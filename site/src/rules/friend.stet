@@ -32,6 +32,10 @@ pub type Friend {
     message.second < @trail.size
       and all_true(message.clues, @square, @trail[message.second], message.second)
   }
+  // It says that they've found the player just if it's sent from the player's fountain.
+  claim every message in @phone.messages {
+    (message.occasion == :found_you) == @square.is_home(@trail[message.second])
+  }
   // What's worked out from the messages never rules out the truth.
   claim @known.includes(@trail[@trail.size - 1])
   claim if @goal is some(goal) { @possible_goals.has(goal.spot) }
@@ -142,6 +146,7 @@ fn Friend.stood_still_since(self, second: Size) -> Bool {
 pub fn Friend.say(edit self, occasion: Occasion, clues: List<Clue>) {
   proved require all_true(clues, @square, @spot(), @now())
   proved require occasion.is_backed_by(clues)
+  proved require (occasion == :found_you) == @is_home()
 
   // Its bright dots are just the places that were still possible, and from which it's true.
   claim if @phone.messages.get(old @phone.messages.size) is some(sent) {

@@ -465,6 +465,9 @@ pub fn Game.tick(edit self) {
     has_put_the_stranded_first(@friends[index], (old @friends)[index], old @friends)
   }
 
+  // Whoever has been found has said so by the end of that second, if their phone works.
+  claim old @is_over() or every one in @friends { chatter.has_told_if_found(one) }
+
   // Whoever says "Made it" is at their goal, and on the same stone as everyone that they name.
   claim every index in 0..@friends.size {
     (after, before) = (@friends[index], (old @friends)[index])

@@ -250,3 +250,22 @@ test "someone who's stopped on another's stone pools with them, unless both phon
   expect night.friends.map(one => one.marks.stones) == [if is_heard { dots } else { hers }, dots]
   expect night.friends.map(one => one.phone.messages.size) == [2, 2]
 }
+
+test "whenever someone is led home, they say so in that second, and greet only if still lost" {
+  starts = [
+    Start { person: :mia, spot: at(5, 12), bars: 3 },
+    Start { person: :jonas, spot: at(40, 8), bars: 3 },
+    Start { person: :priya, spot: at(5, 12), bars: 3 },
+  ]
+  var night = Game(small_square(), starts, 200)
+  pass(edit night, each(0..10))
+  expect night.reply(0, :send(:fountain))
+  pass(edit night, 60)
+
+  // Priya's turn to greet is at second 8.
+  priya = night.friends[2]
+  found_at = priya.trail.find_where(spot => spot.is_within(2, at(5, 5))) else panic("still lost")
+  greeting: List<(Size, Occasion)> = if found_at > 8 { [(8, :hello)] } else { [] }
+  expect priya.phone.messages.map(sent => (sent.second, sent.occasion))
+    == greeting + [(found_at, :found_you)]
+}

@@ -242,10 +242,7 @@ test "no bright dot is on a landmark, or at the player's fountain unless the mes
   (played, _) = play_at_random(each(1..=10), each(false, true))
   for sender in played.friends {
     for message in sender.phone.messages {
-      // These games can bring someone home before their first message, which the page can't.
       is_found = wording.of_clues(message.clues) == "I'm at your fountain."
-        or (message.occasion == :hello
-          and distance(sender.trail[message.second], played.square.home) <= 2.0)
       for dot in message.narrowed {
         expect played.square.landmarks.all(landmark => distance(dot, landmark.spot) > 1.0)
         expect is_found == (distance(dot, played.square.home) <= 2.0)
