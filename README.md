@@ -95,6 +95,9 @@ each night is set up.
   Someone who says "Made it" was still on the way a moment before, is at their goal, and is on the
   same stone as anyone they name. Someone who says that a friend "is here" is on that friend's
   stone.
+- **Being found.** A message says that its sender has found you if it's sent from your fountain, and
+  not otherwise, so nobody greets you from there. Anyone who's found with a working phone has said
+  so by the end of that second, even if they hadn't written before.
 - **The area to shade** is exactly the places where a message's clues would be true. It includes the
   sender's real position, and so do the bright dots.
 - **The bright dots** are within that area. The sender had time to walk to each of them from a dot
@@ -173,9 +176,6 @@ checked as the page runs, and none of the rules above relies on a check of its o
   rules the chosen friend, message, marks and draft. The tests try hovering, double clicks and held
   keys, each shortcut in the reply menu, when the stop is greyed out, Tab and taps on a zoomed
   map, and what undoes the zoom.
-- **Who's at your fountain.** That a message with dots there says that its sender has found you.
-  That fails for a first message from someone who was led home before writing it, which can happen
-  if you stop another friend on their stone (REVIEWS.md, bug 2).
 - **What the page draws.** The page tests read its markup. test/pictures.py reads screenshots of
   square 1: the shading, each landmark's telltale color and the batteries at a desktop's size and a
   phone's, and the parade and one friend's midnight path at a desktop's. It checks that every bright

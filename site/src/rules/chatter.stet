@@ -55,14 +55,19 @@ pub fn speak_up(edit sender: Friend, company: List<Person>) {
   }
 
   claim if new_message(sender, old sender) is some(sent) { sent.occasion is not :joined(_) }
+  claim has_told_if_found(sender)
+
+  if sender.is_home() {
+    has_said_so = sender.phone.messages.last()?.occasion == :found_you
+    if not has_said_so { sender.say(:found_you, [:with_you]) }
+    return
+  }
 
   last = copy sender.phone.messages.last() else return
   has_moved = sender.has_just_moved()
   is_restless = sender.now() - last.second >= sender.person.patience
 
-  if sender.is_home() {
-    if has_moved { sender.say(:found_you, [:with_you]) }
-  } else if sender.goal is not none {
+  if sender.goal is not none {
     if not has_moved and last.occasion != :held_up { complain_of_parade(edit sender) }
   } else if has_moved {
     sender.say(:arrived(company), look_around(sender))
@@ -73,6 +78,7 @@ pub fn speak_up(edit sender: Friend, company: List<Person>) {
 
 // Everyone was told to meet by the fountain, so they all say whether they can see one.
 pub fn say_hello(edit sender: Friend) {
+  proved require not sender.is_home()
   claim has_only_texted(sender, old sender)
   claim if (old sender).phone.is_dead() { identical(sender, old sender) }
   claim has_kept_the_record(sender, old sender) and sender.goal == (old sender).goal
@@ -88,6 +94,7 @@ pub fn say_hello(edit sender: Friend) {
 
 // Someone who's waiting speaks for those who have come to them with dead phones.
 pub fn welcome(edit sender: Friend, newcomers: List<Person>) {
+  proved require not sender.is_home()
   claim has_only_texted(sender, old sender)
   claim if (old sender).phone.is_dead() { identical(sender, old sender) }
   claim has_kept_the_record(sender, old sender) and sender.goal == (old sender).goal
@@ -111,18 +118,24 @@ fn look_around(sender: Friend) -> List<Clue> {
 }
 
 fn complain_of_parade(edit sender: Friend) {
+  proved require not sender.is_home()
+
   if sender.square.parade.is_passing(sender.spot(), sender.now()) {
     sender.say(:held_up, [:by_parade])
   }
 }
 
 fn nag(edit sender: Friend) {
+  proved require not sender.is_home()
+
   said = sender.clues_from_here()
   sender.say(:nag, with_glimpse([], sender.square, sender.spot(), sender.now(), already_said: said))
 }
 
 // Nobody wanders to a fountain, or the game might win itself.
 fn wander(edit sender: Friend) {
+  proved require not sender.is_home()
+
   (here, now) = (sender.spot(), sender.now())
   sights = Kind.all.filter(
     kind => kind != :fountain and clue.yes_or_no(kind, sender.square, here, now) is :sees(_)

@@ -26,7 +26,7 @@ pub type Game {
 
 pub fn Game.new(square: Square, starts: [Start], midnight: Size) -> Game {
   var friends = starts.map(start => Friend(start.person, square, start.spot, start.bars))
-  if friends.size > 0 { chatter.say_hello(edit friends[0]) }
+  if friends.size > 0 and not friends[0].is_home() { chatter.say_hello(edit friends[0]) }
   Game { square, friends, midnight }
 }
 
@@ -87,6 +87,7 @@ pub fn Game.fetchable_by(self, guide: Friend, landmarks: [Spot]) -> List<Person>
 // Those who have just joined someone who was waiting, unless one of them can text it themselves.
 fn Game.unheard_newcomers(self, host: Friend) -> List<Person> {
   claim every who in result { is_at(who, host.spot(), @friends) }
+  claim if host.is_home() { result.is_empty() }
 
   if host.goal is not none or host.is_home() or host.has_just_moved() { return [] }
   newcomers = @friends.filter(other => are_together(host, other) and other.has_just_moved())
@@ -562,7 +563,7 @@ fn Game.let_everyone_speak(edit self) {
     invariant every done in 0..index { has_spoken_truly(@friends[done], moved[done], moved) }
     invariant every rest in index..moved.size { identical(@friends[rest], moved[rest]) }
 
-    if @second == index * seconds_between_hellos {
+    if @second == index * seconds_between_hellos and not @friends[index].is_home() {
       chatter.say_hello(edit @friends[index])
     } else if not newcomers[index].is_empty() {
       prove every who in newcomers[index] { is_at(who, moved[index].spot(), moved) }
@@ -579,6 +580,7 @@ fn Game.let_everyone_speak(edit self) {
 spec fn has_spoken_truly(after: Friend, before: Friend, everyone: [Friend]) -> Bool {
   chatter.has_only_texted(after, before)
     and chatter.has_kept_the_record(after, before)
+    and chatter.has_told_if_found(after)
     and match chatter.announced(after, before) {
       some(kind) => after.is_heading_for_nearest(kind)
       none => after.goal == before.goal
