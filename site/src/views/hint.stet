@@ -44,9 +44,10 @@ fn progress() -> Text {
 
 // This goes by the marks, so that it gives away no more than they do.
 fn how_to_rescue() -> Text {
-  guide = play.game.friends.first_where(one => @company.has(one.person) and one.can_be_reached())
-  if guide is some(one) {
-    return "{@name} is with {one.person.title}, whose phone still works."
+  for one in play.game.friends {
+    if @company.has(one.person) and one.can_be_reached() {
+      return "{@name} is with {one.person.title}, whose phone still works."
+    }
   }
 
   marks = play.friend.marks
