@@ -10,15 +10,6 @@ experimental, and this one has only been tried in Chromium.
     stet run --watch    # serves the page, and prints its address
     stet release        # writes the site to site/dist
 
-## A question for the owner
-
-What should someone do who's told to stop on the avenue, where the parade has yet to pass? If they
-waited there it would march over them, and the game's rules are that nobody stays in the parade, and
-that nobody who's waiting moves. So for now they answer "I can't stop here!", say where they are,
-and walk on. It still costs the bar, as "Go where?" does, since greying it out would give away where
-they are. They could instead stop at the curb a few seconds later, but that needs a new kind of
-hollow mark.
-
 ## How to play
 
 - **Select a message** to shade everywhere that it could have come from. The bright dots are the
@@ -206,6 +197,9 @@ Nothing checks how the sounds sound, how the fireworks look, or that a drawing i
   whose own phone is dead.
 - Someone whose last bar stops them away from any landmark can be fetched only by a friend who's
   stopped on that very stone.
+- Someone who's told to stop in the parade's way answers "I can't stop here!", says where they are,
+  and walks on. It still costs the bar, as "Go where?" does, since greying it out would give away
+  where they are.
 - The avenue is in the parade's way until its tail has passed that row. "OK, stopping." rules out no
   stone by itself, so its dots may include the avenue.
 - Between messages, the bright dots allow a walker a stone a second, whatever is in the way.
