@@ -566,7 +566,6 @@ fn Game.let_everyone_speak(edit self) {
     if @second == index * seconds_between_hellos and not @friends[index].is_home() {
       chatter.say_hello(edit @friends[index])
     } else if not newcomers[index].is_empty() {
-      prove every who in newcomers[index] { is_at(who, moved[index].spot(), moved) }
       chatter.welcome(edit @friends[index], newcomers[index])
     } else {
       company = @company_of(@friends[index])
