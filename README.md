@@ -38,9 +38,9 @@ experimental, and this one has only been tried in Chromium.
 The keys 1 to 6 choose a friend, E shows where everyone is, H hurries the clock, M mutes, and P
 pauses and shows the rules. They work in the reply menu too, where P, or the number of a friend who
 has written, closes it. Tab goes from landmark to landmark. If a figure is cut off or under the zoom
-buttons, the map moves to put it in the middle, or as near as the edges allow. The whole square comes
-into view at midnight, with each new square, and whenever a night begins, as it does if you tap a
-landmark at the title. Otherwise, pointing and tapping never move the map.
+buttons, the map moves to put it in the middle, or as near as the edges allow. The whole square
+comes into view at midnight, with each new square, and whenever a night begins, as one does if you
+tap a landmark at the title. Otherwise, pointing and tapping never move the map.
 
 There are 9,999 squares, and a link such as `/?square=1` opens one. The browser keeps the mute
 switch, and your best result for each kind of night, whichever square it was in. A reload ends the
@@ -156,9 +156,9 @@ checked as the page runs, and none of the rules above relies on a check of its o
   questions and the parade leave hollow marks alone.
 - **Walks.** That a walk gets to its landmark, that someone who's caught on the avenue gets off it,
   and that anyone texts or wanders off when they should.
-- **Meeting.** That a walker joins someone who's waiting where nobody is stranded, that sending them
-  there again joins the others, and that friends who have met stay together. meeting.tests tries
-  150 random crowds round one landmark.
+- **Meeting.** That a walker joins someone who's waiting where nobody is stranded, which is tried in
+  150 random crowds round one landmark. That sending them there again joins the others, which is
+  tried in one square. And that friends who have met stay together.
 - **A stranded friend's hint.** hint.tests checks it against the marks in twelve random nights.
 - **Fairness.** That a square can be won by a player who knows where everyone is. That's tried on a
   sample of squares in the tests, and was once tried on all of them, for all three nights. A real

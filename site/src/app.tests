@@ -47,6 +47,14 @@ test "the clock stops for a pause, and runs four times as fast in a hurry" {
   expect tab.is_visible("11:56:11")
 }
 
+test "the pause screen says that a stop can leave friends apart, and whom a walker then joins" {
+  tab = start_game()
+  tab.click("Pause")
+  for words in ["friends can be waiting apart", "prefers one who's stranded", "there again"] {
+    expect tab.has_text(css(".pause"), words)
+  }
+}
+
 test "leaving the tab pauses the game, and drops a reply that was half made" {
   tab = start_game()
   tab.click("clock 1")

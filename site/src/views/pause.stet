@@ -41,9 +41,9 @@ pub view PauseDialog() {
         <b>"Someone who walks to a landmark joins whoever is waiting there. "</b>
         "One reply then moves them all, even those whose phones are dead. "
         "But “Stop!” leaves its reader on their own stone, so friends can be waiting apart. "
-        "A walker then joins just one stone, first that of someone who's stranded, "
+        "A walker then joins only one of them, and prefers one who's stranded, "
         "with a dead phone and no company who can be texted. "
-        "Send them there again to join the others."
+        "Send the walker there again to join the others."
       </li>
       <li>
         <b>"“Where's everyone?” marks all who are lost. "</b>
