@@ -186,6 +186,8 @@ class LaterInTheNight(unittest.TestCase):
         board, path = evaluate(
             'tab = start_game("A quiet one")',
             "player.win_quiet_night(tab)",
+            # She ends on Jonas's stone, which goes to whoever is chosen.
+            'open_thread(tab, "Mia")',
             'tab.hover(css(".time"))',
             'tab.screenshot("midnight")',
             'path = player.stones(tab, "#trail-mia .trail")',

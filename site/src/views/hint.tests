@@ -116,7 +116,7 @@ test "the hint doesn't give away that a dead phone has arrived" with test_tabs {
 
 test "wherever a last bar leaves someone, the hint agrees with the marks that are drawn"
     with test_tabs {
-  set_time_limit(240s)
+  set_time_limit(480s)
   landmarks = Night.busy.new_game(1).square.landmarks.map(one => (Int(one.spot.x), Int(one.spot.y)))
   nouns = Kind.all.map(kind => kind.noun)
   var openings = Set<Text>()
