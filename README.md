@@ -214,6 +214,18 @@ Nothing checks how the sounds sound, how the fireworks look, or that a drawing i
 - A screen reader hears "Mia, waiting at one place" for a single mark, and nothing for no marks.
 - At the title and after midnight, a small window may have to scroll the panel.
 
+## Limits
+
+- A "found you!" notice lasts three seconds, and in a small window it can cover landmarks or the
+  hint.
+- Someone who was stopped by a companion's reply, and has moved since they last wrote, has odds only
+  in "Where's everyone?".
+- Marks can lie under the parade, and they count toward the odds.
+- A pause starts the current second again.
+- In a small sideways window, a tap on the menu just after midnight can land on "New square".
+- "Could fetch" also names a dead phone whose company can be texted. If someone else is stranded at
+  that landmark, reaching that phone's owner takes a second send.
+
 ## The code
 
 site/src/rules/ has the game and its claims, and no vars or views. Begin with friend.stet and
