@@ -1,5 +1,5 @@
 import test_tabs { BoundingBox, BrowserTab, css, open_tab, wait }
-import ./player { ask, bars, is_inside, open_thread, start_game }
+import ./player { ask, bars, hint, is_inside, open_thread, start_game }
 
 with test_tabs
 
@@ -138,4 +138,47 @@ test "clicking about at random breaks nothing" {
   tab = start_game()
   wait(15s)
   tab.run_random_steps(40)
+}
+
+// This is the example in README.md.
+fn bring_mia_home() -> BrowserTab {
+  tab = start_game("A quiet one")
+  player.send(tab, "fir tree")
+  wait(12s)
+  player.send(tab, "fountain")
+  wait(4s)
+  tab
+}
+
+test "the README's example runs as it's shown" {
+  set_time_limit(120s)
+  tab = bring_mia_home()
+  expect tab.texts(css(".sent")) == ["Go to the fir tree!", "Go to the fountain!"]
+  expect tab.texts(css(".received")) == [
+    "Where did you all go?! I can see a fountain and a carousel. 11:57:00",
+    "On my way! I can see a fir tree. 11:57:00",
+    "Made it. Where are you? I'm at a fir tree. I can see a fountain. 11:57:08",
+    "On my way! I can see a fountain. 11:57:12",
+    "THERE you are! I'm at your fountain. 11:57:16",
+  ]
+  expect bars(tab) == [5, 7] and hint(tab) == "That's Mia found. Who's next?"
+}
+
+test "spending the last bar of the last friend who's lost brings on midnight" {
+  set_time_limit(240s)
+  tab = bring_mia_home()
+  wait(1s)
+  open_thread(tab, "Jonas")
+  for _ in 0..6 { ask(tab, "clock") }
+  tab.click("clock 1")
+  expect tab.texts(css(".recipient")) == ["Text Jonas, for the last bar"]
+  tab.click("Can you see a clock?")
+  expect hint(tab) == "There's nobody left to text. Here comes midnight!"
+  tab.click("clock 1")
+  expect tab.texts(css(".recipient")) == ["Jonas's phone is dead"]
+
+  wait(12s)
+  expect tab.texts(css(".verdict p"))
+    == ["After 9 replies, Jonas watched the fireworks from somewhere else."]
+  expect player.news(tab) == ["Found at 11:57:16", "11 steps away"]
 }

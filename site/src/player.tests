@@ -63,6 +63,8 @@ pub fn selected_clues(tab: BrowserTab) -> List<Text> {
 
 pub fn news(tab: BrowserTab) -> List<Text> { tab.texts(css(".contact small")) }
 
+pub fn hint(tab: BrowserTab) -> Text { tab.texts(css(".hint")).join("") }
+
 pub fn open_thread(tab: BrowserTab, name: Str) { tab.click(css(".contact b", text: name)) }
 
 pub fn send(tab: BrowserTab, noun: Str) {

@@ -270,3 +270,21 @@ test "a wanderer can be stopped" {
   expect played.friends[mia].marks == on_last_dots(played, mia)
   expect played.friends[mia].marks.stones.size == 12
 }
+
+test "a last bar that can't stop someone in the parade's way leaves her marks hollow" {
+  var played = Night.busy.new_game(1)
+  send(edit played, mia, :clock, 0)
+  send(edit played, mia, :tree, 12)
+  for _ in 0..3 { ask(edit played, mia, :clock, 18) }
+  stop(edit played, mia, :clock, 18)
+  expect last_text(played, mia).1
+    == "I can't stop here! I'm on the avenue, in the parade's way. "
+      + "The nearest clock I can see is quite close, toward the river."
+  left = copy played.friends[mia].marks
+  expect played.friends[mia].phone.bars == 0 and left.are_hollow and left.stones.size == 24
+  wait_until(edit played, 21)
+  expect played.friends[mia].goal is not none
+  wait_until(edit played, 22)
+  expect played.friends[mia].spot() == Spot { x: 27, y: 14 } and played.friends[mia].goal is none
+  expect played.friends[mia].marks == left
+}

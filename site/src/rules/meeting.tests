@@ -103,3 +103,34 @@ test "every walk ends, with someone who's stranded there or else with anyone who
 
   expect played.friends.all(one => one.goal is none)
 }
+
+test "a walker whose own phone is dead joins the stranded too, and nobody hears until they're met" {
+  var played = Night.packed.new_game(37)
+  wait_until(edit played, 20)
+  expect played.reply(mia, :send(:statue))
+  wait_until(edit played, 22)
+  expect played.reply(priya, :send(:statue))
+  for _ in 0..3 { expect played.reply(priya, :ask(:statue)) }
+  wait_until(edit played, 28)
+  expect played.reply(priya, :stop(:statue))
+  for _ in 0..4 { expect played.reply(zoe, :ask(:statue)) }
+  expect played.reply(zoe, :send(:statue)) and played.friends[zoe].phone.is_dead()
+  (priyas, zoes) = (copy played.friends[priya].marks, copy played.friends[zoe].marks)
+  expect priyas.stones.size == 22 and not priyas.are_hollow
+  expect zoes.stones.size == 24 and zoes.are_hollow
+
+  wait_until(edit played, 38)
+  expect played.company_of(played.friends[zoe]) == [:priya]
+  expect played.friends[zoe].spot() == at(8, 19) and played.friends[mia].spot() == at(9, 18)
+  expect [mia, priya, zoe].all(who => texts_at(played, who, 38) == [])
+  expect played.friends[priya].marks == priyas and played.friends[zoe].marks == zoes
+
+  wait_until(edit played, 45)
+  expect played.reply(mia, :send(:statue))
+  wait_until(edit played, 46)
+  expect texts_at(played, mia, 46)
+    == ["Made it, and I'm with Priya and Zoe! I'm at a statue. I can see a pretzel stand."]
+  shared = played.friends[mia].marks
+  expect shared.stones.size == 7 and not shared.are_hollow
+  expect [priya, zoe].all(who => played.friends[who].marks == shared)
+}

@@ -89,3 +89,29 @@ test "the odds and sight lines go by the marks that a companion has narrowed, bu
   tab.hover("carousel 1")
   expect tab.texts(css(".odds")) == ["100%"]
 }
+
+test "someone who's stopped by a companion's reply has odds only by her marks" {
+  set_time_limit(120s)
+  tab = start_game()
+  send(tab, "clock")
+  wait(10s)
+  player.open_thread(tab, "Priya")
+  for (noun, pause) in [("clock", 4s), ("carousel", 6s), ("balloon cart", 2s)] {
+    send(tab, noun)
+    wait(pause)
+  }
+
+  player.open_thread(tab, "Mia")
+  player.stop(tab, "balloon cart")
+  player.open_thread(tab, "Priya")
+  tab.hover("balloon cart 1")
+  expect player.news(tab)[2] == "Waiting" and tab.count(css(".odds")) == 0
+  expect player.hint(tab) == "Priya has moved since sending this."
+
+  tab.press("e")
+  for name in ["Mia", "Priya"] {
+    expect player.marks(tab).has("{name}, waiting at one of 37 places")
+  }
+
+  expect tab.texts(css(".odds")) == ["97%", "3%"]
+}

@@ -1,6 +1,6 @@
 import random
-import test_tabs { BrowserTab, css, wait }
-import ../player { ask, bars, open_thread, send, start_game, stop }
+import test_tabs { css, wait }
+import ../player { ask, bars, hint, open_thread, send, start_game, stop }
 import ../rules/night { Night }
 
 test "following the hints rescues a friend whose phone is dead" with test_tabs {
@@ -29,8 +29,6 @@ test "following the hints rescues a friend whose phone is dead" with test_tabs {
 
   expect tab.is_visible("2 of 4 with you") and bars(tab) == [0, 6, 3, 6]
 }
-
-fn hint(tab: BrowserTab) -> Text { tab.texts(css(".hint")).join("") }
 
 test "in the view of everyone, the hint speaks of marks" with test_tabs {
   set_time_limit(120s)
@@ -150,4 +148,32 @@ test "wherever a last bar leaves someone, the hint agrees with the marks that ar
   }
 
   expect openings.size == 3
+}
+
+test "a kind that's out of sight from everywhere gets no odds, in either view" with test_tabs {
+  set_time_limit(120s)
+  tab = start_game()
+  wait(4s)
+  open_thread(tab, "Jonas")
+  tab.hover("fountain 1")
+  expect tab.count(css(".odds")) == 0
+  expect hint(tab) == "Jonas can't see any fountain from the bright dots."
+  tab.press("e")
+  expect tab.count(css(".odds")) == 0
+  expect hint(tab) == "Jonas can't see any fountain from the large marks."
+}
+
+test "a dead phone that's with a working one is still named as one to fetch" with test_tabs {
+  set_time_limit(120s)
+  tab = start_game()
+  player.send_mia_after_priya(tab)
+  wait(12s)
+  open_thread(tab, "Otto")
+  tab.press("e")
+  tab.hover("clock 1")
+  expect hint(tab)
+    == "Otto could end up at 4 different clocks, and will pick the nearest. "
+      + "From 15% of the large marks, none is in sight. Otto could fetch Mia."
+  open_thread(tab, "Mia")
+  expect hint(tab) == "Mia is with Priya, whose phone still works."
 }
