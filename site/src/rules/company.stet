@@ -21,9 +21,26 @@ pub fn Game.company_of(self, one: Friend) -> List<Person> {
     .map(other => other.person)
 }
 
+// Whether a text to `other` is a way to reach `one`, who may be the same friend.
+fn is_reached_through(one: Friend, other: Friend) -> Bool {
+  are_together(one, other) and other.can_be_reached()
+}
+
 // Whether they're lost, and they or someone with them has a phone that works.
 fn is_in_touch(one: Friend, everyone: [Friend]) -> Bool {
-  everyone.any(other => are_together(one, other) and other.can_be_reached())
+  everyone.any(other => is_reached_through(one, other))
+}
+
+// The first of those who are with them that can be texted.
+pub fn Game.reachable_companion(self, one: Friend) -> Person? {
+  companion =
+    @friends.first_where(other => other.person != one.person and is_reached_through(one, other))
+  companion?.person
+}
+
+// Whether they'll still be in touch, once they've spent a bar on the reply that they're reading.
+fn Game.stays_in_touch_after_reply(self, reader: Friend) -> Bool {
+  reader.phone.will_outlast_a_reply() or @reachable_companion(reader) is not none
 }
 
 // Whether they're lost, and no reply can reach them or anyone with them.

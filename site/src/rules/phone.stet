@@ -60,6 +60,7 @@ pub type Phone {
 pub fn Phone.new(bars: Size) -> Phone { Phone { starting_bars: bars, bars } }
 
 pub fn Phone.is_dead(self) -> Bool { @bars == 0 }
+pub fn Phone.will_outlast_a_reply(self) -> Bool { @bars > 1 }
 
 // A dead phone sends nothing. The answer that uses up the last bar still gets through.
 pub fn Phone.send(edit self, take message: Message) {

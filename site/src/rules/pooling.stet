@@ -151,8 +151,8 @@ fn Game.pool_everyones_clues(edit self) {
   }
 }
 
-// Someone who stops where others are waiting joins them, so the answer's dots have to fit them too.
-// As ever, that takes a phone that will still work.
+// Someone who's about to stop where others are waiting will join them, so the answer's dots have to
+// fit that group too. The reader's own company has nothing to add, since they've pooled already.
 fn Game.learn_from_hosts(edit self, to: Size) {
   require to < @friends.size
   spec before = old @friends
@@ -160,15 +160,13 @@ fn Game.learn_from_hosts(edit self, to: Size) {
   claim @friends[to].has_only_learned(before[to])
   claim every index in 0..before.size { index == to or identical(@friends[index], before[index]) }
 
-  reader = copy @friends[to]
-  group = @friends.filter(
-    other => other.spot() == reader.spot() and (other.goal is none or other.goal == reader.goal)
-  )
-  if group.sum(one => one.phone.bars) < 2 { return }
-  var shared = reader.knowledge()
-  for one in group {
-    shared.whereabouts = shared.whereabouts.overlap(one.knowledge().whereabouts)
+  here = @friends[to].spot()
+  host = @friends.find_where(other => other.goal is none and other.spot() == here) else return
+  if not @stays_in_touch_after_reply(@friends[to]) and not is_in_touch(@friends[host], @friends) {
+    return
   }
 
-  @friends[to].learn(shared)
+  // The hosts aren't going anywhere, so they say nothing of the reader's goal.
+  whereabouts_of_hosts = @knowledge_of_group(host).whereabouts
+  @friends[to].learn(Knowledge { ..@friends[to].knowledge(), whereabouts: whereabouts_of_hosts })
 }

@@ -44,10 +44,8 @@ fn progress() -> Text {
 
 // This goes by the marks, so that it gives away no more than they do.
 fn how_to_rescue() -> Text {
-  for one in play.game.friends {
-    if @company.has(one.person) and one.can_be_reached() {
-      return "{@name} is with {one.person.title}, whose phone still works."
-    }
+  if play.game.reachable_companion(play.friend) is some(companion) {
+    return "{@name} is with {companion.title}, whose phone still works."
   }
 
   marks = play.friend.marks
