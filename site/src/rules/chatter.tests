@@ -10,7 +10,7 @@ fn mia_at(start: Spot) -> Friend {
 
 fn pass(edit mia: Friend, seconds: Int, company: List<Person> = []) {
   for _ in 0..seconds {
-    mia.advance([])
+    mia.advance()
     speak_up(edit mia, company)
   }
 }

@@ -367,9 +367,10 @@ pub fn Friend.go_along(edit self, reply: Reply, heard: Knowledge) {
   @learn(heard)
 }
 
-// Lets a second pass. `waiting` has the spots of the friends who are standing still, since someone
-// who finds any of them at their goal goes over to join the first.
-pub fn Friend.advance(edit self, waiting: [Spot]) {
+// Lets a second pass. `host` is the stone of a friend who's waiting at their goal, if they're to go
+// over and join one.
+pub fn Friend.advance(edit self, host: Spot? = none) {
+  proved require if @goal is some(goal) and host is some(stone) { goal.is_beside(stone) }
   claim @trail.size == old @trail.size + 1 and @trail[..@now()] == old @trail
   claim if old @is_home() or old @goal is none { @spot() == old @spot() }
 
@@ -379,9 +380,9 @@ pub fn Friend.advance(edit self, waiting: [Spot]) {
   // Nobody gives up on their landmark until they're at it, or have run into the player.
   claim if old @goal is some(goal) { @goal == goal or goal.is_beside(@spot()) or @is_home() }
 
-  // A walk to where others are waiting ends with the first of them, or with the player.
-  claim if old @goal is some(goal) and waiting.first_where(at => goal.is_beside(at)) is some(host) {
-    @goal == goal or @spot() == host or @is_home()
+  // A walk to a host ends on their stone, or with the player.
+  claim if old @goal is some(goal) and host is some(stone) {
+    @goal == goal or @spot() == stone or @is_home()
   }
 
   // A second counts as walked just if they were on their way somewhere.
@@ -398,24 +399,40 @@ pub fn Friend.advance(edit self, waiting: [Spot]) {
     }
   }
 
-  (here, walked_so_far) = (@spot(), @walked[@now()])
-  if @goal is some(goal) and not @is_home() {
-    companion = waiting.first_where(other => goal.is_beside(other))
-    next = step_toward(companion else goal.spot, here, @square, @trail.size)
-    has_arrived = if companion is some(other) { next == other } else { goal.is_beside(next) }
-    @known.allow_a_step()
-    if has_arrived {
-      @known = @known.beside_one_of(@possible_goals, @square, @square.is_home(next))
-      if not @phone.is_dead() { @marks = marks.solid(@known, @square) }
-    }
+  if @goal is some(goal) and not @is_home() { @walk_to(goal, host) } else { @stand_still() }
+}
 
-    if has_arrived or @square.is_home(next) { @goal = none }
-    @walked.push(walked_so_far + 1)
-    @trail.push(next)
-  } else {
-    @walked.push(walked_so_far)
-    @trail.push(here)
-  }
+fn Friend.stand_still(edit self) {
+  (here, walked_so_far) = (@spot(), @walked[@now()])
+  @trail.push(here)
+  @walked.push(walked_so_far)
+}
+
+fn Friend.walk_to(edit self, goal: Landmark, host: Spot?) {
+  proved require @goal == goal
+  proved require if host is some(stone) { goal.is_beside(stone) }
+
+  @take_a_step(host else goal.spot)
+  has_arrived = if host is some(stone) { @spot() == stone } else { goal.is_beside(@spot()) }
+  if has_arrived { @arrive() } else if @is_home() { @goal = none }
+}
+
+// Nobody is told which way the step went, so it could have been any.
+fn Friend.take_a_step(edit self, target: Spot) {
+  proved require @goal is not none
+
+  (next, walked_so_far) = (step_toward(target, @spot(), @square, @now() + 1), @walked[@now()])
+  @trail.push(next)
+  @walked.push(walked_so_far + 1)
+  @known.allow_a_step()
+}
+
+fn Friend.arrive(edit self) {
+  proved require @goal is some(goal) and goal.is_beside(@spot())
+
+  @known = @known.beside_one_of(@possible_goals, @square, @is_home())
+  @goal = none
+  if not @phone.is_dead() { @marks = marks.solid(@known, @square) }
 }
 
 // From when the parade's head reaches the last row until its tail leaves the first, everyone stays

@@ -5,7 +5,7 @@ fn mia_at(start: Spot, bars: Size = 3) -> Friend { Friend(:mia, small_square(), 
 test "a question costs a bar, is answered, and moves nobody" {
   var mia = mia_at(at(18, 10))
   mia.receive(:ask(:clock))
-  mia.advance([])
+  mia.advance()
   expect mia.phone.bars == 2 and mia.spot() == at(18, 10)
   expect mia.phone.messages[0].clues == [:nearest(:clock, :west, true)]
 }
@@ -13,7 +13,7 @@ test "a question costs a bar, is answered, and moves nobody" {
 test "someone who's sent to a clock walks to the nearer one, and stops" {
   var mia = mia_at(at(22, 10))
   mia.receive(:send(:clock))
-  for _ in 0..20 { mia.advance([]) }
+  for _ in 0..20 { mia.advance() }
   expect mia.spot().is_within(2, at(30, 10)) and mia.goal is none
   expect mia.trail[10] == mia.trail[20] and mia.phone.bars == 2
 }
@@ -36,6 +36,6 @@ test "the last bar gets its answer, and then the phone is silent" {
 test "someone goes round a landmark to join a friend who's waiting there" {
   var mia = mia_at(at(22, 10))
   mia.receive(:send(:clock))
-  for _ in 0..20 { mia.advance([at(12, 12), at(32, 10)]) }
+  for _ in 0..20 { mia.advance(at(32, 10)) }
   expect mia.spot() == at(32, 10) and mia.goal is none
 }

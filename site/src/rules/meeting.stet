@@ -1,6 +1,14 @@
 // Everyone's step in a second, and whom a walker joins at a landmark.
 part of game
 
+// The stone that someone who's walking to this landmark makes for, if anyone is waiting there. The
+// stranded come first, since anyone else can be sent on by a reply. Otherwise it's the first in the
+// list of friends.
+fn host_at(landmark: Landmark, stranded: [Spot], everyone: [Friend]) -> Spot? {
+  if stranded.first_where(spot => landmark.is_beside(spot)) is some(spot) { return spot }
+  everyone.first_where(one => one.goal is none and landmark.is_beside(one.spot()))?.spot()
+}
+
 // They move one at a time, so that of two who reach a landmark at once, the second joins the first.
 fn Game.move_everyone(edit self) {
   require @second < @midnight
@@ -19,7 +27,7 @@ fn Game.move_everyone(edit self) {
     has_put_the_stranded_first(@friends[index], (old @friends)[index], old @friends)
   }
 
-  // These come first, since anyone else who's waiting can be sent on by a reply.
+  // Who counts as stranded is settled as the second begins.
   stranded = @friends.filter(one => one.goal is none and @is_stranded(one)).map(one => one.spot())
   spec start = @friends
   prove every goal: Landmark {
@@ -36,17 +44,20 @@ fn Game.move_everyone(edit self) {
     }
   }
 
-  // Those who are together all go by what the first of them saw, so that they take the same step.
-  var seen = Map<(Spot, Landmark?), List<Spot>>()
+  // Those who are together all make for the first one's host, so that they take the same step.
+  var hosts = Map<(Spot, Landmark), Spot?>()
   for index in 0..@friends.size {
     invariant every rest in index..start.size { identical(@friends[rest], start[rest]) }
     invariant every done in 0..index {
       has_put_the_stranded_first(@friends[done], start[done], start)
     }
 
-    waiting = @friends.filter(one => one.goal is none).map(one => one.spot())
-    group = (@friends[index].spot(), @friends[index].goal)
-    @friends[index].advance(copy stranded + seen.get_or_insert(group, waiting))
+    var host: Spot? = none
+    if @friends[index].goal is some(goal) {
+      host = hosts.get_or_insert((@friends[index].spot(), goal), host_at(goal, stranded, @friends))
+    }
+
+    @friends[index].advance(host)
   }
 
   @second += 1

@@ -64,6 +64,18 @@ test "if both phones work, the walker joins the first in the list of friends" {
   expect texts_at(played, zoe, 39) is [words] and words.starts_with("Made it, and I'm with Mia!")
 }
 
+test "someone who's waiting at another landmark of that kind isn't joined, even if stranded" {
+  starts = [
+    Start { person: :mia, spot: at(22, 10), bars: 3 },
+    Start { person: :jonas, spot: at(12, 12), bars: each(0, 3) },
+    Start { person: :priya, spot: at(32, 10), bars: 3 },
+  ]
+  var played = Game(small_square(), starts, 200)
+  expect played.reply(mia, :send(:clock))
+  wait_until(edit played, 20)
+  expect played.friends[mia].spot() == at(32, 10) and played.friends[mia].goal is none
+}
+
 // Some wait at a clock, often with dead phones, and the rest are sent there from near and far.
 fn crowd_round_a_clock(edit dice: Rng) -> Game {
   clock = at(12, 10)

@@ -81,7 +81,7 @@ test "a walk ends at its landmark, from any direction and whichever side a frien
     waiting = sides[dice.below(sides.size)]
 
     // Nothing is seen from over 13 steps away, and the parade isn't due yet.
-    for _ in 0..26 { mia.advance([waiting]) }
+    for _ in 0..26 { mia.advance(waiting) }
     expect mia.goal is none and (mia.spot() == waiting or mia.is_home())
   }
 }

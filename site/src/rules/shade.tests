@@ -3,7 +3,7 @@ import ./samples { at, small_square }
 fn mia_asked_twice() -> Friend {
   var mia = Friend(:mia, small_square(), at(30, 12), 5)
   mia.receive(:ask(:fountain))
-  mia.advance([])
+  mia.advance()
   mia.receive(:ask(:clock))
   mia
 }
@@ -22,7 +22,7 @@ test "what was said from the same spot narrows the area" {
 test "it counts for less with each step that's taken" {
   var mia = mia_asked_twice()
   mia.head_for(:pretzels)
-  mia.advance([])
+  mia.advance()
   mia.receive(:ask(:fountain))
   area = of_message(mia, 2)
   expect area.narrowed.has(at(30, 13)) and not area.narrowed.has(at(30, 14))
@@ -33,7 +33,7 @@ test "after a walk, only the landmarks that could have been picked stay bright" 
   mia.receive(:ask(:pretzels))
   mia.receive(:ask(:fountain))
   mia.receive(:send(:clock))
-  for _ in 0..20 { mia.advance([]) }
+  for _ in 0..20 { mia.advance() }
   mia.receive(:ask(:clock))
   area = of_message(mia, 3)
   expect area.possible.size == 26
@@ -46,7 +46,7 @@ test "after a walk, no dot is further away than there was time to go" {
   var mia = Friend(:mia, small_square(), at(33, 10), 5)
   mia.receive(:ask(:clock))
   mia.receive(:send(:clock))
-  for _ in 0..20 { mia.advance([]) }
+  for _ in 0..20 { mia.advance() }
   mia.receive(:ask(:clock))
 
   // She was east of a clock, and got there in one step. So she can't be on its western side.
