@@ -143,6 +143,25 @@ fn Friend.stood_still_since(self, second: Size) -> Bool {
   @trail[second..].all(spot => spot == @spot())
 }
 
+// Sets their goal and what's known of them, and brings the marks up to date. It's the only place
+// where marks change, so all that the player hears of them comes through here.
+fn Friend.make_known(edit self, goal: Landmark?, take known: Whereabouts, take goals: List<Spot>) {
+  proved require known.includes(@spot())
+  proved require if goal is some(picked) { goals.has(picked.spot) }
+  proved require @phone.is_dead() or every spot: Spot {
+    if known.includes(spot) { @known.includes(spot) }
+  }
+
+  // Hollow marks go by the goals alone, so they needn't be made again at each step of a walk.
+  if goal is none {
+    @marks = marks.solid(known, @square)
+  } else if @goal is none or goals != @possible_goals {
+    @marks = marks.hollow(goals, @square)
+  }
+
+  (@goal, @known, @possible_goals) = (goal, known, goals)
+}
+
 pub fn Friend.say(edit self, occasion: Occasion, clues: List<Clue>) {
   proved require all_true(clues, @square, @spot(), @now())
   proved require occasion.is_backed_by(clues)
@@ -163,8 +182,7 @@ pub fn Friend.say(edit self, occasion: Occasion, clues: List<Clue>) {
 
   // Without this, the prover needs a long search to see that the dots follow from earlier ones.
   prove every dot in narrowed { @known.includes(dot) }
-  @known = Whereabouts { places: narrowed }
-  if @goal is none { @marks = marks.solid(@known, @square) }
+  @make_known(@goal, Whereabouts { places: narrowed }, @possible_goals)
   @phone.send(Message { second: @now(), occasion, clues, narrowed })
 }
 
@@ -178,9 +196,7 @@ pub fn Friend.head_for(edit self, kind: Kind) {
 
   now = @now()
   nearest = @square.nearest_seen(@spot(), kind, now) else return
-  @possible_goals = @known.destinations(kind, @square, now, @is_home())
-  @marks = marks.hollow(@possible_goals, @square)
-  @goal = nearest
+  @make_known(nearest, @known, @known.destinations(kind, @square, now, @is_home()))
 }
 
 // Someone who's waiting never moves, so anyone who's in the parade's way has to carry on.
@@ -188,9 +204,7 @@ fn Friend.stop(edit self) {
   claim @has_heeded_stop(old self)
   claim if @is_in_parades_way() { identical(self, old self) }
 
-  if @is_in_parades_way() { return }
-  @goal = none
-  @marks = marks.solid(@known, @square)
+  if not @is_in_parades_way() { @make_known(none, @known, @possible_goals) }
 }
 
 // What they bring to a group. A dead phone brings only its marks, since `known` goes by how long
@@ -265,12 +279,7 @@ pub fn Friend.learn(edit self, shared: Knowledge) {
     marks.is_round(spot, pooled.goals, @square) == marks.is_round(spot, goals, @square)
   }
 
-  (@known, @possible_goals) = (pooled.whereabouts, pooled.goals)
-  @marks = if @goal is none {
-    marks.solid(@known, @square)
-  } else {
-    marks.hollow(@possible_goals, @square)
-  }
+  @make_known(@goal, pooled.whereabouts, pooled.goals)
 }
 
 pub spec fn Friend.has_just_stopped(self) -> Bool {
@@ -431,8 +440,9 @@ fn Friend.arrive(edit self) {
   proved require @goal is some(goal) and goal.is_beside(@spot())
 
   @known = @known.beside_one_of(@possible_goals, @square, @is_home())
-  @goal = none
-  if not @phone.is_dead() { @marks = marks.solid(@known, @square) }
+
+  // Nobody hears that a dead phone has arrived, so its marks stay as they were.
+  if @phone.is_dead() { @goal = none } else { @make_known(none, @known, @possible_goals) }
 }
 
 // From when the parade's head reaches the last row until its tail leaves the first, everyone stays
