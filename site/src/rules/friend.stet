@@ -8,7 +8,7 @@ import ./phone { Message, Occasion, Phone, Reply }
 import ./spot { Spot, rows }
 import ./square { Kind, Landmark, Square, reach }
 import ./walk { is_open, step_toward }
-import ./whereabouts { Knowledge, Whereabouts }
+import ./whereabouts { Knowledge, Status, Whereabouts }
 
 // `trail` has where they were at each second so far, and `goal` is where they're going. `known` and
 // `possible_goals` are as much of that as their messages and their companions' have given away, and
@@ -73,7 +73,7 @@ pub type Friend {
   // While their phone works, the marks are solid as soon as they stop, and show all that's known.
   claim if @goal is none and not @phone.is_dead() and not @square.is_home(@trail[@trail.size - 1]) {
     not @marks.are_hollow and every spot: Spot {
-      @marks.stones.has(spot) == @known.allows(spot, @square, false)
+      @marks.stones.has(spot) == @known.allows(spot, @square, :lost)
     }
   }
   // No mark is on a landmark, or at the player's fountain.
@@ -113,6 +113,7 @@ pub fn Friend.new(person: Person, square: Square, start: Spot, bars: Size) -> Fr
 pub fn Friend.now(self) -> Size { @trail.size - 1 }
 pub fn Friend.spot(self) -> Spot { @trail[@now()] }
 pub fn Friend.is_home(self) -> Bool { @square.is_home(@spot()) }
+fn Friend.status(self) -> Status { if @is_home() { :found } else { :lost } }
 pub fn Friend.can_be_reached(self) -> Bool { not @phone.is_dead() and not @is_home() }
 pub fn Friend.has_just_moved(self) -> Bool { @now() > 0 and @trail[@now() - 1] != @spot() }
 
@@ -171,14 +172,14 @@ pub fn Friend.say(edit self, occasion: Occasion, clues: List<Clue>) {
   claim if @phone.messages.get(old @phone.messages.size) is some(sent) {
     every spot: Spot {
       sent.narrowed.has(spot)
-        == ((old @known).allows(spot, @square, @is_home())
+        == ((old @known).allows(spot, @square, @status())
           and all_true(clues, @square, spot, @now()))
     }
   }
 
   // What nobody hears narrows nothing.
   if @phone.is_dead() { return }
-  narrowed = @known.given(clues, @square, @now(), @is_home())
+  narrowed = @known.given(clues, @square, @now(), @status())
 
   // Without this, the prover needs a long search to see that the dots follow from earlier ones.
   prove every dot in narrowed { @known.includes(dot) }
@@ -189,14 +190,14 @@ pub fn Friend.say(edit self, occasion: Occasion, clues: List<Clue>) {
 // Someone who can't see any carries on as they were.
 pub fn Friend.head_for(edit self, kind: Kind) {
   claim if @square.can_see_any(@spot(), kind, @now()) {
-    @possible_goals == (old @known).destinations(kind, @square, @now(), @is_home())
+    @possible_goals == (old @known).destinations(kind, @square, @now(), @status())
   } else {
     identical(self, old self)
   }
 
   now = @now()
   nearest = @square.nearest_seen(@spot(), kind, now) else return
-  @make_known(nearest, @known, @known.destinations(kind, @square, now, @is_home()))
+  @make_known(nearest, @known, @known.destinations(kind, @square, now, @status()))
 }
 
 // Someone who's waiting never moves, so anyone who's in the parade's way has to carry on.
@@ -214,7 +215,7 @@ pub fn Friend.knowledge(self) -> Knowledge {
   claim every spot: Spot { result.goals.has(spot) == @could_be_going_to(spot) }
   claim if @goal is none and not @is_home() {
     every spot: Spot {
-      result.whereabouts.allows(spot, @square, false) == @marks.stones.has(spot)
+      result.whereabouts.allows(spot, @square, :lost) == @marks.stones.has(spot)
     }
   }
 
@@ -439,7 +440,7 @@ fn Friend.take_a_step(edit self, target: Spot) {
 fn Friend.arrive(edit self) {
   proved require @goal is some(goal) and goal.is_beside(@spot())
 
-  @known = @known.beside_one_of(@possible_goals, @square, @is_home())
+  @known = @known.beside_one_of(@possible_goals, @square, @status())
 
   // Nobody hears that a dead phone has arrived, so its marks stay as they were.
   if @phone.is_dead() { @goal = none } else { @make_known(none, @known, @possible_goals) }

@@ -10,7 +10,7 @@ pub data Marks { stones: List<Spot>, are_hollow: Bool }
 
 pub fn solid(known: Whereabouts, square: Square) -> Marks {
   claim not result.are_hollow
-  claim every spot: Spot { result.stones.has(spot) == known.allows(spot, square, false) }
+  claim every spot: Spot { result.stones.has(spot) == known.allows(spot, square, :lost) }
 
   stones = known.spots().filter(spot => is_open(spot, square) and not square.is_home(spot))
   Marks { stones, are_hollow: false }
@@ -22,7 +22,7 @@ pub fn hollow(goals: [Spot], square: Square) -> Marks {
   claim every spot: Spot { result.stones.has(spot) == is_round(spot, goals, square) }
 
   Marks {
-    stones: whereabouts.anywhere().beside_one_of(goals, square, false).places,
+    stones: whereabouts.anywhere().beside_one_of(goals, square, :lost).places,
     are_hollow: true,
   }
 }

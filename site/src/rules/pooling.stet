@@ -32,7 +32,7 @@ fn Game.knowledge_of_group(self, member: Size) -> Knowledge {
 
     invariant if @friends[member].goal is none and not @friends[member].is_home() {
       every spot: Spot {
-        shared.whereabouts.allows(spot, @square, false)
+        shared.whereabouts.allows(spot, @square, :lost)
           == (@friends[member].marks.stones.has(spot) and every done in 0..index {
             if are_together(@friends[member], @friends[done]) {
               @friends[done].marks.stones.has(spot)
@@ -54,7 +54,7 @@ spec fn is_common_to(shared: Knowledge, one: Friend, everyone: [Friend]) -> Bool
       if are_together(one, other) { other.could_be_going_to(spot) }
     })
       and if one.goal is none and not one.is_home() {
-        shared.whereabouts.allows(spot, one.square, false) == (every other in everyone {
+        shared.whereabouts.allows(spot, one.square, :lost) == (every other in everyone {
           if are_together(one, other) { other.marks.stones.has(spot) }
         })
       } else {
@@ -109,7 +109,7 @@ fn Game.pool_clues(edit self, member: Size) {
   prove every index in 0..before.size {
     if is_in_group[index] and before[member].goal is none {
       every spot: Spot {
-        @friends[index].marks.stones.has(spot) == shared.whereabouts.allows(spot, @square, false)
+        @friends[index].marks.stones.has(spot) == shared.whereabouts.allows(spot, @square, :lost)
       }
     }
   }

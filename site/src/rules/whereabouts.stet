@@ -5,6 +5,12 @@ import ./spot { Spot, columns, every_spot }
 import ./square { Kind, Landmark, Square, reach }
 import ./walk
 
+// Whether the friend is with the player yet.
+pub type Status = lost | found
+
+// No two stones are further apart than this, since the square is wider than it's deep.
+const steps_across = columns
+
 // The friend is no more than `steps` from one of `places`.
 pub data Whereabouts { places: List<Spot>, steps: Size = 0 }
 
@@ -19,8 +25,8 @@ pub fn Whereabouts.spots(self) -> List<Spot> {
 }
 
 // Nobody stands on a landmark, and anyone who's at the player's fountain has been found.
-pub fn Whereabouts.allows(self, spot: Spot, square: Square, is_found: Bool) -> Bool {
-  @includes(spot) and square.is_home(spot) == is_found and walk.is_open(spot, square)
+pub fn Whereabouts.allows(self, spot: Spot, square: Square, status: Status) -> Bool {
+  @includes(spot) and square.is_home(spot) == (status == :found) and walk.is_open(spot, square)
 }
 
 // Whether someone on one of `starts` could get to `spot` in this many steps.
@@ -42,10 +48,12 @@ spec fn toward(place: Spot, from: Spot) -> Spot {
   Spot { x: place.x.clamp(from.x - 1, from.x + 1), y: place.y.clamp(from.y - 1, from.y + 1) }
 }
 
+// Every stone is within `steps_across` of any other, so one corner can stand for all 1,519. That's
+// cheap to copy and to compare, and further steps leave it as it is.
 pub fn anywhere() -> Whereabouts {
   claim every spot: Spot { result.includes(spot) }
 
-  Whereabouts { places: [Spot { x: 0, y: 0 }], steps: columns }
+  Whereabouts { places: [Spot { x: 0, y: 0 }], steps: steps_across }
 }
 
 // Where friends could be who are known to be on the same stone.
@@ -89,18 +97,18 @@ pub fn Whereabouts.beside_one_of(
   self,
   landmarks: [Spot],
   square: Square,
-  is_found: Bool,
+  status: Status,
 ) -> Whereabouts {
   claim result.steps == 0
   claim every spot: Spot {
     result.places.has(spot)
-      == (@allows(spot, square, is_found)
+      == (@allows(spot, square, status)
         and any landmark in landmarks { spot.is_within(reach, landmark) })
   }
 
   places = every_spot()
     .filter(spot => landmarks.any(landmark => spot.is_within(reach, landmark)))
-    .filter(spot => @allows(spot, square, is_found))
+    .filter(spot => @allows(spot, square, status))
   Whereabouts { places }
 }
 
@@ -119,7 +127,7 @@ pub fn Whereabouts.allow_a_step(edit self) {
   }
 
   spec before = self
-  @steps = min(@steps + 1, columns)
+  @steps = min(@steps + 1, steps_across)
   prove every to: Spot {
     every place in @places {
       if (place.x - to.x).abs() <= @steps and (place.y - to.y).abs() <= @steps {
@@ -134,13 +142,13 @@ pub fn Whereabouts.given(
   clues: [Clue],
   square: Square,
   second: Size,
-  is_found: Bool,
+  status: Status,
 ) -> List<Spot> {
   claim every spot: Spot {
-    result.has(spot) == (@allows(spot, square, is_found) and all_true(clues, square, spot, second))
+    result.has(spot) == (@allows(spot, square, status) and all_true(clues, square, spot, second))
   }
 
-  places_that_fit(clues, square, second).filter(spot => @allows(spot, square, is_found))
+  places_that_fit(clues, square, second).filter(spot => @allows(spot, square, status))
 }
 
 // The spots of the landmarks that the friend might pick, if they were sent to this kind.
@@ -149,22 +157,22 @@ pub fn Whereabouts.destinations(
   kind: Kind,
   square: Square,
   second: Size,
-  is_found: Bool,
+  status: Status,
 ) -> List<Spot> {
   claim every spot: Spot {
-    if @allows(spot, square, is_found) and square.nearest_seen(spot, kind, second) is some(picked) {
+    if @allows(spot, square, status) and square.nearest_seen(spot, kind, second) is some(picked) {
       result.has(picked.spot)
     }
   }
 
   claim every place in result {
     any spot: Spot {
-      @allows(spot, square, is_found) and square.nearest_seen(spot, kind, second)?.spot == place
+      @allows(spot, square, status) and square.nearest_seen(spot, kind, second)?.spot == place
     }
   }
 
   picks = every_spot()
-    .filter(spot => @allows(spot, square, is_found))
+    .filter(spot => @allows(spot, square, status))
     .map(spot => square.nearest_seen(spot, kind, second))
   square.landmarks.filter(landmark => picks.has(some(landmark))).map(landmark => landmark.spot)
 }

@@ -7,6 +7,6 @@ test "a stone where a lost friend can't be leads to no landmark that they could 
 
   // Within a step of (7, 7), that stand is in sight only from (6, 6), at the player's fountain.
   walking = Whereabouts { places: [at(7, 7)], steps: 1 }
-  expect walking.destinations(:pretzels, place, 0, false) == []
-  expect walking.destinations(:pretzels, place, 0, true) == [at(1, 0)]
+  expect walking.destinations(:pretzels, place, 0, :lost) == []
+  expect walking.destinations(:pretzels, place, 0, :found) == [at(1, 0)]
 }
