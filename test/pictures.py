@@ -109,9 +109,9 @@ class OnADesktop(unittest.TestCase):
             self.assertGreater(max(reds), 170, stone)
 
     def test_nothing_hides_a_bright_dot(self):
-        bright = [stone for stone in STONES if shading_for_mia(stone) == "bright"]
-        self.assertTrue(any(map(is_covered, bright)))
-        self.assertEqual([stone for stone in bright if not has_dot(stone, self.shaded)], [])
+        bright_dots = [stone for stone in STONES if shading_for_mia(stone) == "bright"]
+        self.assertTrue(any(map(is_covered, bright_dots)))
+        self.assertEqual([stone for stone in bright_dots if not has_dot(stone, self.shaded)], [])
 
     def test_each_landmark_looks_like_what_messages_call_it(self):
         self.assertEqual(len(LANDMARKS), 28)
@@ -132,8 +132,8 @@ class OnAPhone(OnADesktop):
 
     def test_a_dot_is_plain_even_against_a_landmark(self):
         on_sign = [(x, y) for x in (27, 28, 29) for y in (6, 7)]
-        bright = [stone for stone in STONES if shading_for_mia(stone) == "bright"]
-        faint = [stone for stone in bright if not has_plain_dot(stone, self.shaded, 10)]
+        bright_dots = [stone for stone in STONES if shading_for_mia(stone) == "bright"]
+        faint = [stone for stone in bright_dots if not has_plain_dot(stone, self.shaded, 10)]
         self.assertEqual(sorted(faint), on_sign)
 
 
@@ -156,7 +156,7 @@ class LaterInTheNight(unittest.TestCase):
         self.assertTrue(has_dot(stone, Screenshot("under-tree", board, 3.0)))
 
     def test_the_parade_covers_just_the_stones_that_it_blocks_and_hides_no_dot(self):
-        board, bright = evaluate(
+        board, bright_dots = evaluate(
             'tab = start_game("A quiet one")',
             "tab.set_reduced_motion(true)",
             'tab.hover(css(".time"))',
@@ -166,7 +166,7 @@ class LaterInTheNight(unittest.TestCase):
             'tab.screenshot("parade")',
             "wait(16s)",
             'tab.screenshot("parade-on-dots")',
-            f'({BOARD}, player.stones(tab, "path.narrowed"))',
+            f'({BOARD}, player.bright_dots(tab))',
         )
         before, during = Screenshot("before-parade", board), Screenshot("parade", board)
 
@@ -179,8 +179,8 @@ class LaterInTheNight(unittest.TestCase):
 
         # By now its head is at row 26.
         later = Screenshot("parade-on-dots", board)
-        self.assertIn((24, 23), bright)
-        self.assertEqual([stone for stone in bright if not has_dot(stone, later)], [])
+        self.assertIn((24, 23), bright_dots)
+        self.assertEqual([stone for stone in bright_dots if not has_dot(stone, later)], [])
 
     def test_midnight_shows_a_friend_and_her_path(self):
         board, path = evaluate(

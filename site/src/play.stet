@@ -45,7 +45,7 @@ pub live area = shade.of_message(@friend, @message_index)
 pub live seconds_left = @game.midnight - @game.second
 
 // The stones that the odds go by.
-pub live places = if @is_showing_everyone { @friend.marks.stones } else { @area.narrowed }
+pub live places = if @is_showing_everyone { @friend.marks.stones } else { @area.bright_dots }
 
 // Whether a reply would reach the chosen friend on one of those.
 pub live are_places_current = not @game.is_over()

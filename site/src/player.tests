@@ -25,6 +25,9 @@ pub fn stones(tab: BrowserTab, selector: Str) -> List<(Int, Int)> {
   List.filled_by(numbers.size / 2, index => (numbers[index * 2] / 20, numbers[index * 2 + 1] / 20))
 }
 
+// Their tint is one path, though the dots themselves are drawn in two sizes.
+pub fn bright_dots(tab: BrowserTab) -> List<(Int, Int)> { stones(tab, "path.bright-dots-tint") }
+
 pub fn stones_where(is_wanted: fn((Int, Int)) -> Bool) -> List<(Int, Int)> {
   List
     .filled_by(49 * 31, index => (Int(index % 49), Int(index / 49)))

@@ -33,9 +33,9 @@ fn is_in_touch(one: Friend, everyone: [Friend]) -> Bool {
 
 // The first of those who are with them that can be texted.
 pub fn Game.reachable_companion(self, one: Friend) -> Person? {
-  companion =
-    @friends.first_where(other => other.person != one.person and is_reached_through(one, other))
-  companion?.person
+  index =
+    try @friends.find_where(other => other.person != one.person and is_reached_through(one, other))
+  @friends[index].person
 }
 
 // Whether they'll still be in touch, once they've spent a bar on the reply that they're reading.

@@ -39,14 +39,14 @@ pub type Friend {
   // What's worked out from the messages never rules out the truth.
   claim @known.includes(@trail[@trail.size - 1])
   claim if @goal is some(goal) { @possible_goals.has(goal.spot) }
-  claim every message in @phone.messages { message.narrowed.has(@trail[message.second]) }
+  claim every message in @phone.messages { message.bright_dots.has(@trail[message.second]) }
   // Nor does it keep a place from which the message would be false.
   claim every message in @phone.messages {
-    every spot in message.narrowed { all_true(message.clues, @square, spot, message.second) }
+    every spot in message.bright_dots { all_true(message.clues, @square, spot, message.second) }
   }
   // Nor one that's on a landmark, or at the player's fountain for someone who was still lost.
   claim every message in @phone.messages {
-    every spot in message.narrowed {
+    every spot in message.bright_dots {
       is_open(spot, @square) and @square.is_home(spot) == @square.is_home(@trail[message.second])
     }
   }
@@ -58,7 +58,10 @@ pub type Friend {
   }
   claim every message in @phone.messages {
     @phone.is_dead()
-      or @known.follows_from(message.narrowed, @walked[@trail.size - 1] - @walked[message.second])
+      or @known.follows_from(
+        message.bright_dots,
+        @walked[@trail.size - 1] - @walked[message.second],
+      )
   }
   // Someone who's lost and has stopped is on one of their marks.
   claim @goal is not none
@@ -88,7 +91,7 @@ pub type Friend {
 
 spec fn follows(later: Message, earlier: Message, walked: [Int]) -> Bool {
   steps = walked[later.second] - walked[earlier.second]
-  every dot in later.narrowed { whereabouts.can_reach(dot, earlier.narrowed, steps) }
+  every dot in later.bright_dots { whereabouts.can_reach(dot, earlier.bright_dots, steps) }
 }
 
 // How many of the seconds between these two they spent on the way to a goal.
@@ -113,7 +116,11 @@ pub fn Friend.new(person: Person, square: Square, start: Spot, bars: Size) -> Fr
 pub fn Friend.now(self) -> Size { @trail.size - 1 }
 pub fn Friend.spot(self) -> Spot { @trail[@now()] }
 pub fn Friend.is_home(self) -> Bool { @square.is_home(@spot()) }
-fn Friend.status(self) -> Status { if @is_home() { :found } else { :lost } }
+
+fn Friend.status(self) -> Status {
+  if @is_home() { :found } else { :lost }
+}
+
 pub fn Friend.can_be_reached(self) -> Bool { not @phone.is_dead() and not @is_home() }
 pub fn Friend.has_just_moved(self) -> Bool { @now() > 0 and @trail[@now() - 1] != @spot() }
 
@@ -171,7 +178,7 @@ pub fn Friend.say(edit self, occasion: Occasion, clues: List<Clue>) {
   // Its bright dots are just the places that were still possible, and from which it's true.
   claim if @phone.messages.get(old @phone.messages.size) is some(sent) {
     every spot: Spot {
-      sent.narrowed.has(spot)
+      sent.bright_dots.has(spot)
         == ((old @known).allows(spot, @square, @status())
           and all_true(clues, @square, spot, @now()))
     }
@@ -179,12 +186,12 @@ pub fn Friend.say(edit self, occasion: Occasion, clues: List<Clue>) {
 
   // What nobody hears narrows nothing.
   if @phone.is_dead() { return }
-  narrowed = @known.given(clues, @square, @now(), @status())
+  bright_dots = @known.given(clues, @square, @now(), @status())
 
   // Without this, the prover needs a long search to see that the dots follow from earlier ones.
-  prove every dot in narrowed { @known.includes(dot) }
-  @make_known(@goal, Whereabouts { places: narrowed }, @possible_goals)
-  @phone.send(Message { second: @now(), occasion, clues, narrowed })
+  prove every dot in bright_dots { @known.includes(dot) }
+  @make_known(@goal, Whereabouts { places: bright_dots }, @possible_goals)
+  @phone.send(Message { second: @now(), occasion, clues, bright_dots })
 }
 
 // Someone who can't see any carries on as they were.
@@ -235,8 +242,8 @@ pub fn Friend.latest_word(self) -> Knowledge {
   require @phone.messages.last()?.second == @now()
   claim result.fits(@spot(), @goal)
 
-  dots = @phone.messages[@phone.messages.size - 1].narrowed
-  Knowledge { whereabouts: Whereabouts { places: dots }, goals: @possible_goals }
+  bright_dots = @phone.messages[@phone.messages.size - 1].bright_dots
+  Knowledge { whereabouts: Whereabouts { places: bright_dots }, goals: @possible_goals }
 }
 
 pub spec fn Friend.could_be_going_to(self, landmark: Spot) -> Bool { @possible_goals.has(landmark) }

@@ -190,10 +190,10 @@ test "a dead phone that's being led stops with its guide, and has the same marks
   expect night.reply(0, :send(:clock))
   pass(edit night, 2)
   expect night.reply(1, :stop(:pretzels))
-  dots = copy night.friends[1].phone.messages[0].narrowed
+  bright_dots = copy night.friends[1].phone.messages[0].bright_dots
   pass(edit night, 1)
   for one in night.friends {
-    expect one.goal is none and one.marks == marks.Marks { stones: dots, are_hollow: false }
+    expect one.goal is none and one.marks == marks.Marks { stones: bright_dots, are_hollow: false }
   }
 }
 
@@ -212,7 +212,7 @@ test "those who are in the parade's way say so for a bar, and walk on" {
   expect night.reply(0, :stop(:clock))
   answer = night.friends[0].phone.messages.last() else panic("nothing was sent")
   expect answer.clues == [:in_parades_way, :nearest(:clock, :east, false)]
-  expect answer.narrowed.all(dot => 23 <= dot.x <= 25)
+  expect answer.bright_dots.all(dot => 23 <= dot.x <= 25)
   expect night.friends.map(one => one.phone.bars) == [1, 3]
   expect night.friends.all(one => one.goal?.spot == at(30, 10) and one.marks.are_hollow)
 }
@@ -240,14 +240,15 @@ test "someone who's stopped on another's stone pools with them, unless both phon
   pass(edit night, 2)
   hers = copy night.friends[0].marks.stones
   expect night.reply(1, :stop(:clock)) and night.company_of(night.friends[0]) == [:jonas]
-  dots = copy night.friends[1].phone.messages[1].narrowed
+  bright_dots = copy night.friends[1].phone.messages[1].bright_dots
   is_heard = mias_bars + jonass_bars > 0
-  expect dots.size < hers.size or not is_heard
-  expect dots.all(dot => hers.has(dot)) == is_heard
+  expect bright_dots.size < hers.size or not is_heard
+  expect bright_dots.all(dot => hers.has(dot)) == is_heard
 
   // They're at no landmark, and nobody texts of it.
   pass(edit night, 1)
-  expect night.friends.map(one => one.marks.stones) == [if is_heard { dots } else { hers }, dots]
+  expect night.friends.map(one => one.marks.stones)
+    == [if is_heard { bright_dots } else { hers }, bright_dots]
   expect night.friends.map(one => one.phone.messages.size) == [2, 2]
 }
 

@@ -243,7 +243,7 @@ test "no bright dot is on a landmark, or at the player's fountain unless the mes
   for sender in played.friends {
     for message in sender.phone.messages {
       is_found = wording.of_clues(message.clues) == "I'm at your fountain."
-      for dot in message.narrowed {
+      for dot in message.bright_dots {
         expect played.square.landmarks.all(landmark => distance(dot, landmark.spot) > 1.0)
         expect is_found == (distance(dot, played.square.home) <= 2.0)
       }

@@ -34,7 +34,7 @@ fn hollow_round(landmarks: [(Int, Int)]) -> Marks {
 
 fn on_last_dots(played: Game, who: Size) -> Marks {
   last = played.friends[who].phone.messages.last() else panic("nothing was sent")
-  Marks { stones: last.narrowed, are_hollow: false }
+  Marks { stones: last.bright_dots, are_hollow: false }
 }
 
 test "someone who's waiting has solid marks on their bright dots" {
@@ -138,9 +138,9 @@ test "friends who have met share their marks, and what one says narrows both" {
   send(edit played, priya, :carousel, 16)
   expect marks_of_both(played) == hollow_round([(19, 15)])
   wait_until(edit played, 20)
-  dots = solid_on([(17, 15), (18, 16), (19, 17), (20, 16), (21, 15)])
-  for who in [mia, priya] { expect on_last_dots(played, who) == dots }
-  expect marks_of_both(played) == dots
+  bright_dots = solid_on([(17, 15), (18, 16), (19, 17), (20, 16), (21, 15)])
+  for who in [mia, priya] { expect on_last_dots(played, who) == bright_dots }
+  expect marks_of_both(played) == bright_dots
 }
 
 test "a dead phone adds just its marks, when it comes to someone who can say so" {

@@ -100,20 +100,21 @@ fn Onlooker.notice_company(edit self, reader: Int, earlier: [Report?], news: [Re
 // Returns the bright dots that the message should have.
 fn Onlooker.read(edit self, message: Message, sender: Int, group: [Int]) -> List<Spot> {
   var belief = copy @beliefs[sender]
-  dots = @standable.filter(
+  bright_dots = @standable.filter(
     spot => belief.places.has(spot) and all_true(message.clues, @square, spot, message.second)
   )
-  belief.places = Set.of(dots)
+  belief.places = Set.of(bright_dots)
   if message.occasion is :answer(:send(kind)) | :wandering(kind)
       and message.clues != [:cannot_see(kind)] {
-    picks = Set.of(dots.filter_map(spot => @square.nearest_seen(spot, kind, message.second)?.spot))
+    picks =
+      Set.of(bright_dots.filter_map(spot => @square.nearest_seen(spot, kind, message.second)?.spot))
     belief.stops =
       Set.of(@standable.filter(spot => picks.any(pick => spot.squared_distance(pick) <= 4)))
   }
 
   if wording.opening(message, :mia) == "OK, stopping." { belief.stops = none }
   for who in group { @beliefs[who] = belief }
-  dots
+  bright_dots
 }
 
 // Reads the messages that have come since there were `counts` of them. `news` is as they were sent.
@@ -122,7 +123,7 @@ fn Onlooker.check_dots(edit self, played: Game, counts: [Int], news: [Report?]) 
     if one.is_home() { continue }
     for message in one.phone.messages[counts[who]..] {
       report = news[who] else panic("a dead phone has sent a message")
-      expect message.narrowed == @read(message, who, report.group)
+      expect message.bright_dots == @read(message, who, report.group)
     }
   }
 }

@@ -40,9 +40,14 @@ pub spec fn Occasion.is_backed_by(self, clues: [Clue]) -> Bool {
 }
 
 // A message doesn't hold its sender's position, so nothing that's drawn from it can give that away.
-// `narrowed` has the places that fit both it and the conversation before it, and where its sender
-// could have been standing.
-pub data Message { second: Size, occasion: Occasion, clues: List<Clue>, narrowed: List<Spot> = [] }
+// `bright_dots` are the places that fit both it and the conversation before it, and where its
+// sender could have been standing.
+pub data Message {
+  second: Size,
+  occasion: Occasion,
+  clues: List<Clue>,
+  bright_dots: List<Spot> = [],
+}
 
 pub fn Message.is_answer(self) -> Bool { @occasion is :answer(_) }
 

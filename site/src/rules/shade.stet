@@ -5,9 +5,9 @@ import ./spot { Spot }
 import ./square { Kind, Square }
 import ./whereabouts { can_reach }
 
-// `possible` is everywhere that the message could have come from. `narrowed` is the part of that
-// which also fits the conversation before it, and where its sender could have been standing.
-pub data Shade { possible: List<Spot>, narrowed: List<Spot> }
+// `possible` is everywhere that the message could have come from. `bright_dots` are the part of
+// that which also fits the conversation before it, and where its sender could have been standing.
+pub data Shade { possible: List<Spot>, bright_dots: List<Spot> }
 
 pub fn of_message(sender: Friend, index: Size) -> Shade {
   require index < sender.phone.messages.size
@@ -15,23 +15,23 @@ pub fn of_message(sender: Friend, index: Size) -> Shade {
 
   // Both areas include the place that the message really came from.
   claim result.possible.has(sender.trail[sent.second])
-  claim result.narrowed.has(sender.trail[sent.second])
+  claim result.bright_dots.has(sender.trail[sent.second])
 
   // A spot is shaded just if the message would have been true there.
   claim every spot: Spot {
     result.possible.has(spot) == all_true(sent.clues, sender.square, spot, sent.second)
   }
 
-  claim every spot in result.narrowed { result.possible.has(spot) }
+  claim every spot in result.bright_dots { result.possible.has(spot) }
 
   // No dot is on a landmark's five stones, or at the player's fountain for someone who was lost.
-  claim every dot in result.narrowed {
+  claim every dot in result.bright_dots {
     every landmark in sender.square.landmarks {
       (dot.x - landmark.spot.x).abs() + (dot.y - landmark.spot.y).abs() > 1
     }
   }
 
-  claim every dot in result.narrowed {
+  claim every dot in result.bright_dots {
     sender.square.is_home(dot) == sender.square.is_home(sender.trail[sent.second])
   }
 
@@ -40,14 +40,14 @@ pub fn of_message(sender: Friend, index: Size) -> Shade {
   claim every position in 0..index {
     earlier = sender.phone.messages[position]
     steps = sender.seconds_walked(earlier.second, sent.second)
-    every dot in result.narrowed { can_reach(dot, earlier.narrowed, steps) }
+    every dot in result.bright_dots { can_reach(dot, earlier.bright_dots, steps) }
   }
 
-  claim result.narrowed == sent.narrowed
+  claim result.bright_dots == sent.bright_dots
 
   message = sender.phone.messages[index]
   possible = places_that_fit(message.clues, sender.square, message.second)
-  Shade { possible, narrowed: message.narrowed }
+  Shade { possible, bright_dots: message.bright_dots }
 }
 
 // The spots from which someone who's sent to a kind of landmark would pick the one at `landmark`.

@@ -13,10 +13,10 @@ test "what was said from the same spot narrows the area" {
   expect area.possible.size == 26
 
   // Of the stones at the western clock, only one is out of sight of both fountains.
-  expect area.narrowed.filter(spot => spot.x < 24) == [at(14, 10)]
+  expect area.bright_dots.filter(spot => spot.x < 24) == [at(14, 10)]
 
   // Of the 13 at the eastern one, the clock itself takes up five.
-  expect area.narrowed.count(spot => spot.x > 24) == 8
+  expect area.bright_dots.count(spot => spot.x > 24) == 8
 }
 
 test "it counts for less with each step that's taken" {
@@ -25,7 +25,7 @@ test "it counts for less with each step that's taken" {
   mia.advance()
   mia.receive(:ask(:fountain))
   area = of_message(mia, 2)
-  expect area.narrowed.has(at(30, 13)) and not area.narrowed.has(at(30, 14))
+  expect area.bright_dots.has(at(30, 13)) and not area.bright_dots.has(at(30, 14))
 }
 
 test "after a walk, only the landmarks that could have been picked stay bright" {
@@ -39,7 +39,7 @@ test "after a walk, only the landmarks that could have been picked stay bright" 
   expect area.possible.size == 26
 
   // Her three steps from the stand at (28, 15) can't have taken her to the clock's far side.
-  expect area.narrowed == [at(28, 10), at(29, 11), at(31, 11), at(30, 12)]
+  expect area.bright_dots == [at(28, 10), at(29, 11), at(31, 11), at(30, 12)]
 }
 
 test "after a walk, no dot is further away than there was time to go" {
@@ -51,15 +51,15 @@ test "after a walk, no dot is further away than there was time to go" {
 
   // She was east of a clock, and got there in one step. So she can't be on its western side.
   expect mia.trail[1] == mia.spot()
-  bright = of_message(mia, 2).narrowed
-  expect bright.has(at(14, 10)) and bright.has(at(32, 10))
-  expect not bright.has(at(10, 10)) and not bright.has(at(28, 10))
+  bright_dots = of_message(mia, 2).bright_dots
+  expect bright_dots.has(at(14, 10)) and bright_dots.has(at(32, 10))
+  expect not bright_dots.has(at(10, 10)) and not bright_dots.has(at(28, 10))
 }
 
 test "what was said later doesn't narrow it" {
   area = of_message(mia_asked_twice(), 0)
   landmarks = small_square().landmarks
-  expect area.narrowed
+  expect area.bright_dots
     == area.possible.filter(spot => landmarks.all(one => spot.squared_distance(one.spot) > 1))
 }
 

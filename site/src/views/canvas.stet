@@ -11,8 +11,8 @@ pub fn middle(index: Int) -> Int { index * stone + stone / 2 }
 
 pub fn point(at: Spot) -> Text { "{middle(at.x)} {middle(at.y)}" }
 
-// A path that has a dot on each spot, when it's stroked with round caps.
-pub fn dots(spots: [Spot]) -> Text { spots.map(at => "M{point(at)}h0").join("") }
+// A path that has a disc on each spot, when it's stroked with round caps.
+pub fn discs(spots: [Spot]) -> Text { spots.map(at => "M{point(at)}h0").join("") }
 
 // The margins leave room for the buildings and the river.
 pub view Layer(children: view(), ...svg) {

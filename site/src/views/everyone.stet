@@ -2,7 +2,7 @@
 import ../play
 import ../rules/marks { Marks }
 import ../rules/person { Person }
-import ./canvas { Layer, dots }
+import ./canvas { Layer, discs }
 import ./shading { is_on_sign }
 
 // Each friend has their own part of every stone, so that no mark hides another. The chosen friend
@@ -31,8 +31,8 @@ pub view Everyone() {
 }
 
 view FriendsMarks(who: Person, shown: Marks, is_chosen: Bool, place: Str) {
-  live path = dots(shown.stones.filter(stone => not is_on_sign(stone, play.game.square.home)))
-  live small = dots(shown.stones.filter(stone => is_on_sign(stone, play.game.square.home)))
+  live path = discs(shown.stones.filter(stone => not is_on_sign(stone, play.game.square.home)))
+  live small = discs(shown.stones.filter(stone => is_on_sign(stone, play.game.square.home)))
 
   <Layer id="marks-{who.name}" role="img" aria-label={label(who, shown)} style.color={who.color}>
     <g

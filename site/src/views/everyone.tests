@@ -7,7 +7,7 @@ const switch = "Where's everyone?"
 
 fn is_on(tab: BrowserTab) -> Bool {
   is_pressed = tab.attribute(switch, "aria-pressed") == "true"
-  expect tab.count(css("path.possible, path.sparkle")) == if is_pressed { 0 } else { 2 }
+  expect tab.count(css("path.possible, path.bright-dots")) == if is_pressed { 0 } else { 2 }
   is_pressed
 }
 
@@ -40,7 +40,7 @@ test "marks take the place of the shading until a message is tapped" {
   expect tab.is_visible("Go to the clock!") and is_on(tab) and bars(tab) == [6, 6, 6, 6]
   tab.press("escape")
   tab.click(css(".received"))
-  expect not is_on(tab) and marks(tab) == [] and stones(tab, "path.narrowed").size == 315
+  expect not is_on(tab) and marks(tab) == [] and player.bright_dots(tab).size == 315
 }
 
 test "a walker's hollow marks become the bright dots of her arrival" {
@@ -54,17 +54,17 @@ test "a walker's hollow marks become the bright dots of her arrival" {
   expect marks(tab)[0] == "Mia, waiting at one of 20 places"
   arrived = drawn(tab, "mia")
   tab.click(switch)
-  expect arrived == (stones(tab, "path.narrowed"), false)
+  expect arrived == (player.bright_dots(tab), false)
 }
 
 test "the marks on the YOU sign are small, and none is lost" {
   set_time_limit(120s)
   tab = start_game()
-  dots = stones(tab, "path.narrowed")
+  bright_dots = player.bright_dots(tab)
   tab.press("e")
   small = stones(tab, "#marks-mia .small-mark")
   expect small == [(27, 6), (28, 6), (29, 6), (27, 7), (28, 7), (29, 7)]
-  expect (drawn(tab, "mia").0 + small).sorted() == dots.sorted()
+  expect (drawn(tab, "mia").0 + small).sorted() == bright_dots.sorted()
 }
 
 test "someone who can only be coming to the player has no marks, and nor has someone who's found" {
@@ -104,7 +104,7 @@ test "a waiting friend tells of a dead phone's arrival, and they share their mar
   }
 
   tab.press("e")
-  expect stones(tab, "path.narrowed") == round([(20, 8), (20, 21)])
+  expect player.bright_dots(tab) == round([(20, 8), (20, 21)])
 }
 
 test "dead phones keep their marks until midnight, when the view goes" {

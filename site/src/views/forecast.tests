@@ -8,21 +8,21 @@ fn share(part: Int, whole: Int) -> Text { "{(F64(part) * 100.0 / F64(whole)).to_
 test "each clock shows the share of the bright dots from which it would be picked" {
   set_time_limit(120s)
   tab = start_game()
-  bright = stones(tab, "path.narrowed")
+  bright_dots = player.bright_dots(tab)
   tab.hover("clock 1")
   for clock in player.clocks {
-    picked = bright.count(
+    picked = bright_dots.count(
       dot => is_near(dot, 13, [clock])
         and player.clocks.min_by(other => squared_gap(dot, other)) == clock
     )
-    expected: List<Text> = if picked == 0 { [] } else { [share(picked, bright.size)] }
+    expected: List<Text> = if picked == 0 { [] } else { [share(picked, bright_dots.size)] }
     expect odds_at(tab, clock.0, clock.1) == expected
   }
 
-  blind = bright.count(dot => not is_near(dot, 13, player.clocks))
+  blind = bright_dots.count(dot => not is_near(dot, 13, player.clocks))
   expect tab.texts(css(".hint")) == [
     "Mia could end up at 3 different clocks, and will pick the nearest. "
-      + "From {share(blind, bright.size)} of the bright dots, none is in sight.",
+      + "From {share(blind, bright_dots.size)} of the bright dots, none is in sight.",
   ]
   expect tab.count(css("circle.range[r='260']")) == 4
 
@@ -34,17 +34,17 @@ test "the odds count only the bright dots, and nothing that's behind the parade"
   set_time_limit(120s)
   tab = start_game("A quiet one")
   wait(66s)
-  bright = stones(tab, "path.narrowed")
-  expect bright.size < stones(tab, "path.possible").size
+  bright_dots = player.bright_dots(tab)
+  expect bright_dots.size < stones(tab, "path.possible").size
   tab.hover("fir tree 1")
 
   // The parade has reached row 26, so this tree is hidden from the whole western half.
   tree = (28, 15)
-  in_range = bright.filter(dot => is_near(dot, 12, [tree]))
+  in_range = bright_dots.filter(dot => is_near(dot, 12, [tree]))
   picked =
     in_range.count(dot => dot.0 >= 24 and squared_gap(dot, tree) <= squared_gap(dot, (44, 16)))
   expect in_range.any(dot => dot.0 < 24)
-  expect odds_at(tab, 28, 15) == [share(picked, bright.size)]
+  expect odds_at(tab, 28, 15) == [share(picked, bright_dots.size)]
 }
 
 test "there are no odds for someone who has left the shaded area" {
@@ -79,7 +79,7 @@ test "the odds and sight lines go by the marks that a companion has narrowed, bu
   expect stones(tab, "path.rays").filter(end => end != (19, 15)) == stones(tab, "#marks-mia .mark")
 
   tab.press("e")
-  expect stones(tab, "path.narrowed").size == 20 and tab.count(css(".odds")) == 3
+  expect player.bright_dots(tab).size == 20 and tab.count(css(".odds")) == 3
   expect odds_at(tab, 19, 15) == ["75%"] and odds_at(tab, 29, 22) == ["20%"]
   expect odds_at(tab, 45, 8) == ["5%"]
 

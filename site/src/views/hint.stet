@@ -8,7 +8,7 @@ import ./landmarks
 
 live name = play.friend.person.title
 live company = play.game.company_of(play.friend)
-live dots = if play.is_showing_everyone { "large marks" } else { "bright dots" }
+live name_of_places = if play.is_showing_everyone { "large marks" } else { "bright dots" }
 
 pub view Hint() {
   <p class="hint">{advice()}</p>
@@ -25,7 +25,7 @@ fn advice() -> Text {
     return "Wherever you send {@name}, {wording.names(@company)} will go too."
   }
 
-  "{@name} is on one of the {@dots}. "
+  "{@name} is on one of the {@name_of_places}. "
     + "Tap a landmark to ask about it, or to send {@name} toward it."
 }
 
@@ -61,7 +61,9 @@ fn how_to_rescue() -> Text {
 fn chances(kind: Kind) -> Text {
   places = play.places.size
   blind = places - forecast.outcomes.sum(outcome => outcome.starts.size)
-  if blind == places { return "{@name} can't see any {kind.noun} from the {@dots}." }
+  if blind == places {
+    return "{@name} can't see any {kind.noun} from the {@name_of_places}."
+  }
 
   picks = match forecast.outcomes.size {
     1 => "There's only one {kind.noun} that {@name} could pick."
@@ -69,7 +71,8 @@ fn chances(kind: Kind) -> Text {
   }
 
   if blind == 0 { return picks + whom_to_fetch() }
-  "{picks} From {shade.percent(blind, places)}% of the {@dots}, none is in sight.{whom_to_fetch()}"
+  share = shade.percent(blind, places)
+  "{picks} From {share}% of the {@name_of_places}, none is in sight.{whom_to_fetch()}"
 }
 
 fn whom_to_fetch() -> Text {

@@ -18,7 +18,7 @@ test "a message shades just the places from which it's true" {
   tab = start_game()
   expect selected_clues(tab) == ["I can see a fountain and a pretzel stand."]
   expect stones(tab, "path.possible") == stones_where(sees_fountain_and_pretzels)
-  expect stones(tab, "path.narrowed") == standing_room().filter(sees_fountain_and_pretzels)
+  expect player.bright_dots(tab) == standing_room().filter(sees_fountain_and_pretzels)
 }
 
 test "a new message is selected, and the one before it narrows its area" {
@@ -28,7 +28,7 @@ test "a new message is selected, and the one before it narrows its area" {
   expect tab.texts(css(".received time")) == ["11:56:00", "11:56:34"]
   sees_clock = stones_where(stone => is_near(stone, 13, player.clocks))
   expect stones(tab, "path.possible") == sees_clock
-  expect stones(tab, "path.narrowed")
+  expect player.bright_dots(tab)
     == standing_room().filter(stone => sees_clock.has(stone) and sees_fountain_and_pretzels(stone))
 }
 

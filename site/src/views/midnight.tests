@@ -72,10 +72,10 @@ test "someone who's a step short of being found isn't said to be within two" {
 test "each message, when it's tapped, shows its sender standing on a bright dot" {
   set_time_limit(480s)
   tab = midnight_with_jonas()
-  expect tab.count(css("path.narrowed")) == 0 and tab.count(css(".received")) == 7
+  expect tab.count(css("path.bright-dots-tint")) == 0 and tab.count(css(".received")) == 7
   for number in 1..=7 {
     tab.click(css(".received:nth-of-type({number})"))
-    expect stones(tab, "path.narrowed").has(stone_under(tab, "Jonas"))
+    expect player.bright_dots(tab).has(stone_under(tab, "Jonas"))
     expect tab.texts(css(".time")) == tab.texts(css("[aria-pressed=true] time"))
   }
 }

@@ -60,7 +60,7 @@ test "whoever is chosen is in the middle of their stone, with their company besi
       open_thread(tab, name)
       if name == "Mia" { tab.click(css(".received time", text: "11:59:08")) }
       expect tab.texts(css(".time")) == ["11:59:08"]
-      expect name == "Zoe" or stones(tab, "path.narrowed").has((19, 7))
+      expect name == "Zoe" or player.bright_dots(tab).has((19, 7))
       expect steps_from((19, 7), place_of(name, tab)) < 0.05 and can_read_every_initial(tab)
       expect ["Mia", "Priya", "Zoe"].all(other => steps_from((19, 7), place_of(other, tab)) < most)
     }
@@ -97,7 +97,7 @@ test "every message shows its sender on a bright dot, and everyone's initial" {
     for number in 1..=tab.count(css(".received")) {
       tab.click(css(".received:nth-of-type({number})"))
       place = place_of(who.title, tab)
-      expect stones(tab, "path.narrowed").any(dot => steps_from(dot, place) < 0.05)
+      expect player.bright_dots(tab).any(dot => steps_from(dot, place) < 0.05)
       expect can_read_every_initial(tab)
     }
   }

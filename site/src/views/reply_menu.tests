@@ -16,7 +16,7 @@ test "a question is answered, and costs the chosen friend one bar" {
   tab.click("Can you see a clock?")
   expect tab.texts(css(".sent")) == ["Can you see a clock?"]
   expect selected_clues(tab) == ["The nearest clock I can see is a way off, toward the station."]
-  expect stones(tab, "path.narrowed").has((9, 15))
+  expect player.bright_dots(tab).has((9, 15))
   expect bars(tab) == [5, 6, 6, 6]
 
   wait(4s)
@@ -134,7 +134,7 @@ test "a stop shows as a reply, and leaves its reader waiting on the dots of her 
   }
 
   tab.press("e")
-  expect stones(tab, "path.narrowed") == solid and solid.has((12, 17))
+  expect player.bright_dots(tab) == solid and solid.has((12, 17))
 }
 
 test "a double click stops a wanderer, for one bar" {

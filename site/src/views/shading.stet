@@ -1,11 +1,11 @@
 // The places that a message could have come from.
 import ../rules/shade { Shade }
 import ../rules/spot { Spot }
-import ./canvas { Layer, dots }
+import ./canvas { Layer, discs }
 
-// Each stone gets a dot that's wider than it is, so that together they make one cloud.
+// Each stone gets a disc that's wider than it is, so that together they make one cloud.
 pub view Shading(area: Shade, color: Literal) {
-  cloud = dots(area.possible)
+  cloud = discs(area.possible)
 
   <Layer
     role="img"
@@ -16,20 +16,20 @@ pub view Shading(area: Shade, color: Literal) {
       <path class="outline" d={cloud}/>
       <path class="possible" d={cloud}/>
     </g>
-    <path class="narrowed" d={dots(area.narrowed)}/>
+    <path class="bright-dots-tint" d={discs(area.bright_dots)}/>
   </Layer>
 }
 
 // These go over the landmarks and the parade, since a friend can be standing behind either.
 pub view BrightDots(area: Shade, color: Literal, home: Spot) {
-  bright = dots(area.narrowed.filter(dot => not is_on_sign(dot, home)))
-  small = dots(area.narrowed.filter(dot => is_on_sign(dot, home)))
+  full_size = discs(area.bright_dots.filter(dot => not is_on_sign(dot, home)))
+  small = discs(area.bright_dots.filter(dot => is_on_sign(dot, home)))
 
   <Layer aria-hidden="true" style.color={color}>
-    <path class="rim" d={bright}/>
-    <path class="sparkle" d={bright}/>
+    <path class="rim" d={full_size}/>
+    <path class="bright-dots" d={full_size}/>
     <path class="small-rim" d={small}/>
-    <path class="small-sparkle" d={small}/>
+    <path class="small-bright-dots" d={small}/>
   </Layer>
 }
 
