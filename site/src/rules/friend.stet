@@ -390,6 +390,7 @@ pub fn Friend.advance(edit self, host: Spot? = none) {
   proved require if @goal is some(goal) and host is some(stone) { goal.is_beside(stone) }
   claim @trail.size == old @trail.size + 1 and @trail[..@now()] == old @trail
   claim if old @is_home() or old @goal is none { @spot() == old @spot() }
+  claim identical(@phone, old @phone) and (@goal is none or @goal == old @goal)
 
   // A dead phone's marks don't show that its owner has moved or stopped, and nor do a walker's.
   claim if old @phone.is_dead() or @goal is not none { identical(@marks, old @marks) }
@@ -408,13 +409,7 @@ pub fn Friend.advance(edit self, host: Spot? = none) {
   claim @seconds_walked(old @now(), @now()) == if is_walking { 1 } else { 0 }
 
   // When they stop, they're known to be at one of the landmarks that they might have picked.
-  claim if @has_just_stopped() {
-    every spot: Spot {
-      if @known.includes(spot) {
-        any goal in old @possible_goals { spot.is_within(reach, goal) }
-      }
-    }
-  }
+  claim if @has_just_stopped() { @is_known_to_be_at_one_of(old @possible_goals) }
 
   if @goal is some(goal) and not @is_home() { @walk_to(goal, host) } else { @stand_still() }
 }
@@ -428,6 +423,7 @@ fn Friend.stand_still(edit self) {
 fn Friend.walk_to(edit self, goal: Landmark, host: Spot?) {
   proved require @goal == goal
   proved require if host is some(stone) { goal.is_beside(stone) }
+  claim @goal == goal or @is_home() or @is_known_to_be_at_one_of(old @possible_goals)
 
   @take_a_step(host else goal.spot)
   has_arrived = if host is some(stone) { @spot() == stone } else { goal.is_beside(@spot()) }
@@ -446,11 +442,20 @@ fn Friend.take_a_step(edit self, target: Spot) {
 
 fn Friend.arrive(edit self) {
   proved require @goal is some(goal) and goal.is_beside(@spot())
+  claim @is_known_to_be_at_one_of(old @possible_goals)
 
   @known = @known.beside_one_of(@possible_goals, @square, @status())
 
   // Nobody hears that a dead phone has arrived, so its marks stay as they were.
   if @phone.is_dead() { @goal = none } else { @make_known(none, @known, @possible_goals) }
+}
+
+spec fn Friend.is_known_to_be_at_one_of(self, landmarks: [Spot]) -> Bool {
+  every spot: Spot {
+    if @known.includes(spot) {
+      any landmark in landmarks { spot.is_within(reach, landmark) }
+    }
+  }
 }
 
 // From when the parade's head reaches the last row until its tail leaves the first, everyone stays

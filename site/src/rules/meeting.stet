@@ -5,8 +5,17 @@ part of game
 // stranded come first, since anyone else can be sent on by a reply. Otherwise it's the first in the
 // list of friends.
 fn host_at(landmark: Landmark, stranded: [Spot], everyone: [Friend]) -> Spot? {
+  claim is_fit_host(result, landmark, stranded)
+
   if stranded.first_where(spot => landmark.is_beside(spot)) is some(spot) { return spot }
   everyone.first_where(one => one.goal is none and landmark.is_beside(one.spot()))?.spot()
+}
+
+// A host is at the landmark, and is stranded if anyone there is.
+spec fn is_fit_host(host: Spot?, landmark: Landmark, stranded: [Spot]) -> Bool {
+  is_anyone_stranded = any spot in stranded { landmark.is_beside(spot) }
+  stone = host else return not is_anyone_stranded
+  landmark.is_beside(stone) and (stranded.has(stone) or not is_anyone_stranded)
 }
 
 // They move one at a time, so that of two who reach a landmark at once, the second joins the first.
@@ -15,13 +24,7 @@ fn Game.move_everyone(edit self) {
   claim @second == old @second + 1 and @midnight == old @midnight
   claim @friends.size == old @friends.size
   claim every index in 0..@friends.size { is_unharmed(@friends[index], (old @friends)[index]) }
-  claim every index in 0..@friends.size {
-    (after, before) = (@friends[index], (old @friends)[index])
-    identical(after.phone, before.phone)
-      and (not before.phone.is_dead() or identical(after.marks, before.marks))
-      and (after.goal is none or after.goal == before.goal)
-      and has_kept_their_path(after, before)
-  }
+  claim every index in 0..@friends.size { has_only_moved(@friends[index], (old @friends)[index]) }
 
   claim every index in 0..@friends.size {
     has_put_the_stranded_first(@friends[index], (old @friends)[index], old @friends)
@@ -48,9 +51,12 @@ fn Game.move_everyone(edit self) {
   var hosts = Map<(Spot, Landmark), Spot?>()
   for index in 0..@friends.size {
     invariant every rest in index..start.size { identical(@friends[rest], start[rest]) }
+    invariant every done in 0..index { has_only_moved(@friends[done], start[done]) }
     invariant every done in 0..index {
       has_put_the_stranded_first(@friends[done], start[done], start)
     }
+
+    invariant every group, chosen in hosts { is_fit_host(chosen, group.1, stranded) }
 
     var host: Spot? = none
     if @friends[index].goal is some(goal) {
@@ -61,6 +67,14 @@ fn Game.move_everyone(edit self) {
   }
 
   @second += 1
+}
+
+// A step sends no text, gives nobody a new goal, and doesn't show in a dead phone's marks.
+spec fn has_only_moved(after: Friend, before: Friend) -> Bool {
+  identical(after.phone, before.phone)
+    and (not before.phone.is_dead() or identical(after.marks, before.marks))
+    and (after.goal is none or after.goal == before.goal)
+    and has_kept_their_path(after, before)
 }
 
 spec fn is_stranded_at(landmark: Landmark, one: Friend, everyone: [Friend]) -> Bool {
