@@ -84,7 +84,8 @@ const small_talk: List<Text> = [
   "Where are you", "I can't stand here all night",
 ]
 
-const greetings: List<Text> = [
+// People say these only once they're found.
+const cheers: List<Text> = [
   "THERE you are", "Is that your hat", "That's your hat", "I never doubted us", "Behind you",
   "Kind regards, Otto", "Ohh, THIS fountain", "Found you", "Long story",
 ]
@@ -161,7 +162,7 @@ fn check_what_follows(event: Event, edit played: Game) -> List<Text> {
     (count, old_goal) = before[index]
     for message in sender.phone.messages[count..] {
       var truths = true_sentences(sender.spot(), played.square, played.second)
-      truths += if truths.has("I'm at your fountain") { greetings } else { small_talk }
+      truths += if truths.has("I'm at your fountain") { cheers } else { small_talk }
       match event {
         :tick => if true_news(sender, old_goal, played) is some(news) { truths.push(news) }
         :reply(_, words) => truths.push(true_answer(words, sender, played))
@@ -273,7 +274,7 @@ test "nobody's manner says anything about where they are, until they're found" {
   who = each(Person.all)
   for occasion in [Occasion.hello, :nag, :found_you] {
     said = sentences_of(wording.of_message(Message { second: 0, occasion, clues: [] }, who))
-    harmless = if occasion == :found_you { greetings } else { small_talk }
+    harmless = if occasion == :found_you { cheers } else { small_talk }
     expect said.size > 0 and said.all(sentence => harmless.has(sentence))
   }
 }

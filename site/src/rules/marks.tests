@@ -1,41 +1,12 @@
 // Square 1, on the usual crowd.
 import ./game { Game }
 import ./night { Night }
+import ./playing {
+  ask, hollow_round, jonas, marks_of_both, mia, on_last_dots, priya, send, solid_on, solid_round,
+  stop, texts_since, wait_until, with_mia_sent_on_her_last_bar,
+}
+import ./samples { at }
 import ./square { Kind }
-import ./wording
-
-const mia = 0
-const jonas = 1
-const priya = 2
-
-fn wait_until(edit played: Game, second: Size) {
-  while played.second < second { played.tick() }
-}
-
-fn send(edit played: Game, who: Size, kind: Kind, at: Size) {
-  wait_until(edit played, at)
-  expect played.reply(who, :send(kind))
-}
-
-fn ask(edit played: Game, who: Size, kind: Kind, at: Size) {
-  wait_until(edit played, at)
-  expect played.reply(who, :ask(kind))
-}
-
-// The eight stones at each landmark where someone can stand, row by row.
-fn round(landmarks: [(Int, Int)]) -> List<Spot> {
-  spot.every_spot()
-    .filter(one => landmarks.any(((x, y)) => [2, 4].has((one.x - x).pow(2) + (one.y - y).pow(2))))
-}
-
-fn hollow_round(landmarks: [(Int, Int)]) -> Marks {
-  Marks { stones: round(landmarks), are_hollow: true }
-}
-
-fn on_last_dots(played: Game, who: Size) -> Marks {
-  last = played.friends[who].phone.messages.last() else panic("nothing was sent")
-  Marks { stones: last.bright_dots, are_hollow: false }
-}
 
 test "someone who's waiting has solid marks on their bright dots" {
   var played = Night.busy.new_game(1)
@@ -88,38 +59,15 @@ test "a dead phone keeps the solid marks of its last answer, though its owner gr
   expect played.friends[mia].marks == on_last_dots(played, mia)
 }
 
-// Mia spends her last bar on going to a clock, and Priya is already waiting there.
-fn with_mia_sent_on_her_last_bar(wasted_by_priya: Size = 0) -> Game {
-  var played = Night.busy.new_game(1)
-  for _ in 0..5 { ask(edit played, mia, :tree, 0) }
-  for _ in 0..wasted_by_priya { send(edit played, priya, :statue, 8) }
-  send(edit played, priya, :clock, 8)
-  send(edit played, mia, :clock, 10)
-  played
-}
-
 test "dead phones that meet unheard keep their hollow marks" {
   var played = with_mia_sent_on_her_last_bar(wasted_by_priya: 5)
   wait_until(edit played, 21)
-  expect played.friends[mia].spot() == Spot { x: 19, y: 22 }
+  expect played.friends[mia].spot() == at(19, 22)
   expect played.company_of(played.friends[mia]) == [:priya]
   wait_until(edit played, 239)
   expect played.friends[mia].marks == hollow_round([(20, 8), (20, 21)])
   expect played.friends[priya].marks == hollow_round([(20, 8), (20, 21), (28, 27), (37, 17)])
   expect [mia, priya].map(who => played.friends[who].phone.messages.size) == [7, 7]
-}
-
-fn solid_round(landmarks: [(Int, Int)]) -> Marks {
-  Marks { stones: round(landmarks), are_hollow: false }
-}
-
-fn marks_of_both(played: Game) -> Marks {
-  expect played.friends[mia].marks == played.friends[priya].marks
-  played.friends[mia].marks
-}
-
-fn solid_on(stones: [(Int, Int)]) -> Marks {
-  Marks { stones: spot.every_spot().filter(one => stones.has((one.x, one.y))), are_hollow: false }
 }
 
 test "friends who have met share their marks, and what one says narrows both" {
@@ -175,18 +123,6 @@ test "the answer that takes a group's last bar narrows them all, and they keep t
     == if is_sent { hollow_round([(19, 15)]) } else { solid_round([(20, 21)]) }
 }
 
-fn stop(edit played: Game, who: Size, kind: Kind, at: Size) {
-  wait_until(edit played, at)
-  expect played.reply(who, :stop(kind))
-}
-
-// The second of their latest message, and its words.
-fn last_text(played: Game, who: Size) -> (Int, Text) {
-  sender = played.friends[who]
-  last = sender.phone.messages.last() else panic("nothing was sent")
-  (last.second, wording.of_message(last, sender.person))
-}
-
 fn with_mia_stopped() -> Game {
   var played = Night.busy.new_game(1)
   send(edit played, mia, :clock, 0)
@@ -196,11 +132,12 @@ fn with_mia_stopped() -> Game {
 
 test "someone who's stopped answers, and has solid marks on that answer's dots" {
   played = with_mia_stopped()
-  expect last_text(played, mia)
-    == (3, "OK, stopping. The nearest balloon cart I can see is quite close, toward the cathedral.")
+  expect texts_since(played, mia, 3) == [
+    (3, "OK, stopping. The nearest balloon cart I can see is quite close, toward the cathedral."),
+  ]
   expect played.friends[mia].marks == on_last_dots(played, mia)
   expect played.friends[mia].marks.stones.size == 55
-  expect played.friends[mia].spot() == Spot { x: 12, y: 17 }
+  expect played.friends[mia].spot() == at(12, 17)
   expect played.friends.map(one => one.phone.bars) == [4, 6, 6, 6]
 }
 
@@ -209,7 +146,7 @@ test "someone who's stopped and ignored never says that they made it, but nags a
   wait_until(edit played, 70)
   expect played.friends[mia].phone.messages[3..].map(sent => (sent.second, sent.occasion))
     == [(37, :nag)]
-  expect played.friends[mia].trail[3..].all(one => one == Spot { x: 12, y: 17 })
+  expect played.friends[mia].trail[3..].all(one => one == at(12, 17))
   expect played.friends[mia].marks == on_last_dots(played, mia)
   expect played.friends[mia].marks.stones.size == 38
   wait_until(edit played, 71)
@@ -222,8 +159,8 @@ test "someone who's stopped can be sent on" {
   expect played.friends[mia].phone.bars == 3
   expect played.friends[mia].marks == hollow_round([(12, 6), (37, 7), (5, 28)])
   wait_until(edit played, 14)
-  expect last_text(played, mia).0 == 14 and last_text(played, mia).1.starts_with("Made it.")
-  expect played.friends[mia].spot() == Spot { x: 12, y: 8 }
+  expect texts_since(played, mia, 14) is [(14, words)] and words.starts_with("Made it.")
+  expect played.friends[mia].spot() == at(12, 8)
   expect on_last_dots(played, mia).stones.size == 13
 }
 
@@ -236,16 +173,16 @@ test "a companion stops too, for no bar and without texting" {
 
   stop(edit played, mia, :balloons, 22)
   wait_until(edit played, 30)
-  expect [mia, priya].all(who => played.friends[who].spot() == Spot { x: 17, y: 16 })
+  expect [mia, priya].all(who => played.friends[who].spot() == at(17, 16))
   expect marks_of_both(played) == on_last_dots(played, mia)
   expect played.friends.map(one => one.phone.bars) == [4, 6, 3, 6]
-  expect last_text(played, priya).0 == 20
+  expect texts_since(played, priya, 20) is [(20, _)]
 
   send(edit played, priya, :balloons, 30)
   wait_until(edit played, 35)
   for (who, other) in [(mia, "Priya"), (priya, "Mia")] {
-    (second, words) = last_text(played, who)
-    expect second == 35 and words.starts_with("Made it, and I'm with {other}!")
+    expect texts_since(played, who, 35) is [(35, words)]
+      and words.starts_with("Made it, and I'm with {other}!")
   }
 }
 
@@ -257,16 +194,16 @@ test "a stop that takes the last bar is obeyed, and leaves solid marks for the r
   left = copy played.friends[jonas].marks
   expect left == on_last_dots(played, jonas) and left.stones.size == 44
   wait_until(edit played, 240)
-  expect last_text(played, jonas) == (5, "OK, stopping. I can't see any clock.")
+  expect texts_since(played, jonas, 5) == [(5, "OK, stopping. I can't see any clock.")]
   expect played.friends[jonas].marks == left
-  expect played.friends[jonas].spot() == Spot { x: 39, y: 2 }
+  expect played.friends[jonas].spot() == at(39, 2)
 }
 
 test "a wanderer can be stopped" {
   var played = Night.busy.new_game(1)
   stop(edit played, mia, :balloons, 69)
   wait_until(edit played, 100)
-  expect played.friends[mia].spot() == Spot { x: 8, y: 14 } and played.friends[mia].phone.bars == 5
+  expect played.friends[mia].spot() == at(8, 14) and played.friends[mia].phone.bars == 5
   expect played.friends[mia].marks == on_last_dots(played, mia)
   expect played.friends[mia].marks.stones.size == 12
 }
@@ -277,7 +214,7 @@ test "a last bar that can't stop someone in the parade's way leaves her marks ho
   send(edit played, mia, :tree, 12)
   for _ in 0..3 { ask(edit played, mia, :clock, 18) }
   stop(edit played, mia, :clock, 18)
-  expect last_text(played, mia).1
+  expect texts_since(played, mia, 18).last()?.1
     == "I can't stop here! I'm on the avenue, in the parade's way. "
       + "The nearest clock I can see is quite close, toward the river."
   left = copy played.friends[mia].marks
@@ -285,6 +222,6 @@ test "a last bar that can't stop someone in the parade's way leaves her marks ho
   wait_until(edit played, 21)
   expect played.friends[mia].goal is not none
   wait_until(edit played, 22)
-  expect played.friends[mia].spot() == Spot { x: 27, y: 14 } and played.friends[mia].goal is none
+  expect played.friends[mia].spot() == at(27, 14) and played.friends[mia].goal is none
   expect played.friends[mia].marks == left
 }

@@ -1,67 +1,49 @@
-// Whom a walker joins, where friends are waiting apart at one landmark.
+// Whom a walker joins at a landmark.
 import random { Rng }
-import ./game { Game, Start }
 import ./night { Night }
-import ./person { Person }
+import ./playing { ask, mia, priya, send, small_game, stop, texts_since, wait_until, zoe }
 import ./samples { at, small_square }
-import ./spot { Spot }
-import ./wording
 
-const mia = 0
-const priya = 2
-const zoe = 4
-
-fn wait_until(edit played: Game, second: Size) {
-  while played.second < second { played.tick() }
-}
-
-fn texts_at(played: Game, who: Size, second: Size) -> List<Text> {
-  sender = played.friends[who]
-  sender.phone.messages
-    .filter(sent => sent.second == second)
-    .map(sent => wording.of_message(sent, sender.person))
-}
-
-// Mia waits at a statue, Priya is stopped a stone away, and Zoe is sent there at second 28.
-fn with_zoe_sent(questions_for_priya: Size) -> Game {
+// In square 37, Mia waits at a statue, and at second 28 Priya is stopped a stone away. Three
+// questions leave Priya just the bar for that.
+fn with_two_apart_at_a_statue(questions_for_priya: Size) -> Game {
   var played = Night.packed.new_game(37)
-  wait_until(edit played, 20)
-  expect played.reply(mia, :send(:statue))
-  wait_until(edit played, 22)
-  expect played.reply(priya, :send(:statue))
-  for _ in 0..questions_for_priya { expect played.reply(priya, :ask(:statue)) }
-  wait_until(edit played, 28)
-  expect played.reply(priya, :stop(:statue)) and played.reply(zoe, :send(:statue))
-  expect played.friends[mia].spot() == Spot { x: 9, y: 18 }
-  expect played.friends[priya].spot() == Spot { x: 8, y: 19 }
+  send(edit played, mia, :statue, 20)
+  send(edit played, priya, :statue, 22)
+  for _ in 0..questions_for_priya { ask(edit played, priya, :statue, 22) }
+  stop(edit played, priya, :statue, 28)
+  expect played.friends[mia].spot() == at(9, 18) and played.friends[priya].spot() == at(8, 19)
   played
 }
 
 test "someone who's sent to fetch a stranded friend joins her, and not the one beside her" {
-  var played = with_zoe_sent(3)
+  var played = with_two_apart_at_a_statue(3)
+  send(edit played, zoe, :statue, 28)
   wait_until(edit played, 43)
-  expect texts_at(played, zoe, 38)
-    == ["Made it, and I'm with Priya! I'm at a statue. I can see a pretzel stand."]
+  expect texts_since(played, zoe, 38)
+    == [(38, "Made it, and I'm with Priya! I'm at a statue. I can see a pretzel stand.")]
   expect played.reply(zoe, :send(:balloons))
   wait_until(edit played, 50)
-  expect [zoe, priya].all(who => played.friends[who].spot() == Spot { x: 4, y: 26 })
-  expect played.friends[mia].spot() == Spot { x: 9, y: 18 }
+  expect [zoe, priya].all(who => played.friends[who].spot() == at(4, 26))
+  expect played.friends[mia].spot() == at(9, 18)
 }
 
 test "sending them there again joins the other" {
-  var played = with_zoe_sent(3)
-  wait_until(edit played, 40)
-  expect played.reply(zoe, :send(:statue))
+  var played = with_two_apart_at_a_statue(3)
+  send(edit played, zoe, :statue, 28)
+  send(edit played, zoe, :statue, 40)
   wait_until(edit played, 41)
-  expect texts_at(played, zoe, 41) is [words]
+  expect texts_since(played, zoe, 41) is [(41, words)]
     and words.starts_with("Made it, and I'm with Mia and Priya!")
-  expect [mia, priya, zoe].all(who => played.friends[who].spot() == Spot { x: 9, y: 18 })
+  expect [mia, priya, zoe].all(who => played.friends[who].spot() == at(9, 18))
 }
 
 test "if both phones work, the walker joins the first in the list of friends" {
-  var played = with_zoe_sent(0)
+  var played = with_two_apart_at_a_statue(0)
+  send(edit played, zoe, :statue, 28)
   wait_until(edit played, 39)
-  expect texts_at(played, zoe, 39) is [words] and words.starts_with("Made it, and I'm with Mia!")
+  expect texts_since(played, zoe, 39) is [(39, words)]
+    and words.starts_with("Made it, and I'm with Mia!")
 }
 
 test "someone who's waiting at another landmark of that kind isn't joined, even if stranded" {
@@ -70,7 +52,7 @@ test "someone who's waiting at another landmark of that kind isn't joined, even 
     Start { person: :jonas, spot: at(12, 12), bars: each(0, 3) },
     Start { person: :priya, spot: at(32, 10), bars: 3 },
   ]
-  var played = Game(small_square(), starts, 200)
+  var played = small_game(starts)
   expect played.reply(mia, :send(:clock))
   wait_until(edit played, 20)
   expect played.friends[mia].spot() == at(32, 10) and played.friends[mia].goal is none
@@ -87,7 +69,7 @@ fn crowd_round_a_clock(edit dice: Rng) -> Game {
     Start { person, spot: afar[dice.below(afar.size)], bars: 1 + dice.below(2) }
   })
 
-  var played = Game(small_square(), starts, 200)
+  var played = small_game(starts)
   for who, start in starts {
     if afar.has(start.spot) { expect played.reply(who, :send(:clock)) }
   }
@@ -117,16 +99,10 @@ test "every walk ends, with someone who's stranded there or else with anyone who
 }
 
 test "a walker whose own phone is dead joins the stranded too, and nobody hears until they're met" {
-  var played = Night.packed.new_game(37)
-  wait_until(edit played, 20)
-  expect played.reply(mia, :send(:statue))
-  wait_until(edit played, 22)
-  expect played.reply(priya, :send(:statue))
-  for _ in 0..3 { expect played.reply(priya, :ask(:statue)) }
-  wait_until(edit played, 28)
-  expect played.reply(priya, :stop(:statue))
-  for _ in 0..4 { expect played.reply(zoe, :ask(:statue)) }
-  expect played.reply(zoe, :send(:statue)) and played.friends[zoe].phone.is_dead()
+  var played = with_two_apart_at_a_statue(3)
+  for _ in 0..4 { ask(edit played, zoe, :statue, 28) }
+  send(edit played, zoe, :statue, 28)
+  expect played.friends[zoe].phone.is_dead()
   (priyas, zoes) = (copy played.friends[priya].marks, copy played.friends[zoe].marks)
   expect priyas.stones.size == 22 and not priyas.are_hollow
   expect zoes.stones.size == 24 and zoes.are_hollow
@@ -134,14 +110,13 @@ test "a walker whose own phone is dead joins the stranded too, and nobody hears 
   wait_until(edit played, 38)
   expect played.company_of(played.friends[zoe]) == [:priya]
   expect played.friends[zoe].spot() == at(8, 19) and played.friends[mia].spot() == at(9, 18)
-  expect [mia, priya, zoe].all(who => texts_at(played, who, 38) == [])
+  expect [mia, priya, zoe].all(who => texts_since(played, who, 38) == [])
   expect played.friends[priya].marks == priyas and played.friends[zoe].marks == zoes
 
-  wait_until(edit played, 45)
-  expect played.reply(mia, :send(:statue))
+  send(edit played, mia, :statue, 45)
   wait_until(edit played, 46)
-  expect texts_at(played, mia, 46)
-    == ["Made it, and I'm with Priya and Zoe! I'm at a statue. I can see a pretzel stand."]
+  expect texts_since(played, mia, 46)
+    == [(46, "Made it, and I'm with Priya and Zoe! I'm at a statue. I can see a pretzel stand.")]
   shared = played.friends[mia].marks
   expect shared.stones.size == 7 and not shared.are_hollow
   expect [priya, zoe].all(who => played.friends[who].marks == shared)
