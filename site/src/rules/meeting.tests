@@ -1,7 +1,9 @@
 // Whom a walker joins at a landmark.
 import random { Rng }
 import ./night { Night }
-import ./playing { ask, mia, priya, send, small_game, stop, texts_since, wait_until, zoe }
+import ./playing {
+  ask, jonas, mia, mia_and_jonas, priya, send, small_game, stop, texts_since, wait_until, zoe,
+}
 import ./samples { at, small_square }
 
 // In square 37, Mia waits at a statue, and at second 28 Priya is stopped a stone away. Three
@@ -14,6 +16,76 @@ fn with_two_apart_at_a_statue(questions_for_priya: Size) -> Game {
   stop(edit played, priya, :statue, 28)
   expect played.friends[mia].spot() == at(9, 18) and played.friends[priya].spot() == at(8, 19)
   played
+}
+
+// Some wait at a clock, often with dead phones, and the rest are sent there from near and far.
+fn crowd_round_a_clock(edit dice: Rng) -> Game {
+  clock = at(12, 10)
+  sides = clock.surroundings(2).filter(spot => 2 <= spot.squared_distance(clock) <= 4)
+  afar = clock.surroundings(4).filter(spot => small_square().landmark_beside(spot) is none)
+  starts = Person.all.map(person => if dice.chance(0.6) {
+    Start { person, spot: sides[dice.below(sides.size)], bars: dice.below(2) }
+  } else {
+    Start { person, spot: afar[dice.below(afar.size)], bars: 1 + dice.below(2) }
+  })
+
+  var played = small_game(starts)
+  for who, start in starts {
+    if afar.has(start.spot) { expect played.reply(who, :send(:clock)) }
+  }
+
+  played
+}
+
+test "a friend whose phone is dead can be fetched by another" {
+  var played = mia_and_jonas(at(8, 8), at(20, 10), mias_bars: 1)
+  expect played.reply(mia, :send(:clock))
+  wait_until(edit played, 10)
+  expect not played.reply(mia, :send(:fountain))
+
+  expect played.reply(jonas, :send(:clock))
+  wait_until(edit played, 30)
+  expect played.friends[jonas].phone.messages.last()?.occasion == :arrived([:mia])
+
+  expect played.reply(jonas, :send(:fountain)) and not played.is_settled()
+  wait_until(edit played, 50)
+  expect played.found_count() == 2 and played.is_settled()
+  expect played.friends.map(one => one.phone.bars) == [0, 1]
+}
+
+test "two who reach a landmark in the same second, from opposite sides, still meet" {
+  var played = mia_and_jonas(at(9, 10), at(15, 10))
+  expect played.reply(mia, :send(:clock)) and played.reply(jonas, :send(:clock))
+  wait_until(edit played, 10)
+  expect played.company_of(played.friends[mia]) == [:jonas]
+}
+
+test "a pair isn't split up when someone else reaches their landmark first" {
+  starts = [
+    Start { person: :mia, spot: at(12, 14), bars: 3 },
+    Start { person: :jonas, spot: at(15, 10), bars: 3 },
+    Start { person: :priya, spot: at(12, 14), bars: 3 },
+  ]
+  var played = small_game(starts)
+  expect played.reply(mia, :send(:clock)) and played.reply(jonas, :send(:clock))
+  for _ in 0..8 {
+    played.tick()
+    expect played.company_of(played.friends[mia]).has(:priya)
+  }
+
+  expect played.company_of(played.friends[mia]) == [:jonas, :priya]
+}
+
+test "someone who's waiting at another landmark of that kind isn't joined, even if stranded" {
+  starts = [
+    Start { person: :mia, spot: at(22, 10), bars: 3 },
+    Start { person: :jonas, spot: at(12, 12), bars: each(0, 3) },
+    Start { person: :priya, spot: at(32, 10), bars: 3 },
+  ]
+  var played = small_game(starts)
+  expect played.reply(mia, :send(:clock))
+  wait_until(edit played, 20)
+  expect played.friends[mia].spot() == at(32, 10) and played.friends[mia].goal is none
 }
 
 test "someone who's sent to fetch a stranded friend joins her, and not the one beside her" {
@@ -46,58 +118,6 @@ test "if both phones work, the walker joins the first in the list of friends" {
     and words.starts_with("Made it, and I'm with Mia!")
 }
 
-test "someone who's waiting at another landmark of that kind isn't joined, even if stranded" {
-  starts = [
-    Start { person: :mia, spot: at(22, 10), bars: 3 },
-    Start { person: :jonas, spot: at(12, 12), bars: each(0, 3) },
-    Start { person: :priya, spot: at(32, 10), bars: 3 },
-  ]
-  var played = small_game(starts)
-  expect played.reply(mia, :send(:clock))
-  wait_until(edit played, 20)
-  expect played.friends[mia].spot() == at(32, 10) and played.friends[mia].goal is none
-}
-
-// Some wait at a clock, often with dead phones, and the rest are sent there from near and far.
-fn crowd_round_a_clock(edit dice: Rng) -> Game {
-  clock = at(12, 10)
-  sides = clock.surroundings(2).filter(spot => 2 <= spot.squared_distance(clock) <= 4)
-  afar = clock.surroundings(4).filter(spot => small_square().landmark_beside(spot) is none)
-  starts = Person.all.map(person => if dice.chance(0.6) {
-    Start { person, spot: sides[dice.below(sides.size)], bars: dice.below(2) }
-  } else {
-    Start { person, spot: afar[dice.below(afar.size)], bars: 1 + dice.below(2) }
-  })
-
-  var played = small_game(starts)
-  for who, start in starts {
-    if afar.has(start.spot) { expect played.reply(who, :send(:clock)) }
-  }
-
-  played
-}
-
-test "every walk ends, with someone who's stranded there or else with anyone who's waiting" {
-  set_time_limit(120s)
-  var dice = random.new(each(1..=150))
-  var played = crowd_round_a_clock(edit dice)
-  for _ in 0..20 {
-    before = copy played.friends
-    waiting = before.filter(one => one.goal is none)
-    stranded = waiting.filter(
-      one => waiting.all(other => other.spot() != one.spot() or other.phone.bars == 0)
-    )
-    hosts = if stranded.is_empty() { waiting } else { stranded }
-    played.tick()
-    for who, one in played.friends {
-      has_arrived = before[who].goal is not none and one.goal is none
-      expect not has_arrived or hosts.is_empty() or hosts.any(host => host.spot() == one.spot())
-    }
-  }
-
-  expect played.friends.all(one => one.goal is none)
-}
-
 test "a walker whose own phone is dead joins the stranded too, and nobody hears until they're met" {
   var played = with_two_apart_at_a_statue(3)
   for _ in 0..4 { ask(edit played, zoe, :statue, 28) }
@@ -120,4 +140,25 @@ test "a walker whose own phone is dead joins the stranded too, and nobody hears 
   shared = played.friends[mia].marks
   expect shared.stones.size == 7 and not shared.are_hollow
   expect [priya, zoe].all(who => played.friends[who].marks == shared)
+}
+
+test "every walk ends, with someone who's stranded there or else with anyone who's waiting" {
+  set_time_limit(120s)
+  var dice = random.new(each(1..=150))
+  var played = crowd_round_a_clock(edit dice)
+  for _ in 0..20 {
+    before = copy played.friends
+    waiting = before.filter(one => one.goal is none)
+    stranded = waiting.filter(
+      one => waiting.all(other => other.spot() != one.spot() or other.phone.bars == 0)
+    )
+    hosts = if stranded.is_empty() { waiting } else { stranded }
+    played.tick()
+    for who, one in played.friends {
+      has_arrived = before[who].goal is not none and one.goal is none
+      expect not has_arrived or hosts.is_empty() or hosts.any(host => host.spot() == one.spot())
+    }
+  }
+
+  expect played.friends.all(one => one.goal is none)
 }

@@ -1,7 +1,6 @@
 // Helpers for the tests that play a game by its rules, without the page.
 import ./game { Game, Start }
 import ./marks { Marks }
-import ./night { Night }
 import ./samples { at, small_square }
 import ./spot { Spot }
 import ./square { Kind }
@@ -36,16 +35,6 @@ pub fn with_mia_on_jonass_way(mias_bars: Size = 3, jonass_bars: Size = 3) -> Gam
     mias_bars: mias_bars,
     jonass_bars: jonass_bars,
   )
-}
-
-// In square 1, Mia spends her last bar on going to a clock, and Priya is already waiting there.
-pub fn with_mia_sent_on_her_last_bar(wasted_by_priya: Size = 0) -> Game {
-  var played = Night.busy.new_game(1)
-  for _ in 0..5 { ask(edit played, mia, :tree, 0) }
-  for _ in 0..wasted_by_priya { send(edit played, priya, :statue, 8) }
-  send(edit played, priya, :clock, 8)
-  send(edit played, mia, :clock, 10)
-  played
 }
 
 pub fn wait_until(edit played: Game, second: Size) {
