@@ -1,7 +1,7 @@
 import ./night { Night }
 import ./playing {
-  ask, hollow_round, jonas, marks_of_both, mia, on_last_dots, priya, send, solid_on, solid_round,
-  wait_until, with_mia_on_jonass_way,
+  ask, hollow_round, jonas, marks_of_both, mia, on_last_dots, priya, send, small_game, solid_on,
+  solid_round, stop, wait_until, with_mia_on_jonass_way,
 }
 import ./samples { at }
 
@@ -109,4 +109,20 @@ test "someone who's stopped on another's stone pools with them, unless both phon
   expect played.friends.map(one => one.marks.stones)
     == [if is_heard { bright_dots } else { hers }, bright_dots]
   expect played.friends.map(one => one.phone.messages.size) == [2, 2]
+}
+
+test "a last bar's stop on a dead phone's stone pools with it, if a companion's phone works" {
+  priyas_bars = each(0, 1)
+  his_start = at(20, 10)
+  var played = small_game([
+    Start { person: :mia, spot: with_mia_on_jonass_way().friends[mia].spot(), bars: 1 },
+    Start { person: :jonas, spot: his_start, bars: 2 },
+    Start { person: :priya, spot: his_start, bars: priyas_bars },
+  ])
+  ask(edit played, mia, :pretzels, 0)
+  send(edit played, jonas, :clock, 0)
+  hers = copy played.friends[mia].marks.stones
+  stop(edit played, jonas, :clock, 2)
+  expect played.company_of(played.friends[mia]) == [:jonas, :priya]
+  expect on_last_dots(played, jonas).stones.all(dot => hers.has(dot)) == (priyas_bars > 0)
 }
