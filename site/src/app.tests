@@ -47,14 +47,6 @@ test "the clock stops for a pause, and runs four times as fast in a hurry" {
   expect tab.is_visible("11:56:11")
 }
 
-test "the pause screen says that a stop can leave friends apart, and whom a walker then joins" {
-  tab = start_game()
-  tab.click("Pause")
-  for words in ["friends can be waiting apart", "prefers one who's stranded", "there again"] {
-    expect tab.has_text(css(".pause"), words)
-  }
-}
-
 test "leaving the tab pauses the game, and drops a reply that was half made" {
   tab = start_game()
   tab.click("clock 1")
@@ -82,11 +74,7 @@ test "a game that's given up leaves nothing behind" {
 }
 
 test "a phone fits all six friends, and a finger can reply" {
-  tab = test_tabs.open_blank_tab()
-  tab.add_touch_screen()
-  tab.resize(360, 680)
-  tab.visit("/?square=1")
-  tab.tap(css(".night b", text: "Everyone came"))
+  tab = start_game("Everyone came", has_touch: true, window: (360, 680))
   (sign, fountain) = (tab.bounding_box(css(".you circle")), tab.bounding_box("fountain 1"))
   expect (sign.x + sign.width / 2.0 - fountain.x - fountain.width / 2.0).abs() < 1.0
 

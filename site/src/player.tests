@@ -1,14 +1,25 @@
 // Helpers for page tests, which read the drawing back as rows and columns.
-import test_tabs { BoundingBox, BrowserTab, css, open_tab, wait }
+import test_tabs { BoundingBox, BrowserTab, css, open_blank_tab, wait }
 
 // In square 1, the player's fountain is at (28, 10). Mia starts at (9, 15) and Jonas at (40, 1).
 pub const clocks: List<(Int, Int)> = [(20, 8), (20, 21), (28, 27), (37, 17)]
 pub const pretzel_stands: List<(Int, Int)> = [(5, 2), (10, 19), (28, 3), (35, 12)]
 pub const fountains: List<(Int, Int)> = [(4, 20), (19, 27), (28, 10), (43, 26)]
 
-pub fn start_game(title: Str = "The usual crowd", browser: Str = "tab") -> BrowserTab {
-  tab = open_tab("/?square=1", browser: browser)
-  tab.click(css(".night b", text: title))
+// Opens a square, and chooses the night with this title. `window` is a width and a height.
+pub fn start_game(
+  title: Str = "The usual crowd",
+  square: Int = 1,
+  has_touch: Bool = false,
+  window: (Int, Int)? = none,
+  browser: Str = "tab",
+) -> BrowserTab {
+  tab = open_blank_tab(browser: browser)
+  if has_touch { tab.add_touch_screen() }
+  if window is some((width, height)) { tab.resize(width, height) }
+  tab.visit("/?square={square}")
+  night = css(".night b", text: title)
+  if has_touch { tab.tap(night) } else { tab.click(night) }
   tab
 }
 

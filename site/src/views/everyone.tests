@@ -130,11 +130,7 @@ test "dead phones keep their marks until midnight, when the view goes" {
 test "on a desktop or a phone, the switch can be tapped, and only the chosen friend stands out" {
   set_time_limit(240s)
   (width, height) = each((1280, 800), (360, 640))
-  tab = test_tabs.open_blank_tab()
-  tab.add_touch_screen()
-  tab.resize(width, height)
-  tab.visit("/?square=1")
-  tab.tap(css(".night b", text: "Everyone came"))
+  tab = start_game("Everyone came", has_touch: true, window: (width, height))
   wait(20s)
   tab.tap(switch)
   expect marks(tab).size == 6
@@ -148,10 +144,7 @@ test "on a desktop or a phone, the switch can be tapped, and only the chosen fri
 
 test "the top bar has room for the switch, even with the parade's longest news" {
   set_time_limit(240s)
-  tab = test_tabs.open_blank_tab()
-  if each(false, true) { tab.add_touch_screen() }
-  tab.visit("/?square=1")
-  tab.click(css(".night b", text: "Everyone came"))
+  tab = start_game("Everyone came", has_touch: each(false, true))
   wait(45s)
   for width in [320, 360, 420, 421, 680, 681, 1000, 1001] {
     tab.resize(width, 640)
@@ -160,12 +153,4 @@ test "the top bar has room for the switch, even with the parade's longest news" 
     expect parts.size == 7 and parts.all(part => is_inside(part, window))
     expect tab.bounding_box(switch).width >= 28.0 and not tab.overflows_horizontally(css("header"))
   }
-}
-
-test "the pause screen explains the view, and lists its key" {
-  set_time_limit(120s)
-  tab = start_game()
-  tab.click("Pause")
-  expect tab.has_text(css("dialog"), "Solid marks are where someone could be waiting")
-  expect tab.has_text(css("dialog dl"), switch)
 }

@@ -116,8 +116,7 @@ test "in a window of any shape, each badge shows whole and covers no name or bat
 
 test "someone who's led to the player before writing says so, and never sends her greeting" {
   set_time_limit(480s)
-  tab = test_tabs.open_tab("/?square=9702")
-  tab.click(css(".night b", text: "Everyone came"))
+  tab = start_game("Everyone came", square: 9702)
   player.send(tab, "statue")
   wait(6s)
   player.stop(tab, "clock")

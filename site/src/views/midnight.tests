@@ -60,8 +60,7 @@ test "the verdict says who was found when, and how far off the others were" {
 
 test "someone who's a step short of being found isn't said to be within two" {
   set_time_limit(480s)
-  tab = test_tabs.open_tab("/?square=9")
-  tab.click(css(".night b", text: "A quiet one"))
+  tab = start_game("A quiet one", square: 9)
   wait(175s)
   open_thread(tab, "Jonas")
   send(tab, "fountain")

@@ -70,9 +70,8 @@ test "whoever is chosen is in the middle of their stone, with their company besi
 // Everyone is sent to the same kinds of landmark, so that they bunch up.
 fn midnight_after_herding(square: Int) -> BrowserTab {
   var dice = random.new(square)
-  tab = test_tabs.open_tab("/?square={square}")
+  tab = start_game("Everyone came", square: square)
   tab.set_reduced_motion(true)
-  tab.click(css(".night b", text: "Everyone came"))
   for noun in ["clock", Kind.all[dice.below(Kind.all.size)].noun, "fountain"] {
     wait(20s)
     for who in Person.all {

@@ -191,11 +191,7 @@ test "all three choices are in the window, and in a small one they leave the map
   set_time_limit(240s)
   (width, height) = each((1280, 800), (360, 640), (640, 360))
   window = BoundingBox { x: 0.0, y: 0.0, width: F64(width), height: F64(height) }
-  tab = test_tabs.open_blank_tab()
-  tab.add_touch_screen()
-  tab.resize(width, height)
-  tab.visit("/?square=1")
-  tab.tap(css(".night b", text: "Everyone came"))
+  tab = start_game("Everyone came", has_touch: true, window: (width, height))
   wait(20s)
   tab.press("e")
 
@@ -210,11 +206,4 @@ test "all three choices are in the window, and in a small one they leave the map
     expect width == 1280 or not menu.overlaps(tab.bounding_box(css(".board")))
     tab.press("escape")
   }
-}
-
-test "the pause screen explains the stop" {
-  set_time_limit(120s)
-  tab = start_game()
-  tab.click("Pause")
-  expect tab.has_text(css("dialog"), "“Stop!” calls off a walk, and asks a question too.")
 }

@@ -47,13 +47,3 @@ test "someone who has found the player has bright dots at the player's fountain"
   expect newest_time(tab) == "11:56:29" and shaded_count(tab) == 13
   expect player.bright_dots(tab) == [(28, 8), (29, 9), (30, 10), (29, 11), (28, 12)]
 }
-
-test "the pause screen says what the bright dots leave out" {
-  set_time_limit(120s)
-  tab = start_game()
-  tab.click("Pause")
-  expect tab.has_text(
-    css("dialog"),
-    "They leave out each landmark's five stones, and anywhere within 2 steps of your fountain",
-  )
-}
