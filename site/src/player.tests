@@ -53,6 +53,23 @@ pub fn is_near(stone: (Int, Int), steps: Int, landmarks: [(Int, Int)]) -> Bool {
   landmarks.any(landmark => squared_gap(stone, landmark) <= steps * steps)
 }
 
+// How many steps there are from the middle of a friend's face to the nearest of these stones. Faces
+// glide and dance, so this needs `set_reduced_motion`.
+pub fn steps_from_face(tab: BrowserTab, name: Str, places: [(Int, Int)]) -> F64 {
+  face = tab.bounding_box(css(".person[aria-label={name}] circle"))
+  board = tab.bounding_box(css(".board"))
+
+  // With its margins the board is 54 stones wide, and the first stone's middle is at (3, 4.5).
+  stone = board.width / 54.0
+  column = (face.x + face.width / 2.0 - board.x) / stone - 3.0
+  row = (face.y + face.height / 2.0 - board.y) / stone - 4.5
+  places.map(((x, y)) => (column - F64(x)).hypot(row - F64(y))).min() else panic("no stones")
+}
+
+pub fn is_drawn_on(tab: BrowserTab, name: Str, places: [(Int, Int)]) -> Bool {
+  steps_from_face(tab, name, places) < 0.05
+}
+
 pub fn odds_at(tab: BrowserTab, x: Int, y: Int) -> List<Text> {
   tab.texts(css(".odds[transform='translate({x * 20 + 10} {y * 20 + 10})']"))
 }
@@ -110,6 +127,14 @@ pub fn lead_jonas_home(tab: BrowserTab) {
     send(tab, noun)
     wait(10s)
   }
+}
+
+pub fn midnight_with_jonas() -> BrowserTab {
+  tab = start_game()
+  tab.set_reduced_motion(true)
+  lead_jonas_home(tab)
+  wait(206s)
+  tab
 }
 
 // The bars that are drawn full in each friend's battery.

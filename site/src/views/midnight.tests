@@ -1,25 +1,10 @@
-import test_tabs { BrowserTab, css, wait }
-import ../player { is_near, lead_jonas_home, news, open_thread, send, start_game, stones }
+import test_tabs { css, wait }
+import ../player {
+  is_drawn_on, is_near, lead_jonas_home, midnight_with_jonas, news, open_thread, send, start_game,
+  stones,
+}
 
 with test_tabs
-
-fn stone_under(tab: BrowserTab, name: Str) -> (Int, Int) {
-  transform = tab.attribute(css(".person[aria-label={name}]"), "transform") else panic("not drawn")
-  numbers = transform
-    .replace("translate(", "")
-    .replace(")", "")
-    .words()
-    .list()
-    .filter_map(word => word.to_int())
-  (numbers[0] / 20, numbers[1] / 20)
-}
-
-fn midnight_with_jonas() -> BrowserTab {
-  tab = start_game()
-  lead_jonas_home(tab)
-  wait(206s)
-  tab
-}
 
 test "only those who've been found are drawn before midnight, and then everyone is" {
   set_time_limit(480s)
@@ -43,7 +28,7 @@ test "a path goes from where its walker began, by each landmark that they were s
   set_time_limit(480s)
   tab = midnight_with_jonas()
   path = stones(tab, "#trail-jonas .trail")
-  expect path[0] == (40, 1) and path.last() == stone_under(tab, "Jonas")
+  expect path[0] == (40, 1) and is_drawn_on(tab, "Jonas", [path[path.size - 1]])
   for landmark in [(37, 7), (35, 12), (28, 10)] {
     expect path.any(stone => is_near(stone, 2, [landmark]))
   }
@@ -54,7 +39,9 @@ test "the verdict says who was found when, and how far off the others were" {
   tab = midnight_with_jonas()
   expect tab.texts(css(".verdict p"))
     == ["After 3 replies, Mia, Priya and Otto watched the fireworks from somewhere else."]
-  steps = F64(player.squared_gap(stone_under(tab, "Otto"), (28, 10))).sqrt().ceil()
+  ottos_stone = stones(tab, "#trail-otto .trail").last() else panic("he has no path")
+  expect is_drawn_on(tab, "Otto", [ottos_stone])
+  steps = F64(player.squared_gap(ottos_stone, (28, 10))).sqrt().ceil()
   expect news(tab)[1] == "Found at 11:56:29" and news(tab)[3] == "{steps.to_fixed(0)} steps away"
 }
 
@@ -68,17 +55,6 @@ test "someone who's a step short of being found isn't said to be within two" {
   expect news(tab)[1] == "3 steps away"
 }
 
-test "each message, when it's tapped, shows its sender standing on a bright dot" {
-  set_time_limit(480s)
-  tab = midnight_with_jonas()
-  expect tab.count(css("path.bright-dots-tint")) == 0 and tab.count(css(".received")) == 7
-  for number in 1..=7 {
-    tab.click(css(".received:nth-of-type({number})"))
-    expect player.bright_dots(tab).has(stone_under(tab, "Jonas"))
-    expect tab.texts(css(".time")) == tab.texts(css("[aria-pressed=true] time"))
-  }
-}
-
 test "the night can be rewound and replayed, and a new one ends the replay" {
   set_time_limit(480s)
   tab = midnight_with_jonas()
@@ -89,7 +65,7 @@ test "the night can be rewound and replayed, and a new one ends the replay" {
   expect tab.texts(css(".time")) == ["12:00:00"]
 
   tab.click("Replay")
-  expect stone_under(tab, "Mia") == (9, 15)
+  expect is_drawn_on(tab, "Mia", [(9, 15)])
   tab.click("Same again")
   wait(2s)
   expect tab.is_visible("11:56:02") and tab.count(css(".person")) == 0

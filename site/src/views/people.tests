@@ -1,25 +1,10 @@
 import random
 import test_tabs { BoundingBox, BrowserTab, css, wait }
-import ../player { is_inside, open_thread, send, start_game, stones }
+import ../player { is_drawn_on, is_inside, open_thread, send, start_game, steps_from_face }
 import ../rules/person { Person }
 import ../rules/square { Kind }
 
 with test_tabs
-
-// The middle of a friend's face, as a column and a row.
-fn place_of(name: Str, tab: BrowserTab) -> (F64, F64) {
-  face = tab.bounding_box(css(".person[aria-label={name}] circle"))
-  board = tab.bounding_box(css(".board"))
-  stone = board.width / 54.0
-  (
-    (face.x + face.width / 2.0 - board.x) / stone - 3.0,
-    (face.y + face.height / 2.0 - board.y) / stone - 4.5,
-  )
-}
-
-fn steps_from(stone: (Int, Int), place: (F64, F64)) -> F64 {
-  (place.0 - F64(stone.0)).hypot(place.1 - F64(stone.1))
-}
 
 // An initial takes up the middle half of its face, and whoever is drawn later could cover it.
 fn can_read_every_initial(tab: BrowserTab) -> Bool {
@@ -39,6 +24,15 @@ fn can_read_every_initial(tab: BrowserTab) -> Bool {
   }
 
   true
+}
+
+// Taps each of the chosen friend's messages, which takes the picture back to when it was sent.
+fn check_each_message(tab: BrowserTab, sender: Str) {
+  for number in 1..=tab.count(css(".received")) {
+    tab.click(css(".received:nth-of-type({number})"))
+    expect tab.texts(css(".time")) == tab.texts(css("[aria-pressed=true] time"))
+    expect is_drawn_on(tab, sender, player.bright_dots(tab)) and can_read_every_initial(tab)
+  }
 }
 
 // At 11:59:08, Mia, Priya and Zoe are all on (19, 7).
@@ -61,8 +55,8 @@ test "whoever is chosen is in the middle of their stone, with their company besi
       if name == "Mia" { tab.click(css(".received time", text: "11:59:08")) }
       expect tab.texts(css(".time")) == ["11:59:08"]
       expect name == "Zoe" or player.bright_dots(tab).has((19, 7))
-      expect steps_from((19, 7), place_of(name, tab)) < 0.05 and can_read_every_initial(tab)
-      expect ["Mia", "Priya", "Zoe"].all(other => steps_from((19, 7), place_of(other, tab)) < most)
+      expect is_drawn_on(tab, name, [(19, 7)]) and can_read_every_initial(tab)
+      expect ["Mia", "Priya", "Zoe"].all(other => steps_from_face(tab, other, [(19, 7)]) < most)
     }
   }
 }
@@ -93,13 +87,15 @@ test "every message shows its sender on a bright dot, and everyone's initial" {
   for who in Person.all {
     open_thread(tab, who.title)
     meetings += tab.texts(css(".received")).count(words => words.contains("I'm with"))
-    for number in 1..=tab.count(css(".received")) {
-      tab.click(css(".received:nth-of-type({number})"))
-      place = place_of(who.title, tab)
-      expect player.bright_dots(tab).any(dot => steps_from(dot, place) < 0.05)
-      expect can_read_every_initial(tab)
-    }
+    check_each_message(tab, who.title)
   }
 
   expect meetings > 0
+}
+
+test "nothing is shaded at midnight, until a message is tapped to show its sender on a bright dot" {
+  set_time_limit(480s)
+  tab = player.midnight_with_jonas()
+  expect tab.count(css("path.bright-dots-tint")) == 0 and tab.count(css(".received")) == 7
+  check_each_message(tab, "Jonas")
 }
