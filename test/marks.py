@@ -6,18 +6,7 @@ import math
 import unittest
 
 from support.screenshots import Screenshot, count_like, evaluate
-from support.square_one import BOARD, LANDMARKS, looks_like
-
-FRIENDS = {
-    "mia": "#ff8fb8",
-    "jonas": "#62d0ff",
-    "priya": "#a5e86c",
-    "otto": "#ffa057",
-    "zoe": "#c3a2ff",
-    "sam": "#5eead4",
-}
-
-SIGN = [(x, y) for y in (6, 7) for x in (27, 28, 29)]
+from support.square_one import BOARD, FRIENDS, LANDMARKS, SIGN, looks_like
 
 
 class EveryoneOnADesktop(unittest.TestCase):

@@ -11,10 +11,10 @@ import statistics
 import unittest
 
 from support.screenshots import Screenshot, count_like, evaluate
-from support.square_one import BOARD, LANDMARKS, looks_like
+from support.square_one import BOARD, FRIENDS, LANDMARKS, SIGN, looks_like
 
 STONES = [(x, y) for y in range(31) for x in range(49)]
-HOME, MIAS_STONE, MIAS_PINK = (28, 10), (9, 15), "#ff8fb8"
+HOME, MIAS_STONE, MIAS_PINK = (28, 10), (9, 15), FRIENDS["mia"]
 
 
 def can_see(stone, wanted, steps):
@@ -131,10 +131,9 @@ class OnAPhone(OnADesktop):
     width, height, pixel_ratio = 360, 640, 3.0
 
     def test_a_dot_is_plain_even_against_a_landmark(self):
-        on_sign = [(x, y) for x in (27, 28, 29) for y in (6, 7)]
         bright_dots = [stone for stone in STONES if shading_for_mia(stone) == "bright"]
         faint = [stone for stone in bright_dots if not has_plain_dot(stone, self.shaded, 10)]
-        self.assertEqual(sorted(faint), on_sign)
+        self.assertEqual(faint, SIGN)
 
 
 class LaterInTheNight(unittest.TestCase):

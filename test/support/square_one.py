@@ -1,4 +1,4 @@
-"""The landmarks of square 1, and how to know each in a screenshot."""
+"""The landmarks, the friends and the sign of square 1, and how to know each in a screenshot."""
 
 from support.screenshots import count_like, evaluate
 
@@ -8,6 +8,19 @@ BOARD = 'tab.bounding_box(css(".board"))'
 LANDMARKS = evaluate(
     "Night.busy.new_game(1).square.landmarks.map(one => (one.kind.noun, (one.spot.x, one.spot.y)))"
 )
+
+# Each friend's color, in the order of their tabs.
+FRIENDS = {
+    "mia": "#ff8fb8",
+    "jonas": "#62d0ff",
+    "priya": "#a5e86c",
+    "otto": "#ffa057",
+    "zoe": "#c3a2ff",
+    "sam": "#5eead4",
+}
+
+# The stones that the YOU sign is drawn over, row by row.
+SIGN = [(x, y) for y in (6, 7) for x in (27, 28, 29)]
 
 TELLTALE_COLORS = {
     "fountain": "#2f9be0",  # the water
