@@ -1,5 +1,5 @@
 import test_tabs { BoundingBox, BrowserTab, css, open_tab, wait }
-import ./player { ask, bars, hint, is_inside, open_thread, start_game }
+import ./player { ask, bars, is_inside, open_thread, start_game }
 
 with test_tabs
 
@@ -149,7 +149,7 @@ test "the README's example runs as it's shown" {
     "On my way! I can see a fountain. 11:57:12",
     "THERE you are! I'm at your fountain. 11:57:16",
   ]
-  expect bars(tab) == [5, 7] and hint(tab) == "That's Mia found. Who's next?"
+  expect bars(tab) == [5, 7] and player.hint(tab) == "That's Mia found. Who's next?"
 }
 
 test "spending the last bar of the last friend who's lost brings on midnight" {
@@ -161,7 +161,7 @@ test "spending the last bar of the last friend who's lost brings on midnight" {
   tab.click("clock 1")
   expect tab.texts(css(".recipient")) == ["Text Jonas, for the last bar"]
   tab.click("Can you see a clock?")
-  expect hint(tab) == "There's nobody left to text. Here comes midnight!"
+  expect player.hint(tab) == "There's nobody left to text. Here comes midnight!"
   tab.click("clock 1")
   expect tab.texts(css(".recipient")) == ["Jonas's phone is dead"]
 
