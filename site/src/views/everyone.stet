@@ -2,8 +2,8 @@
 import ../play
 import ../rules/marks { Marks }
 import ../rules/person { Person }
-import ./canvas { Layer, discs }
-import ./shading { is_on_sign }
+import ./canvas { Layer }
+import ./sign { discs_round_sign }
 
 // Each friend has their own part of every stone, so that no mark hides another. The chosen friend
 // gets a corner, and the others share the two far sides.
@@ -31,8 +31,7 @@ pub view Everyone() {
 }
 
 view FriendsMarks(who: Person, shown: Marks, is_chosen: Bool, place: Str) {
-  live path = discs(shown.stones.filter(stone => not is_on_sign(stone, play.game.square.home)))
-  live small = discs(shown.stones.filter(stone => is_on_sign(stone, play.game.square.home)))
+  live paths = discs_round_sign(shown.stones, play.game.square.home)
 
   <Layer id="marks-{who.name}" role="img" aria-label={label(who, shown)} style.color={who.color}>
     <g
@@ -41,12 +40,12 @@ view FriendsMarks(who: Person, shown: Marks, is_chosen: Bool, place: Str) {
       class.chosen={is_chosen}
       transform="translate({place})"
     >
-      <path class="edge" d={@path}/>
-      <path class="mark" d={@path}/>
-      if shown.are_hollow { <path class="hole" d={@path}/> }
-      <path class="small-edge" d={@small}/>
-      <path class="small-mark" d={@small}/>
-      if shown.are_hollow { <path class="small-hole" d={@small}/> }
+      <path class="edge" d={@paths.full_size}/>
+      <path class="mark" d={@paths.full_size}/>
+      if shown.are_hollow { <path class="hole" d={@paths.full_size}/> }
+      <path class="small-edge" d={@paths.small}/>
+      <path class="small-mark" d={@paths.small}/>
+      if shown.are_hollow { <path class="small-hole" d={@paths.small}/> }
     </g>
   </Layer>
 }

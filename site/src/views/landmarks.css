@@ -13,17 +13,7 @@
 /* It has to be at its full size by the time that the board measures it. */
 .landmark:focus-visible .figure { transition: none }
 
-.you circle {
-  fill: none;
-  stroke: var(--gold);
-  stroke-width: 4;
-  stroke-dasharray: 0 9;
-}
-
-.you path { fill: var(--gold) }
-.you text { fill: var(--ink); font-size: 17px; font-weight: 800; text-anchor: middle }
-
 @container (max-width: 600px) {
-  .figure, .you > * { scale: 1.2 }
+  .figure { scale: 1.2 }
   .twin .figure, .landmark:focus-visible .figure { scale: 1.35 }
 }

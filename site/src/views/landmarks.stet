@@ -1,8 +1,9 @@
-// The landmarks, which the player taps to reply, and the sign over the player's fountain.
+// The landmarks, which the player taps to reply.
 import ../play
 import ../rules/square { Kind, Landmark }
 import ./canvas { Layer, point }
 import ./figures { Figure }
+import ./sign { Sign }
 
 // The place in the square's list of the landmark whose menu is open.
 pub var tapped: Size? = none
@@ -36,11 +37,7 @@ pub view Landmarks() {
     for index, landmark in play.game.square.landmarks key index {
       <LandmarkButton landmark={landmark} index={index}/>
     }
-    <g class="you" transform="translate({point(play.game.square.home)})">
-      <circle r="46"/>
-      <path d="M-24 -70h48q5 0 5 5v16q0 5 -5 5h-17l-7 8l-7 -8h-17q-5 0 -5 -5v-16q0 -5 5 -5z"/>
-      <text y="-51">"YOU"</text>
-    </g>
+    <Sign home={play.game.square.home}/>
   </Layer>
 }
 

@@ -2,6 +2,7 @@
 import ../rules/shade { Shade }
 import ../rules/spot { Spot }
 import ./canvas { Layer, discs }
+import ./sign { discs_round_sign }
 
 // Each stone gets a disc that's wider than it is, so that together they make one cloud.
 pub view Shading(area: Shade, color: Literal) {
@@ -22,18 +23,12 @@ pub view Shading(area: Shade, color: Literal) {
 
 // These go over the landmarks and the parade, since a friend can be standing behind either.
 pub view BrightDots(area: Shade, color: Literal, home: Spot) {
-  full_size = discs(area.bright_dots.filter(dot => not is_on_sign(dot, home)))
-  small = discs(area.bright_dots.filter(dot => is_on_sign(dot, home)))
+  paths = discs_round_sign(area.bright_dots, home)
 
   <Layer aria-hidden="true" style.color={color}>
-    <path class="rim" d={full_size}/>
-    <path class="bright-dots" d={full_size}/>
-    <path class="small-rim" d={small}/>
-    <path class="small-bright-dots" d={small}/>
+    <path class="rim" d={paths.full_size}/>
+    <path class="bright-dots" d={paths.full_size}/>
+    <path class="small-rim" d={paths.small}/>
+    <path class="small-bright-dots" d={paths.small}/>
   </Layer>
-}
-
-// At their full size, these would blot out the word on the YOU sign.
-pub fn is_on_sign(dot: Spot, home: Spot) -> Bool {
-  (dot.x - home.x).abs() <= 1 and 3 <= home.y - dot.y <= 4
 }
