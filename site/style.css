@@ -31,5 +31,5 @@
   }
 }
 
-/* Over the river, where they hide no landmarks and no messages. */
+/* In a large window this is over the river. In a small one they can cover landmarks or the hint. */
 .toasts { --toasts-inset: auto auto 0.5rem 1rem }

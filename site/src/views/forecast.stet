@@ -4,6 +4,9 @@ import ../rules/shade { Outcome }
 import ./canvas { Layer, middle, point, stone }
 import ./landmarks
 
+// With more places than this, the sight lines are drawn faint, or they'd merge and hide the map.
+const most_for_bold_rays = 60
+
 pub live outcomes: List<Outcome> = if landmarks.considered is some(kind)
     and play.are_places_current {
   shade.outcomes(play.places, kind, play.game.square, play.game.second)
@@ -23,7 +26,7 @@ pub view SightLines() {
       />
     }
     for outcome in @outcomes key point(outcome.landmark) {
-      <path class="rays" class.many={play.places.size > 60} d={rays(outcome)}/>
+      <path class="rays" class.many={play.places.size > most_for_bold_rays} d={rays(outcome)}/>
     }
   </Layer>
 }

@@ -9,7 +9,7 @@ import ../rules/wording
 
 pub view Inbox() {
   live everyone = List.filled_by(play.game.friends.size, index => index)
-  live silent = @everyone.filter(index => play.game.friends[index].phone.messages.is_empty())
+  live silent = @everyone.filter(index => not play.has_written(index))
 
   <tabs.Tabs
     id="friends"
