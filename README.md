@@ -2,220 +2,261 @@
 
 That's what you told everyone, and it turns out that the square has four. It's minutes to midnight
 on New Year's Eve, your friends are lost in the crowd, and all you have is their texts: "I can see a
-clock and a pretzel stand."
+clock and a pretzel stand." Work out where they are, and lead them to your fountain in time.
 
-This is a game in a web page, made of HTML and SVG and written in Stet. Stet's pages are
-experimental, and this one has only been tried in Chromium.
-
-    stet run --watch    # serves the page, and prints its address
-    stet release        # writes the site to site/dist
+The game is a web page, made of HTML and SVG and written in Stet.
 
 ## How to play
 
-- **Select a message** to shade everywhere that it could have come from. The bright dots are the
-  places that also fit the conversation before it. They leave out each landmark's own stone and the
-  four next to it, and anywhere within two steps of your fountain until that friend has found you.
-- **Tap a landmark** to ask about it, or to send your friend toward it. They pick the nearest one
-  that they can see, whichever you tapped. Each landmark of that kind shows the share of the bright
-  dots from which it would be picked.
-- **Stop someone who's on the way** with the menu's last choice, "Stop! Can you see a clock?" They
-  answer the question, give up their landmark and wait, and so does everyone with them. It's greyed
-  out unless they're on the way and can be texted. Nobody stops in the parade's way.
-- **Lead everyone to your fountain** before midnight. Each reply costs its reader a bar of battery,
-  someone who's ignored wanders off, and the parade blocks the way, and the view of all but clocks.
-- Someone who walks to a landmark joins whoever is waiting there, and they stay together, so one can
-  fetch another whose phone is dead. A friend who's waiting there texts "Mia is here!", for no bar,
-  if none of those who came can text.
-- A stop leaves its reader on their own stone, so friends can be waiting apart at one landmark. A
-  walker then joins just one of those stones, and goes first to someone who's **stranded**: lost,
-  with a dead phone, and with no company who can be texted. Send them there again to join the
-  others, a stone at a time.
-- Until midnight, a badge on each friend counts their unread messages.
-- At midnight you see everyone and their paths. Replay the night, or tap a message to see where it
-  really came from. The chosen friend is always drawn on their own stone, with any company beside
-  them. Others move along their row if an initial would be covered.
+    stet run --watch    # serves the page, and prints its address
 
-The keys 1 to 6 choose a friend, E shows where everyone is, H hurries the clock, M mutes, and P
-pauses and shows the rules. They work in the reply menu too, where P, or the number of a friend who
-has written, closes it. Tab goes from landmark to landmark. If a figure is cut off or under the zoom
-buttons, the map moves to put it in the middle, or as near as the edges allow. The whole square
-comes into view at midnight, with each new square, and whenever a night begins, as one does if you
-tap a landmark at the title. Otherwise, pointing and tapping never move the map.
+Open that address, and choose one of the three nights.
 
-There are 9,999 squares, and a link such as `/?square=1` opens one. The browser keeps the mute
-switch, and your best result for each kind of night, whichever square it was in. A reload ends the
-night in progress.
+| Night           | Friends | Starts at |
+|-----------------|---------|-----------|
+| A quiet one     | 2       | 11:57     |
+| The usual crowd | 4       | 11:56     |
+| Everyone came   | 6       | 11:55     |
+
+1. **Choose a friend and one of their messages.** The map shades everywhere that it could have come
+   from. The **bright dots** are the places that also fit the conversation before it.
+2. **Point at a landmark.** There are four of each kind, and your friend will pick the nearest one
+   that they can see. Each shows the **odds** that it would be picked.
+3. **Tap it to reply.** You can ask about it, send your friend toward it, or stop them on the way.
+   Each reply costs them a bar of battery.
+
+Someone who's ignored wanders off, and a parade cuts the square in two. At midnight, the fireworks
+show everyone and the paths that they walked.
+
+The keys 1 to 6 choose a friend, E marks where everyone could be, H hurries the clock, M mutes, and
+P pauses and shows the rules. Tab goes from landmark to landmark.
+
+### An example
+
+Add `/?square=1` to the address, and choose "A quiet one". Mia's messages are already open. To send
+each reply, tap any landmark of that kind, and choose those words.
+
+    11:57:00  Mia  Where did you all go?! I can see a fountain and a carousel.
+    11:57:00  You  Go to the fir tree!
+    11:57:00  Mia  On my way! I can see a fir tree.
+    11:57:08  Mia  Made it. Where are you? I'm at a fir tree. I can see a fountain.
+    11:57:12  You  Go to the fountain!
+    11:57:12  Mia  On my way! I can see a fountain.
+    11:57:16  Mia  THERE you are! I'm at your fountain.
+
+She has 5 of her 7 bars left, and the hint under her messages says "That's Mia found. Who's next?"
+If you reply at other seconds, the crowd jostles her differently, so what follows may differ.
+
+## What's proved, and what's only tested
+
+The compiler proves the heart of the game, for any square and any replies. Every clue is true, and
+the shading always includes its sender. People pick the nearest landmark that they can see. Each
+reply costs exactly one bar. The finer rules below give all that's proved, in the paragraphs that
+begin with **Proved**. A proof says nothing about a call that panics. Indexes and arithmetic that
+aren't proved safe are checked as the page runs, and no proved rule relies on a check of its own
+answer.
+
+The other rules are at most tested, and so are these things:
+
+- **What the words mean.** The code and the proofs share their definitions of "can see", "nearest",
+  "at", "quite close", the directions and where the parade is, and no proof covers the wording.
+  honesty.tests checks every sentence of random games against separate geometry, and checks which
+  landmark is picked from every stone of three squares.
+- **That the marks give nothing away.** onlooker.tests works out every mark and bright dot from just
+  what the page tells you, at each step of sixty random games, half of them with stops.
+- **That things happen when they should.** Walks get to their landmarks, someone who's caught on the
+  avenue gets off it, and people text and wander off on time. Joining someone who's waiting is tried
+  in 150 random crowds, and a second send to join the others in one square. A stranded friend's hint
+  is checked against the marks in twelve random nights.
+- **That a square can be won,** by a player who knows where everyone is. The tests try a sample, and
+  every square was once tried on all three nights. A real player has to guess, and can be unlucky.
+- **What the page handles.** Page tests try taps, hovering, double clicks, held keys, shortcuts and
+  the zoom, and check that the rules are given the chosen friend, message, marks and reply.
+- **What the page draws.** Page tests read the markup, try the layout in 48 window sizes and the
+  badges in 24, and measure the faces for every message of three nights. The scripts in test/ read
+  screenshots of square 1, mostly at both a desktop's size and a phone's. They check the shading,
+  dots, marks, landmarks' colors, batteries, parade, one path and the word YOU, and the batteries in
+  high contrast. They skip the tint that's under a landmark or the YOU sign.
+
+A new badge's buzz was checked only by hand. Nothing checks how the sounds sound, how the fireworks
+look, or that a drawing is a good likeness.
+
+## The finer rules
+
+These include what was decided where SPEC.md is silent.
+
+### Words
+
+- The square is paved with **stones**, and a walker takes one step a second. A landmark takes up its
+  own stone and the four next to it.
+- Someone is **at** a landmark within two steps of it. A friend who's at your fountain is **found**,
+  even on the way to somewhere else. Anyone else is **lost**.
+- A **goal** is the landmark that someone is walking to. Someone without one is **waiting**.
+- Friends are **together**, or **with** each other, when they're on the same stone and are both
+  waiting or both have the same goal. Being at the same landmark isn't enough.
+- A phone is **dead** when it has no bars. A lost friend is **stranded** if their phone is dead and
+  nobody with them can be texted.
+
+### Replies and batteries
+
+The batteries are the friends'. The reply that takes the last bar is still answered and obeyed, and
+after that the phone is silent. The nights are meant to be hard, and their bars and times are as the
+owner wants them.
+
+**Proved.** A reply costs its reader exactly one bar, and nothing else costs any. It's answered at
+once, with a clue about the kind of landmark that it named. It's refused, and changes nothing, in
+just four cases: the phone is dead, the friend is found, it's midnight, or it's a stop for someone
+who's waiting. The only thing that it can change about a friend who isn't with its reader is to pool
+their clues, if the reader has just joined them.
+
+**Proved.** Tapping a landmark allows at most one reply, about that kind, to the friend who was
+chosen when you tapped. Only a choice in the menu can send it, so a shortcut can't.
+
+### Messages
+
+Someone who's ignored nags first, and then wanders off, unless they have company or a dead phone. If
+friends arrive and none of them can text, a lost friend who's waiting there texts "Mia is here!"
+Nobody texts of falling in step on the way, or of a friend who's stopped on their stone.
+
+**Proved.** Each clue is true of where its sender stood when it was sent. Nothing rewrites an
+earlier message or path, or moves a landmark. Someone who says "Made it" was on the way a moment
+before, and is at their goal. Anyone whom they name, or who "is here", is on the sender's stone.
+
+**Proved.** A message says that its sender has found you exactly when it's sent from your fountain,
+so nobody greets you from there. Anyone who's found with a working phone says so in that second,
+even if they hadn't written before, and they stay found.
+
+### Walks and the parade
+
+It doesn't matter which landmark of a kind you tap. Of two that are equally near, people pick the
+one toward the cathedral, and then the one toward the opera. The parade marches down the avenue in
+the middle of the square. It hides any landmark but a clock, when the line of sight crosses the
+middle of the avenue where it is. That nobody starts on a landmark is checked as a night is set up.
+
+**Proved.** Someone who's sent to a kind of landmark picks the nearest one that they can see. So
+does anyone with them, and so does a wanderer, of the kind that they named. If they can't see any,
+or were only asked a question, their goal doesn't change. Unless they're sent elsewhere or stopped,
+they keep a goal until they're at it or are found. Nobody gets a goal in any other way, or moves
+without one.
+
+**Proved.** No landmark is on the avenue or its curbs. No path jumps a stone, steps onto a landmark,
+or crosses the avenue while the parade fills it. Nobody steps into the parade from outside it,
+though it can catch up with someone who's on the avenue.
+
+### Stops
+
+The menu's last choice is "Stop! Can you see a clock?", which is greyed out whenever it would be
+refused. The avenue is in the parade's way until the tail has passed that row, and someone who's
+there answers "I can't stop here!" That still costs the bar, as "Go where?" does, since greying it
+out would give away where they are. "OK, stopping." rules out no stone by itself, so its dots may
+include the avenue.
+
+**Proved.** A stop gets the clue that the plain question would have, and only its reader texts. If
+they're in the parade's way they say so, and they and all who are with them keep their goal.
+Anywhere else they're all left waiting, with solid marks. It changes nobody else's goal. No reply
+leaves a walker waiting where the parade is, or is going to be.
+
+### Meeting
+
+A walker joins whoever is waiting at their goal, and friends who have met stay together. So one can
+fetch another whose phone is dead.
+
+A stop leaves its reader on their own stone, and joins them only to those who are waiting on it. So
+friends can be waiting apart at one landmark, and someone who's stranded away from any landmark can
+be fetched only by a friend who's stopped on that very stone.
+
+Of friends who are waiting apart, a walker joins the first in the list who was stranded as the
+second began, or else the first in the list. That holds even for a walker whose own phone is dead,
+who can pass over a working phone and be stranded too. Send them there again to join the others, a
+stone at a time.
+
+**Proved.** If anyone is waiting stranded at a landmark, a walk there can end only on the stone of
+one of them, unless you stop or redirect it, or the walker is found first.
+
+### Shading and bright dots
+
+**Proved.** The shading is exactly the places where a message's clues would be true. The bright dots
+are within it, and include the sender's real position. None is on a landmark's five stones, or at
+your fountain for someone who was still lost, and those stones don't count toward which landmarks
+could have been picked.
+
+**Proved.** The sender had time to walk to each dot from a dot of every earlier message, at a stone
+for each second on the way, whatever was in between. So someone who's waiting never gains a dot.
+When a walk ends at its goal, the only dots left are at landmarks that could have been picked.
 
 ### Where's everyone?
 
-This switch puts marks in place of the shading and the bright dots, for each friend who has written
-and is still lost. The chosen friend's are the large ones. It's off when a night begins, tapping a
-message turns it off, and it's gone at midnight.
+This switch puts **marks** in place of the shading and the dots, for each lost friend who has
+written. The chosen friend's are the large ones. It's off when a night begins, tapping a message
+turns it off, and it's gone at midnight.
 
-- **Solid marks** are where a waiting friend could be standing, by the rules of the bright dots.
-- **Hollow marks** are where a walk could end, unless you stop it: within two steps of each landmark
-  that could have been picked when it began. No mark is on a landmark's five stones or at your
-  fountain, so someone who can only be coming to you has none.
-- **A dead phone** keeps the marks that its last answer left, until its owner is found or has
-  company with a working phone. So they don't show whether or when that friend has arrived.
-- **Friends who are together** pool their clues, if one of them has a working phone. They share the
-  marks that all of them had, and what one says narrows them all. In either view, a new message's
-  bright dots keep only what fits the whole group, to which a dead phone adds nothing but its marks.
-  Earlier messages keep their dots, and failing to meet someone rules nothing out.
-- **The odds,** the sight lines and the hint go by the chosen friend's marks, when that friend is
-  waiting and can be texted. "Priya could fetch Mia" means that Mia's phone is dead, and that she
-  has a mark at a landmark that Priya could pick.
-- **A stranded friend's hint** goes by their marks, in either view. It begins "If Mia stops at a
-  landmark" if they're hollow, "If Mia is at a landmark" if any solid one is at a landmark, and
-  otherwise "Mia isn't at a landmark".
+Solid marks are where a waiting friend could be standing, by the rules of the bright dots, so a
+stop's dots become the marks. Hollow marks are where a walk could end, and questions and the parade
+leave them alone. A dead phone keeps the marks that its last answer left, so they don't show whether
+its owner has arrived.
 
-## The rules that it keeps
+**Proved.** A lost friend with solid marks is standing on one. A walker has hollow marks round
+exactly the landmarks that they could have picked, less any that pooling has ruled out. No mark is
+on a landmark's five stones or at your fountain, so someone who can only be coming to you has none.
+A walk that you don't stop ends on one of its marks, or with you, and if the phone works the marks
+then turn solid. A passing second never changes a dead phone's marks, unless someone with a working
+phone is on the same stone.
 
-### Proved, for any square and any replies
+### Pooling clues
 
-Here, friends are "together", or "with" each other, when they're on the same stone and are both
-waiting or both going to the same landmark. Being at the same landmark isn't enough. A "goal" is the
-landmark that someone is walking to.
+Lost friends who are together pool their clues if one of their phones works, even if they only fell
+in step on the way. What one says narrows them all. In either view, a new message's bright dots keep
+only what fits the whole group, to which a dead phone adds nothing but its marks. Earlier messages
+keep their dots, and failing to meet someone rules nothing out.
 
-No square has a landmark on the avenue or its curbs. That nobody starts on a landmark is checked as
-each night is set up.
+**Proved.** Such friends have the same marks after each second, and after a reply to any of them.
+Pooling leaves a waiting group with exactly the stones that all of them had.
 
-- **Messages.** Each clue in each message is true of where its sender stood when it was sent. No
-  reply or passing second rewrites an earlier message or path, or moves a landmark.
-- **Answers.** A reply is answered at once, with a clue about the kind of landmark that it named.
-  Someone who says "Made it" was still on the way a moment before, is at their goal, and is on the
-  same stone as anyone they name. Someone who says that a friend "is here" is on that friend's
-  stone.
-- **Being found.** A message says that its sender has found you if it's sent from your fountain, and
-  not otherwise, so nobody greets you from there. Anyone who's found with a working phone has said
-  so by the end of that second, even if they hadn't written before.
-- **The area to shade** is exactly the places where a message's clues would be true. It includes the
-  sender's real position, and so do the bright dots.
-- **The bright dots** are within that area. The sender had time to walk to each of them from a dot
-  of every earlier message, at a stone for each second on the way. So someone who's waiting never
-  gains a dot. When a walk ends at its goal, the only dots left are beside landmarks that could have
-  been picked. No dot is on a landmark's five stones, or at your fountain for someone who was still
-  lost, and those stones don't count toward which landmarks could have been picked.
-- **The marks.** A lost friend with solid marks is standing on one. Someone on the way has hollow
-  marks, round exactly the landmarks that they could have picked, less any that pooling has ruled
-  out. A walk that you don't stop ends on one of the marks that they had, unless they've found you.
-  With a working phone, their marks then turn solid. No mark is on a landmark's five stones or at
-  your fountain.
-- **Pooling.** Lost friends who are together have the same marks, if one of their phones still
-  works. That's so after each second, and after a reply to any of them. Pooling leaves a waiting
-  group with exactly the stones that all of them had. A passing second never changes a dead phone's
-  marks, unless someone with a working phone is on the same stone.
-- **Whom the hint says you could fetch.** It names every lost friend who has a dead phone, has a
-  mark within two steps of a landmark with odds, and isn't already with the fetcher. It names nobody
-  else.
-- **Fetching.** If anyone is waiting stranded at a landmark, a walk there can end only on the stone
-  of one of them, unless you stop or redirect it, or the walker finds you first. That the walk does
-  end is only tested.
-- **The odds.** A landmark gets odds if it could be picked, and not otherwise. The places that count
-  for it are exactly those from which it would be picked. A percentage is within one point of the
-  exact share, and is 0 or 100 only when that's exact.
-- **Goals.** Someone who's sent to a kind of landmark picks the nearest one that they can see. So
-  does anyone with them, and so does a wanderer, of the kind that they named. If they can't see any,
-  their goal doesn't change. Unless they're sent elsewhere or stopped, they keep a goal until
-  they're at it or have found you. Nobody gets a goal in any other way, or moves without one.
-- **A reply** costs its reader exactly one bar, and costs nobody else. Time alone costs none. It
-  changes nothing about a friend who isn't with its reader, except to pool the clues of one that the
-  reader has just joined. A question changes nobody's goal. A reply is refused, and changes nothing,
-  in four cases and no others: the phone is dead, the friend has been found, it's midnight, or it's
-  a stop for someone who isn't on the way.
-- **A stop** costs the same, and gets the clue that the plain question would have. If its reader is
-  in the parade's way, they say so, and they and all who are with them keep their goal. Anywhere
-  else, they're all left waiting, with solid marks, even on the last bar. It changes nobody else's
-  goal, and only its reader texts. No reply leaves a walker waiting where the parade is, or is going
-  to be.
-- **One tap, one reply.** Tapping a landmark allows at most one reply, about that kind of landmark,
-  to the friend who was chosen when you tapped. Only a choice in the menu can send it, and the page
-  has no other way to reply, so a shortcut can't.
-- **Paths.** No friend's path jumps a stone, steps onto a landmark, or crosses the avenue while the
-  parade fills it. Nobody steps into the parade from outside it, but it can catch up with someone
-  who's on the avenue. A friend who's been found stays found.
-- **Room for faces.** When friends are placed on the map, the first gets the middle of their stone,
-  and any two are a set distance apart. That the first is the chosen friend, and that the distance
-  keeps the initials readable, is only tested.
-- **Distances.** The verdict's "steps away" is measured as the rules measure it, so it's two or
-  fewer only for someone who's near enough to be found.
+### Odds and hints
 
-### Where the proofs stop, and what's only tested
+The odds, the sight lines and the hint go by the bright dots, or in "Where's everyone?" by the
+chosen friend's marks. There are odds only for someone who's waiting and can be texted. In "Where's
+everyone?", a walker's hint names their company.
 
-A proof says nothing about a call that panics. Indexes and arithmetic that aren't proved safe are
-checked as the page runs, and none of the rules above relies on a check of its own answer.
+A stranded friend's hint goes by their marks, in either view. It begins "If Mia stops at a landmark"
+if they're hollow, "If Mia is at a landmark" if any solid one is at a landmark, and otherwise "Mia
+isn't at a landmark".
 
-- **What the words mean.** The code and the claims share their definitions of "can see", "nearest",
-  "at", "quite close", the directions and where the parade is, and no claim covers the wording.
-  honesty.tests checks each sentence of random games against separate geometry, opening words
-  included, and checks which landmark is picked from every stone of three squares.
-- **That the marks give nothing away.** onlooker.tests works out every lost friend's marks and
-  bright dots in sixty random games, half of them with stops, from just what the page tells you. The
-  game has to agree at every step. That's also the check that a new message's dots fit the whole
-  group, that what one says narrows them all, that a stop's dots become the marks, and that
-  questions and the parade leave hollow marks alone.
-- **Walks.** That a walk gets to its landmark, that someone who's caught on the avenue gets off it,
-  and that anyone texts or wanders off when they should.
-- **Meeting.** That a walker joins someone who's waiting where nobody is stranded, which is tried in
-  150 random crowds round one landmark. That sending them there again joins the others, which is
-  tried in one square. And that friends who have met stay together.
-- **A stranded friend's hint.** hint.tests checks it against the marks in twelve random nights.
-- **Fairness.** That a square can be won by a player who knows where everyone is. That's tried on a
-  sample of squares in the tests, and was once tried on all of them, for all three nights. A real
-  player has to guess, and can be unlucky.
-- **What the page handles.** Which events count as a tap or a choice, and that the page passes the
-  rules the chosen friend, message, marks and draft. The tests try hovering, double clicks and held
-  keys, each shortcut in the reply menu, when the stop is greyed out, Tab and taps on a zoomed
-  map, and what undoes the zoom.
-- **What the page draws.** The page tests read its markup. test/pictures.py reads screenshots of
-  square 1: the shading, each landmark's telltale color and the batteries at a desktop's size and a
-  phone's, and the parade and one friend's midnight path at a desktop's. It checks that every bright
-  dot shows, but skips the tint that's under a landmark or the YOU sign. The layout during play is
-  tried in windows of 48 sizes, and the badges in 24. A new badge's buzz was checked only by hand.
-  test/marks.py reads screenshots of six friends' marks at both sizes: that each shows, that the
-  chosen friend's are larger, and that each landmark keeps its telltale color. test/sign.py checks
-  that they leave the word YOU nearly whole, in three windows. people.tests taps every message of
-  two nights after midnight, one at each size, and measures that its sender is on a bright dot and
-  that no initial is covered. test/contrast.py reads each bar of each battery at both sizes, in
-  Chromium's emulation of dark and light high-contrast themes.
+**Proved.** A landmark gets odds exactly when it could be picked, and the places that count for it
+are those from which it would be. A percentage is within one point of the exact share, and is 0 or
+100 only when that's exact. "Priya could fetch Mia" names exactly the lost friends who have a dead
+phone, have a mark at a landmark with odds, and aren't already with Priya.
 
-Nothing checks how the sounds sound, how the fireworks look, or that a drawing is a good likeness.
+### Midnight
 
-## Where the brief was silent
+When there's nobody left to text, the clock rushes to the countdown. Afterward you can replay the
+night, or tap a message to see where it really came from. The chosen friend is drawn on their own
+stone, with any company beside them. Others move along their row if an initial would be covered,
+which on a phone includes friends on touching stones.
 
-- The batteries are the friends', and only replies drain them. The reply that takes the last bar is
-  still answered and obeyed, and after that the phone is silent.
-- Friends are reunited at your fountain. Someone who passes within two steps of it is found, even on
-  the way to somewhere else.
-- Someone who's ignored nags first, and then wanders off. Nobody does either if they have company or
-  a dead phone.
-- Friends who fall in step on the way pool their clues. Nobody texts of it, and the hint in "Where's
-  everyone?" names their company. Nor does anyone text of a friend who's stopped on their stone, but
-  they're together from then on. Someone who's stopped on another stone at their landmark isn't.
-- Of friends who are waiting apart, a walker joins the first in the list who's stranded, or else the
-  first in the list. That goes by who was stranded as the second began, and holds even for a walker
-  whose own phone is dead.
-- Someone whose last bar stops them away from any landmark can be fetched only by a friend who's
-  stopped on that very stone.
-- Someone who's told to stop in the parade's way answers "I can't stop here!", says where they are,
-  and walks on. It still costs the bar, as "Go where?" does, since greying it out would give away
-  where they are.
-- The avenue is in the parade's way until its tail has passed that row. "OK, stopping." rules out no
-  stone by itself, so its dots may include the avenue.
-- Between messages, the bright dots allow a walker a stone a second, whatever is in the way.
-- The parade hides a landmark when the line of sight crosses the middle of the avenue where it is.
-- Of two landmarks that are equally near, people pick the one toward the cathedral, and then the one
-  toward the opera.
-- When there's nobody left to text, the clock rushes to the countdown. Leaving the tab pauses it.
-- The nights are meant to be hard. Their bars and times are as the owner wants them.
-- The odds' labels may cover dots and marks while they're up. Dots and marks on the YOU sign are
-  small, so that it can be read.
-- Friends who have found you pool nothing, and don't text when a dead phone turns up beside them.
+**Proved.** The first face to be placed gets the middle of its stone, and any two are a set distance
+apart. The verdict's "steps away" is measured as the rules measure it, so it's two or fewer only for
+someone who's near enough to be found.
+
+### The page
+
+- There are 9,999 squares. The browser keeps the mute switch, and your best result for each kind of
+  night, whichever square it was in. A reload ends the night, and leaving the tab pauses it.
+- Until midnight, a badge on each friend counts their unread messages.
+- The keys work in the reply menu too, where P, or the number of a friend who has written, closes
+  it.
+- If Tab reaches a landmark that's cut off or under the zoom buttons, the map moves to put it in the
+  middle, or as near as the edges allow.
+- The whole square comes into view at midnight, with each new square (as from "Try another"), and
+  when a night begins. Tapping a landmark at the title begins a night, and that's the only time that
+  pointing or tapping moves the map.
+- Dots and marks on the YOU sign are small, so that it can be read.
 - A screen reader hears "Mia, waiting at one place" for a single mark, and nothing for no marks.
-- At the title and after midnight, a small window may have to scroll the panel.
 
 ## Limits
 
+- Stet's pages are experimental. This one has been tried only in Chromium, and touch and high
+  contrast only in its emulation of them.
 - A "found you!" notice lasts three seconds, and in a small window it can cover landmarks or the
   hint.
 - Someone who was stopped by a companion's reply, and has moved since they last wrote, has odds only
@@ -224,15 +265,23 @@ Nothing checks how the sounds sound, how the fireworks look, or that a drawing i
 - A pause starts the current second again.
 - In a small sideways window, a tap on the menu just after midnight can land on "New square".
 - "Could fetch" also names a dead phone whose company can be texted. If someone else is stranded at
-  that landmark, reaching that phone's owner takes a second send.
+  that landmark, reaching them takes a second send.
+- The odds' labels may cover dots and marks while they're up.
+- At the title and after midnight, a small window may have to scroll the panel.
 
 ## The code
 
-site/src/rules/ has the game and its claims, and no vars or views. Begin with friend.stet and
-game.stet. site/src/play.stet and replay.stet hold the page's state, and site/src/views/ draws it.
+site/src/rules/ has the game and its claims, and no vars or views. Begin with friend.stet, which is
+one friend, and game.stet, which is all of them and the clock. The game's other rules are in its
+parts: company, replies, meeting, pooling and speaking. Tests are filed by rule, and share the
+helpers in playing.tests.
+
+site/src/play.stet and replay.stet hold the page's state, and site/src/views/ draws it. The page's
+tests share the helpers in player.tests.
 
     stet prove --thorough
     stet test --thorough --scripts    # needs Chromium, and Python 3 for the scripts in test/
+    stet release                      # writes the site to site/dist
 
 The page uses Stet's look, icons, avatar, tabs, menus, dialog, toasts, tooltips, shortcuts and
 extra/zoomable. It leaves out extra/data_table, which might have held the results, because each
