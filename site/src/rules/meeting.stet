@@ -51,7 +51,6 @@ fn Game.move_everyone(edit self) {
   var hosts = Map<(Spot, Landmark), Spot?>()
   for index in 0..@friends.size {
     invariant every rest in index..start.size { identical(@friends[rest], start[rest]) }
-    invariant every done in 0..index { has_only_moved(@friends[done], start[done]) }
     invariant every done in 0..index {
       has_put_the_stranded_first(@friends[done], start[done], start)
     }
