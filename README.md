@@ -21,7 +21,8 @@ Open that address, and choose one of the three nights.
 1. **Choose a friend and one of their messages.** The map shades everywhere that it could have come
    from. The **bright dots** are the places that also fit the conversation before it.
 2. **Point at a landmark.** There are four of each kind, and your friend will pick the nearest one
-   that they can see. Each shows the **odds** that it would be picked.
+   that they can see, whichever you tap. Each shows its **odds**, which are the share of the bright
+   dots from which it would be picked.
 3. **Tap it to reply.** You can ask about it, send your friend toward it, or stop them on the way.
    Each reply costs them a bar of battery.
 
@@ -49,37 +50,10 @@ If you reply at other seconds, the crowd jostles her differently, so what follow
 
 ## What's proved, and what's only tested
 
-The compiler proves the heart of the game, for any square and any replies. Every clue is true, and
-the shading always includes its sender. People pick the nearest landmark that they can see. Each
-reply costs exactly one bar. The finer rules below give all that's proved, in the paragraphs that
-begin with **Proved**. A proof says nothing about a call that panics. Indexes and arithmetic that
-aren't proved safe are checked as the page runs, and no proved rule relies on a check of its own
-answer.
-
-The other rules are at most tested, and so are these things:
-
-- **What the words mean.** The code and the proofs share their definitions of "can see", "nearest",
-  "at", "quite close", the directions and where the parade is, and no proof covers the wording.
-  honesty.tests checks every sentence of random games against separate geometry, and checks which
-  landmark is picked from every stone of three squares.
-- **That the marks give nothing away.** onlooker.tests works out every mark and bright dot from just
-  what the page tells you, at each step of sixty random games, half of them with stops.
-- **That things happen when they should.** Walks get to their landmarks, someone who's caught on the
-  avenue gets off it, and people text and wander off on time. Joining someone who's waiting is tried
-  in 150 random crowds, and a second send to join the others in one square. A stranded friend's hint
-  is checked against the marks in twelve random nights.
-- **That a square can be won,** by a player who knows where everyone is. The tests try a sample, and
-  every square was once tried on all three nights. A real player has to guess, and can be unlucky.
-- **What the page handles.** Page tests try taps, hovering, double clicks, held keys, shortcuts and
-  the zoom, and check that the rules are given the chosen friend, message, marks and reply.
-- **What the page draws.** Page tests read the markup, try the layout in 48 window sizes and the
-  badges in 24, and measure the faces for every message of three nights. The scripts in test/ read
-  screenshots of square 1, mostly at both a desktop's size and a phone's. They check the shading,
-  dots, marks, landmarks' colors, batteries, parade, one path and the word YOU, and the batteries in
-  high contrast. They skip the tint that's under a landmark or the YOU sign.
-
-A new badge's buzz was checked only by hand. Nothing checks how the sounds sound, how the fireworks
-look, or that a drawing is a good likeness.
+The compiler proves the game's main rules, for any square and any replies, from the truth of each
+clue to the cost of each reply. They're the paragraphs below that begin with **Proved**. All else is
+at most tested, including the wording of the texts, that walks end, that a square can be won, and
+what the page draws. "Where the proofs stop" says how.
 
 ## The finer rules
 
@@ -128,10 +102,10 @@ even if they hadn't written before, and they stay found.
 
 ### Walks and the parade
 
-It doesn't matter which landmark of a kind you tap. Of two that are equally near, people pick the
-one toward the cathedral, and then the one toward the opera. The parade marches down the avenue in
-the middle of the square. It hides any landmark but a clock, when the line of sight crosses the
-middle of the avenue where it is. That nobody starts on a landmark is checked as a night is set up.
+Of two landmarks that are equally near, people pick the one toward the cathedral, and then the one
+toward the opera. The parade marches down the central avenue. It hides any landmark but a clock,
+when the line of sight crosses the middle of the avenue where it is. That nobody starts on a
+landmark is checked as a night is set up.
 
 **Proved.** Someone who's sent to a kind of landmark picks the nearest one that they can see. So
 does anyone with them, and so does a wanderer, of the kind that they named. If they can't see any,
@@ -192,8 +166,8 @@ turns it off, and it's gone at midnight.
 
 Solid marks are where a waiting friend could be standing, by the rules of the bright dots, so a
 stop's dots become the marks. Hollow marks are where a walk could end, and questions and the parade
-leave them alone. A dead phone keeps the marks that its last answer left, so they don't show whether
-its owner has arrived.
+leave them alone. A dead phone keeps the marks that its last answer left, until its owner is found or
+has company with a working phone. So they don't show whether or when that friend has arrived.
 
 **Proved.** A lost friend with solid marks is standing on one. A walker has hollow marks round
 exactly the landmarks that they could have picked, less any that pooling has ruled out. No mark is
@@ -252,6 +226,28 @@ someone who's near enough to be found.
   pointing or tapping moves the map.
 - Dots and marks on the YOU sign are small, so that it can be read.
 - A screen reader hears "Mia, waiting at one place" for a single mark, and nothing for no marks.
+
+## Where the proofs stop
+
+A proof says nothing about a call that panics. Indexes and arithmetic that aren't proved safe are
+checked as the page runs. No proved rule relies on a check of its own answer.
+
+- **Words.** The code and the proofs share their definitions of "can see", "nearest", "at", "quite
+  close", the directions and where the parade is. honesty.tests checks every sentence of random
+  games, and every pick in three squares, against separate geometry.
+- **Marks and dots.** To check that they give nothing away, onlooker.tests works them out from just
+  what the page tells you, throughout sixty random games.
+- **Walks and meetings.** Tests check that walks end, that people get off the avenue, and that they
+  text and wander on time. Meeting is tried in 150 random crowds, a second send in one square, and a
+  stranded friend's hint in twelve nights.
+- **Fairness.** A player who knows where everyone is can win a sample of squares, and once won them
+  all, on all three nights. A real player has to guess, and can be unlucky.
+- **The page.** Tests try taps, keys and the zoom, read the markup, and try the layout in 48 window
+  sizes. The scripts in test/ read screenshots of square 1, except for the tint that's under a
+  landmark or the YOU sign.
+
+A new badge's buzz was checked only by hand. Nothing checks how the sounds sound, how the fireworks
+look, or that a drawing is a good likeness.
 
 ## Limits
 
