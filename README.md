@@ -166,8 +166,8 @@ turns it off, and it's gone at midnight.
 
 Solid marks are where a waiting friend could be standing, by the rules of the bright dots, so a
 stop's dots become the marks. Hollow marks are where a walk could end, and questions and the parade
-leave them alone. A dead phone keeps the marks that its last answer left, until its owner is found or
-has company with a working phone. So they don't show whether or when that friend has arrived.
+leave them alone. A dead phone keeps the marks that its last answer left, until its owner is found
+or has company with a working phone. So they don't show whether or when that friend has arrived.
 
 **Proved.** A lost friend with solid marks is standing on one. A walker has hollow marks round
 exactly the landmarks that they could have picked, less any that pooling has ruled out. No mark is
