@@ -31,5 +31,5 @@
   }
 }
 
-/* In a large window this is over the river. In a small one they can cover landmarks or the hint. */
+/* The notices go at the bottom left. In a small window they can cover landmarks or the hint. */
 .toasts { --toasts-inset: auto auto 0.5rem 1rem }
